@@ -1,0 +1,135 @@
+// The rules of play. A tray's contents are private, and `play` is the only thing that changes them.
+import ./pool { Pool, Side, max_dishes }
+
+// A channel links two dishes, which are numbered from 0.
+pub data Channel { from: Int, to: Int }
+
+pub type Move = pour(dish: Int) | open(channel: Int)
+
+// `pool_of` gives each dish's place in `pools`. When two pools are mixed, the first takes in
+// everything, and the second stays in the list with no dishes.
+pub type Tray {
+  pools: List<Pool>,
+  pool_of: List<Int>,
+  pub readonly channels: List<Channel>,
+  pub readonly turn: Side,
+}
+  claim @pools.size == @pool_of.size <= max_dishes
+  claim every place in @pool_of { 0 <= place < @pools.size }
+  claim every channel in @channels { channel.is_within(@pool_of.size) }
+  // A pool is shared among just the dishes that are in it, so their shares add up to the whole.
+  claim every place in 0..@pools.size { @pools[place].dishes == @pool_of.count(it => it == place) }
+  claim @pools.sum(it => it.dishes) == @pool_of.size
+
+fn Channel.is_within(self, dishes: Int) -> Bool { 0 <= @from < dishes and 0 <= @to < dishes }
+
+// Every channel starts shut.
+pub fn Tray.new(dishes: [Pool], channels: [Channel], turn: Side) -> Tray {
+  require dishes.size <= max_dishes, dishes.all(dish => dish.dishes == 1)
+  require channels.all(channel => channel.is_within(dishes.size))
+
+  var pool_of = List<Int>()
+  for dish in 0..dishes.size { pool_of.push(dish) }
+
+  Tray { pools: dishes, pool_of, channels, turn }
+}
+
+pub fn Tray.dish_count(self) -> Int { @pool_of.size }
+
+// The pool that a dish is in.
+pub fn Tray.pool(self, dish: Int) -> Pool { @pools[@pool_of[dish]] }
+
+pub fn Tray.are_joined(self, one: Int, other: Int) -> Bool { @pool_of[one] == @pool_of[other] }
+
+// This dish and all that are joined to it, in order.
+pub fn Tray.dishes_with(self, dish: Int) -> List<Int> {
+  List.filled_by(@dish_count(), it => it).filter(other => @are_joined(dish, other))
+}
+
+// Adds something up over the pools.
+pub fn Tray.total(self, amount: fn(Pool) -> Int) -> Int { @pools.sum(amount) }
+
+pub fn Tray.ink(self) -> Int { @pools.sum(it => it.ink) }
+pub fn Tray.water(self) -> Int { @pools.sum(it => it.water) }
+
+// How many dishes are sealed for this side, or for neither.
+pub fn Tray.score(self, owner: Side?) -> Int {
+  @pools.sum(it => if it.is_sealed() and it.leader() == owner { it.dishes } else { 0 })
+}
+
+// How many dishes favor this side, but can still change.
+pub fn Tray.leaning(self, side: Side) -> Int {
+  @pools.sum(it => if not it.is_sealed() and it.leader() == side { it.dishes } else { 0 })
+}
+
+pub fn Tray.is_finished(self) -> Bool { @pools.all(it => it.is_sealed()) }
+
+pub fn Tray.allows(self, move: Move) -> Bool {
+  match move {
+    :pour(dish) => 0 <= dish < @dish_count() and not @pool(dish).is_sealed()
+    :open(index) => {
+      Channel { from, to } = @channels.get(index) else return false
+      not (@are_joined(from, to) or @pool(from).is_sealed() or @pool(to).is_sealed())
+    }
+  }
+}
+
+// Makes a move for the side whose turn it is. Returns false if it isn't allowed.
+pub fn Tray.play(edit self, move: Move) -> Bool {
+  claim result == old @allows(move)
+  claim if result { @turn != old @turn } else { identical(self, old self) }
+  claim @dish_count() == old @dish_count() and @channels == old @channels
+
+  // Mixing conserves ink and water exactly, and a pour adds one measure of the player's own.
+  spec poured = if result and move is :pour(_) { 1 } else { 0 }
+  claim @ink() == old @ink() + (if old @turn == :black { poured } else { 0 })
+  claim @water() == old @water() + (if old @turn == :clear { poured } else { 0 })
+
+  // A sealed dish never changes.
+  claim every dish in 0..@dish_count() {
+    if (old self).pool(dish).is_sealed() { @pool(dish) == (old self).pool(dish) }
+  }
+
+  // A move reaches every dish that's joined to it, and no other.
+  claim every dish in 0..@dish_count() {
+    if result { @pool(dish) == pool_after(old self, move, dish) }
+  }
+
+  if not @allows(move) { return false }
+  match move {
+    :pour(dish) => @pools[@pool_of[dish]] = @pool(dish).poured(@turn)
+    :open(index) => @join(@pool_of[@channels[index].from], @pool_of[@channels[index].to])
+  }
+
+  @turn = @turn.other()
+  true
+}
+
+spec fn pool_after(tray: Tray, move: Move, dish: Int) -> Pool {
+  require tray.allows(move), 0 <= dish < tray.dish_count()
+
+  before = tray.pool(dish)
+  match move {
+    :pour(target) => if tray.are_joined(dish, target) { before.poured(tray.turn) } else { before }
+    :open(index) => {
+      Channel { from, to } = tray.channels[index]
+      is_reached = tray.are_joined(dish, from) or tray.are_joined(dish, to)
+      if is_reached { tray.pool(from).mixed(tray.pool(to)) } else { before }
+    }
+  }
+}
+
+fn Tray.join(edit self, kept: Int, drained: Int) {
+  require kept != drained
+
+  @pools[kept] = @pools[kept].mixed(@pools[drained])
+  @pools[drained] = Pool { ink: 0, water: 0, dishes: 0 }
+  @pool_of = @pool_of.map(place => if place == drained { kept } else { place })
+}
+
+// The tray as it would be after a move, which is the same tray if the move isn't allowed.
+pub fn Tray.after(self, move: Move) -> Tray {
+  var next = self
+  _ = next.play(move)
+  next
+}
