@@ -74,6 +74,30 @@ pub fn Tray.allows(self, move: Move) -> Bool {
   }
 }
 
+// The moves that are allowed, leaving out any that would do the same as an earlier one.
+pub fn Tray.moves(self) -> List<Move> {
+  claim every move in result { @allows(move) }
+
+  var moves = List<Move>()
+  var seen = List<Int>()
+  for dish, place in @pool_of {
+    if @pools[place].is_sealed() or seen.has(pair_key(place, place)) { continue }
+    seen.push(pair_key(place, place))
+    moves.push(:pour(dish))
+  }
+
+  for index, channel in @channels {
+    pair = pair_key(@pool_of[channel.from], @pool_of[channel.to])
+    if not @allows(:open(index)) or seen.has(pair) { continue }
+    seen.push(pair)
+    moves.push(:open(index))
+  }
+
+  moves
+}
+
+fn pair_key(one: Int, other: Int) -> Int { min(one, other) * max_dishes + max(one, other) }
+
 // Makes a move for the side whose turn it is. Returns false if it isn't allowed.
 pub fn Tray.play(edit self, move: Move) -> Bool {
   claim result == old @allows(move)

@@ -1,0 +1,105 @@
+// The opponent. It tries moves on real trays, so every shade that it judges is an exact fraction.
+import random
+import ./pool { Pool, Side }
+import ./tray { Move, Tray }
+
+// `depth` is the most moves that it looks ahead, counting both sides'.
+pub table Skill | title: Str | depth: Int {
+  novice        | "Novice"   | 1
+  student       | "Student"  | 2
+  master        | "Master"   | 24
+}
+
+// The search goes no deeper once it has tried this many trays. Counting trays, and not time, makes
+// it play equally well on any machine.
+const patience = 400_000
+
+const sealed_worth = 100
+const victory_worth = 10_000
+const beyond_any_worth = 1_000_000
+
+// The seed chooses among moves that are equally good. There's no move once the tray is finished.
+pub fn choose(tray: Tray, skill: Skill, seed: Int) -> Move? {
+  claim if result is some(move) { tray.allows(move) }
+
+  var moves = tray.moves()
+  if moves.is_empty() { return none }
+  var shuffler = random.new(seed)
+  shuffler.shuffle(edit moves)
+
+  // It deepens by whole rounds, since a search that stops before a reply is too hopeful.
+  var search = Search { trays_left: patience }
+  for depth in min(skill.depth, 2)..=skill.depth by 2 {
+    invariant moves.all(move => tray.allows(move))
+
+    best = search.find_best(tray, moves, depth)
+    if search.trays_left <= 0 { break }
+    moves.swap(0, best)
+  }
+
+  moves[0]
+}
+
+type Search { trays_left: Int }
+
+fn Search.find_best(edit self, tray: Tray, moves: [Move], depth: Int) -> Int {
+  var best = 0, best_worth = -beyond_any_worth
+  for index, move in moves {
+    worth = -@look_ahead(tray.after(move), depth - 1, -beyond_any_worth, -best_worth)
+    if worth > best_worth { (best, best_worth) = (index, worth) }
+  }
+
+  best
+}
+
+// What a tray is worth to the side that's to move, kept between `floor` and `ceiling`. This is
+// negamax with alpha-beta pruning. Its answer means nothing if it runs out of trays.
+fn Search.look_ahead(edit self, tray: Tray, depth: Int, floor: Int, ceiling: Int) -> Int {
+  if depth == 0 or @trays_left <= 0 or tray.is_finished() { return judge(tray) }
+
+  var best = floor
+  for move in @likeliest_first(tray, depth) {
+    @trays_left -= 1
+    best = max(best, -@look_ahead(tray.after(move), depth - 1, -ceiling, -best))
+    if best >= ceiling { return ceiling }
+  }
+
+  best
+}
+
+// Trying good moves first prunes more. For the last move, sorting would cost more than it saves.
+fn Search.likeliest_first(edit self, tray: Tray, depth: Int) -> List<Move> {
+  moves = tray.moves()
+  if depth == 1 { return moves }
+  @trays_left -= moves.size
+  moves.map(move => (judge(tray.after(move)), move)).sorted_by(it => it.0).map(it => it.1)
+}
+
+// What a tray is worth to the side that's to move, without looking ahead.
+fn judge(tray: Tray) -> Int {
+  worth = tray.total(pool => worth_to(tray.turn, pool))
+  if tray.is_finished() { worth + worth.clamp(-1, 1) * victory_worth } else { worth }
+}
+
+fn worth_to(side: Side, pool: Pool) -> Int {
+  // A sealed dish counts in full for its true owner, however narrow the lead.
+  spec own_lead = if side == :black { pool.ink - pool.water } else { pool.water - pool.ink }
+  claim (result > 0) == (own_lead > 0) and (result < 0) == (own_lead < 0)
+  claim if pool.is_sealed() and own_lead != 0 { result.abs() == pool.dishes * sealed_worth }
+
+  leader = pool.leader() else return 0
+  worth = if pool.is_sealed() { pool.dishes * sealed_worth } else { promise(pool) }
+  if leader == side { worth } else { -worth }
+}
+
+// An unsealed pool is safer with a wider lead, and what it has to spare can tip its neighbors.
+fn promise(pool: Pool) -> Int {
+  lead = (pool.ink - pool.water).abs()
+  pool.dishes * safety(lead) + lead * 10
+}
+
+table safety(lead: Int) -> Int {
+  1    => 55
+  2    => 80
+  else => 85
+}

@@ -1,0 +1,46 @@
+import ./deal { deal }
+import ./tray { line }
+
+// This tries every dish and every channel, and prunes nothing.
+fn plain_worth(tray: Tray, depth: Int) -> Int {
+  if depth == 0 or tray.is_finished() { return judge(tray) }
+  pours = List.filled_by(tray.dish_count(), it => Move.pour(it))
+  mixes = List.filled_by(tray.channels.size, it => Move.open(it))
+  allowed = (pours + mixes).filter(move => tray.allows(move))
+  allowed.map(move => -plain_worth(tray.after(move), depth - 1)).max() else panic("no move")
+}
+
+test "pruning and skipping like moves never lose the best one" (seed: u8, picks: [u8; 5]) {
+  var tray = deal(:blossom, seed)
+  for pick in picks {
+    moves = tray.moves()
+    tray = tray.after(moves[Int(pick) % moves.size])
+  }
+
+  var search = Search { trays_left: patience }
+  best = tray.moves()[search.find_best(tray, tray.moves(), 3)]
+  expect -plain_worth(tray.after(best), 2) == plain_worth(tray, 3)
+}
+
+test "it seals the dish that hangs in the balance, and not one that's lost or safe" {
+  tray = line([(1, 3), (5, 0), (2, 2), (0, 5), (3, 1)], turn: each(Side.black, Side.clear))
+  expect choose(tray, each(Skill.novice, Skill.student, Skill.master), each(0..4)) == Move.pour(2)
+}
+
+expect choose(line([(5, 0)]), :master, 0) is none
+
+fn winner_between(black: Skill, clear: Skill, seed: Int) -> Side {
+  var tray = deal(:star, seed)
+  while choose(tray, if tray.turn == :black { black } else { clear }, seed) is some(move) {
+    tray = tray.after(move)
+  }
+
+  expect tray.is_finished() and tray.score(Side.black) != tray.score(Side.clear)
+  if tray.score(Side.black) > tray.score(Side.clear) { :black } else { :clear }
+}
+
+test "no game is drawn, and the student usually beats the novice from either side" {
+  seeds = List.filled_by(20, it => it)
+  expect seeds.count(seed => winner_between(:student, :novice, seed) == :black) > 12
+  expect seeds.count(seed => winner_between(:novice, :student, seed) == :clear) > 12
+}
