@@ -1,0 +1,56 @@
+// A game is how it began and the moves since. Its trays are always worked out again by the rules.
+import ./deal { Shape, deal }
+import ./layout { Layout }
+import ./pool { Side }
+import ./search { Skill }
+import ./tray { Move, Tray }
+
+// The page plays this side.
+pub data Rival { side: Side, skill: Skill }
+
+// With no rival, two people take turns at one screen.
+pub data Game { shape: Shape, seed: Int, rival: Rival?, moves: List<Move> = [] }
+
+// A move, with the tray that it was made on.
+pub data Turn { tray: Tray, move: Move }
+
+pub fn Game.layout(self) -> Layout { @shape.layout() }
+
+fn Game.first_tray(self) -> Tray { deal(@shape, @seed) }
+
+// A move that the rules refuse, as one in a damaged save might be, ends the list.
+pub fn Game.turns(self) -> List<Turn> {
+  var turns = List<Turn>(), tray = @first_tray()
+  for move in @moves {
+    if not tray.allows(move) { break }
+    turns.push(Turn { tray, move })
+    tray = tray.after(move)
+  }
+
+  turns
+}
+
+pub fn Game.tray(self) -> Tray {
+  @turns().last().map(turn => turn.tray.after(turn.move)) else @first_tray()
+}
+
+pub fn Game.is_rival(self, side: Side) -> Bool { @rival?.side == side }
+
+// The move is ignored if it isn't allowed, or if it isn't this side's turn.
+pub fn Game.play(edit self, side: Side, move: Move) {
+  tray = @tray()
+  if tray.turn != side or not tray.allows(move) { return }
+  @moves.truncate(@turns().size)
+  @moves.push(move)
+}
+
+// Takes back a person's last move, and the rival's reply if there was one.
+pub fn Game.take_back(edit self) {
+  if @last_own_move() is some(index) { @moves.truncate(index) }
+}
+
+pub fn Game.can_take_back(self) -> Bool { @last_own_move() is not none }
+
+fn Game.last_own_move(self) -> Int? {
+  @turns().find_last_where(turn => not @is_rival(turn.tray.turn))
+}

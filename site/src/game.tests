@@ -1,0 +1,27 @@
+fn against(side: Side?) -> Game {
+  Game { shape: :star, seed: 1, rival: side.map(it => Rival { side: it, skill: :novice }) }
+}
+
+test "nobody moves twice in a row" {
+  var game = against(none)
+  game.play(:black, :pour(0))
+  game.play(:black, :pour(1))
+  expect game.moves == [Move.pour(0)]
+}
+
+test "taking back returns to a person's last turn" {
+  (rival, moves_left) = each((none, 1), (some(Side.clear), 0), (some(Side.black), 1))
+  var game = Game { ..against(rival), moves: [:pour(0), :pour(1)] }
+  game.take_back()
+  expect game.moves.size == moves_left
+}
+
+test "the rival's opening move can't be taken back" {
+  expect not Game { ..against(Side.black), moves: [:pour(0)] }.can_take_back()
+}
+
+test "a game goes on from just before a move that the rules refuse" {
+  var game = Game { ..against(none), moves: [:pour(0), :open(99), :pour(1)] }
+  game.play(:clear, :pour(2))
+  expect game.moves == [Move.pour(0), Move.pour(2)]
+}
