@@ -17,18 +17,17 @@ pub fn Fraction.in_lowest_terms(self) -> Fraction {
   self
 }
 
-// Gives "3/5", or just "2" for a whole number.
+// Gives "6/10", or just "2" for 2/1.
 pub fn Fraction.written(self) -> Text {
-  lowest = @in_lowest_terms()
-  if lowest.bottom == 1 { "{lowest.top}" } else { "{lowest.top}/{lowest.bottom}" }
+  if @bottom == 1 { "{@top}" } else { "{@top}/{@bottom}" }
 }
 
 // This rounds, so it's only for choosing colors and sizes to paint with.
 pub fn Fraction.to_float(self) -> F64 { F64(@top) / F64(@bottom) }
 
-expect Fraction { top: 6, bottom: 10 }.written() == "3/5"
-expect Fraction { top: 12, bottom: 36 }.written() == "1/3"
-expect Fraction { top: 8, bottom: 4 }.written() == "2"
-expect Fraction { top: 0, bottom: 3 }.written() == "0"
+expect Fraction { top: 6, bottom: 10 }.in_lowest_terms().written() == "3/5"
+expect Fraction { top: 12, bottom: 36 }.in_lowest_terms().written() == "1/3"
+expect Fraction { top: 8, bottom: 4 }.in_lowest_terms().written() == "2"
+expect Fraction { top: 0, bottom: 3 }.in_lowest_terms().written() == "0"
 expect Fraction { top: 48, bottom: 95 }.exceeds(Fraction { top: 1, bottom: 2 })
 expect not Fraction { top: 5, bottom: 10 }.exceeds(Fraction { top: 1, bottom: 2 })

@@ -4,15 +4,13 @@ import ./layout { Layout }
 import ./pool { Side }
 import ./search { Skill }
 import ./tray { Move, Tray }
+import ./turn { Turn }
 
 // The page plays this side.
 pub data Rival { side: Side, skill: Skill }
 
 // With no rival, two people take turns at one screen.
 pub data Game { shape: Shape, seed: Int, rival: Rival?, moves: List<Move> = [] }
-
-// A move, with the tray that it was made on.
-pub data Turn { tray: Tray, move: Move }
 
 pub fn Game.layout(self) -> Layout { @shape.layout() }
 
@@ -30,9 +28,7 @@ pub fn Game.turns(self) -> List<Turn> {
   turns
 }
 
-pub fn Game.tray(self) -> Tray {
-  @turns().last().map(turn => turn.tray.after(turn.move)) else @first_tray()
-}
+pub fn Game.tray(self) -> Tray { @turns().last().map(turn => turn.next()) else @first_tray() }
 
 pub fn Game.is_rival(self, side: Side) -> Bool { @rival?.side == side }
 

@@ -35,6 +35,10 @@ pub fn Pool.is_sealed(self) -> Bool {
   @room() == 0
 }
 
+// What each of its dishes holds.
+pub fn Pool.ink_each(self) -> Fraction { Fraction { top: @ink, bottom: @dishes } }
+pub fn Pool.water_each(self) -> Fraction { Fraction { top: @water, bottom: @dishes } }
+
 // The part of the liquid that's ink. A dry dish is neither darker nor paler than the reference.
 pub fn Pool.shade(self) -> Fraction {
   if @ink + @water == 0 { return reference_gray }

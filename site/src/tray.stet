@@ -36,6 +36,8 @@ pub fn Tray.new(dishes: [Pool], channels: [Channel], turn: Side) -> Tray {
 
 pub fn Tray.dish_count(self) -> Int { @pool_of.size }
 
+pub fn Tray.dishes(self) -> List<Int> { List.filled_by(@dish_count(), it => it) }
+
 // The pool that a dish is in.
 pub fn Tray.pool(self, dish: Int) -> Pool { @pools[@pool_of[dish]] }
 
@@ -43,7 +45,7 @@ pub fn Tray.are_joined(self, one: Int, other: Int) -> Bool { @pool_of[one] == @p
 
 // This dish and all that are joined to it, in order.
 pub fn Tray.dishes_with(self, dish: Int) -> List<Int> {
-  List.filled_by(@dish_count(), it => it).filter(other => @are_joined(dish, other))
+  @dishes().filter(other => @are_joined(dish, other))
 }
 
 // Adds something up over the pools.
@@ -63,6 +65,12 @@ pub fn Tray.leaning(self, side: Side) -> Int {
 }
 
 pub fn Tray.is_finished(self) -> Bool { @pools.all(it => it.is_sealed()) }
+
+// The side that has sealed more dishes, once the tray is finished.
+pub fn Tray.winner(self) -> Side? {
+  if not @is_finished() { return none }
+  Side.all.first_where(side => @score(side) > @score(side.other()))
+}
 
 pub fn Tray.allows(self, move: Move) -> Bool {
   match move {

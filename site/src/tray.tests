@@ -15,7 +15,7 @@ test "a channel stays open, so one mix can tip several dishes" {
   expect (pale.leaning(:black), pale.leaning(:clear)) == (1, 2)
   dark = pale.after(:open(1))
   expect (dark.leaning(:black), dark.leaning(:clear)) == (3, 0)
-  expect dark.dishes_with(2) == [0, 1, 2] and dark.pool(0).shade().written() == "3/5"
+  expect dark.dishes_with(2) == [0, 1, 2] and dark.pool(0).shade().written() == "6/10"
 }
 
 test "dishes that are sealed at the reference belong to neither side" {

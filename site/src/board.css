@@ -1,0 +1,12 @@
+.board {
+  position: relative;
+  aspect-ratio: 1;
+  user-select: none;
+}
+
+canvas {
+  position: absolute;
+  inset: 0;
+  width: 100%;
+  height: 100%;
+}

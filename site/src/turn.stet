@@ -1,0 +1,53 @@
+// What a move does, and the search for the mix that tips the most dishes.
+import ./pool { Pool }
+import ./tray { Move, Tray }
+
+// A move, with the tray that it's made on.
+pub data Turn { tray: Tray, move: Move }
+
+pub fn Turn.next(self) -> Tray { @tray.after(@move) }
+
+fn Turn.first_dish(self) -> Int {
+  match @move {
+    :pour(dish) => dish
+    :open(channel) => @tray.channels[channel].from
+  }
+}
+
+// The pool that the move leaves, and its dishes.
+pub fn Turn.pool(self) -> Pool { @next().pool(@first_dish()) }
+pub fn Turn.reached(self) -> List<Int> { @next().dishes_with(@first_dish()) }
+
+// The dishes that come to favor another side, or neither.
+pub fn Turn.swayed(self) -> List<Int> {
+  leader = @pool().leader()
+  @reached().filter(dish => @tray.pool(dish).leader() != leader)
+}
+
+// How many dishes would come to favor the side that's to move, if it opened this channel.
+pub fn tipped_by(tray: Tray, channel: Int) -> Int {
+  next = tray.after(:open(channel))
+  tray.dishes().count(dish => {
+    tray.pool(dish).leader() != tray.turn and next.pool(dish).leader() == tray.turn
+  })
+}
+
+// The channels that tip the most dishes, if any tip two or more.
+pub fn best_mixes(tray: Tray) -> List<Int> {
+  claim every channel in result { tray.allows(:open(channel)) }
+  claim every channel in 0..tray.channels.size {
+    result.has(channel)
+      == (tipped_by(tray, channel) >= 2 and every other in 0..tray.channels.size {
+        tipped_by(tray, other) <= tipped_by(tray, channel)
+      })
+  }
+
+  var best = List<Int>(), most = 2
+  for channel in 0..tray.channels.size {
+    tipped = tipped_by(tray, channel)
+    if tipped > most { (best, most) = ([], tipped) }
+    if tipped == most { best.push(channel) }
+  }
+
+  best
+}

@@ -1,0 +1,29 @@
+import ./tray { Move, line }
+
+fn told(tray: Tray, move: Move) -> Text {
+  turn = Turn { tray, move }
+  "{move_name(turn)}: {outcome(turn)}"
+}
+
+test "each thing that a pour can do" {
+  tray = line([(2, 0), (1, 1), (1, 2), (2, 2), (1, 3)])
+  expect told(tray, :pour(0)) == "Grind ink into A: Leaves A dark, at 3/3 ink."
+  expect told(tray, :pour(1)) == "Grind ink into B: Tips B to Black, at 2/3 ink."
+  expect told(tray, :pour(2)) == "Grind ink into C: Makes C even, at 2/4 ink."
+  expect told(tray, :pour(3)) == "Grind ink into D: Seals D for Black, at 3/5 ink."
+  expect told(tray, :pour(4)) == "Grind ink into E: Seals E for Clear, at 2/5 ink."
+}
+
+test "a mix, and the thirds that it leaves" {
+  tray = line([(1, 2), (2, 2), (4, 0)], turn: :clear).after(:open(0))
+  expect told(tray, :open(1)) == "Open B–C: Tips A and B to Black, at 7/11 ink."
+  expect contents(tray.after(:open(1)), 1)
+    == "B holds 7/3 ink and 4/3 water. Its pool of A, B and C has room for 4 more."
+}
+
+test "a pool that's sealed at the reference" {
+  tray = line([(3, 1), (1, 3), (0, 5)], turn: :clear).after(:open(0)).after(:pour(0))
+  expect told(tray, :pour(1)) == "Add water to B: Seals A and B for neither side, at 5/10 ink."
+  expect contents(tray.after(:pour(1)), 0) == "A is sealed for neither side, at 5/10 ink."
+  expect verdict(tray.after(:pour(1))) == "Clear wins, 1 to 0"
+}
