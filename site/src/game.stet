@@ -20,9 +20,9 @@ fn Game.first_tray(self) -> Tray { deal(@shape, @seed) }
 pub fn Game.turns(self) -> List<Turn> {
   var turns = List<Turn>(), tray = @first_tray()
   for move in @moves {
-    if not tray.allows(move) { break }
-    turns.push(Turn { tray, move })
-    tray = tray.after(move)
+    turn = Turn { tray, move }
+    if not tray.play(move) { break }
+    turns.push(turn)
   }
 
   turns

@@ -26,10 +26,11 @@ pub fn Turn.swayed(self) -> List<Int> {
 
 // How many dishes would come to favor the side that's to move, if it opened this channel.
 pub fn tipped_by(tray: Tray, channel: Int) -> Int {
-  next = tray.after(:open(channel))
-  tray.dishes().count(dish => {
-    tray.pool(dish).leader() != tray.turn and next.pool(dish).leader() == tray.turn
-  })
+  if not tray.allows(:open(channel)) { return 0 }
+  ends = tray.channels[channel]
+  (one, other) = (tray.pool(ends.from), tray.pool(ends.to))
+  if one.mixed(other).leader() != tray.turn { return 0 }
+  [one, other].sum(pool => if pool.leader() == tray.turn { 0 } else { pool.dishes })
 }
 
 // The channels that tip the most dishes, if any tip two or more.
@@ -44,6 +45,12 @@ pub fn best_mixes(tray: Tray) -> List<Int> {
 
   var best = List<Int>(), most = 2
   for channel in 0..tray.channels.size {
+    invariant most >= 2 and (most == 2 or not best.is_empty())
+    invariant every other in 0..channel { tipped_by(tray, other) <= most }
+    invariant every other: Int {
+      best.has(other) == (0 <= other < channel and tipped_by(tray, other) == most)
+    }
+
     tipped = tipped_by(tray, channel)
     if tipped > most { (best, most) = ([], tipped) }
     if tipped == most { best.push(channel) }

@@ -1,3 +1,4 @@
+import ./deal { deal }
 import ./tray { line }
 
 test "the best mix is the one that tips the most dishes, and not the first that tips several" {
@@ -15,3 +16,13 @@ test "a mix that only evens dishes out, or tips them to the other side, isn't of
 }
 
 test "one dish isn't several" { expect best_mixes(line([(4, 0), (1, 2)])).is_empty() }
+
+test "a mix tips as many dishes as it's said to" (seed: u8, channels: List<u8>) {
+  var tray = deal(:star, seed)
+  for pick in channels {
+    channel = Int(pick) % tray.channels.size
+    next = tray.after(:open(channel))
+    expect tipped_by(tray, channel) == max(0, next.leaning(tray.turn) - tray.leaning(tray.turn))
+    tray = next
+  }
+}
