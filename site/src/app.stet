@@ -1,5 +1,6 @@
 // Black Water, Clear Water: a territory game for two, played with ink and water.
 import ./board { Board }
+import ./panel { Panel }
 
 view Page() {
   <main class="light">
@@ -7,5 +8,6 @@ view Page() {
       <h1>"Black Water, " <span>"Clear Water"</span></h1>
     </header>
     <Board/>
+    <Panel/>
   </main>
 }

@@ -1,4 +1,5 @@
-import test_tabs { css, open_tab, wait }
+import test_tabs { css, open_tab, role, wait }
+import ./helpers { headline, history, open_game, scores, two_players }
 
 with test_tabs
 
@@ -8,4 +9,60 @@ test "the tray is painted, and fits a phone" {
   wait(100ms)
   expect tab.color_at(css("canvas"), 170.0, 170.0).a == 255
   expect not tab.overflows_horizontally(css("html"))
+}
+
+test "two people take turns, and the score, the totals and the moves follow" {
+  tab = open_game(two_players())
+  expect headline(tab) == "Black to move" and scores(tab) == ["0", "6 leaning", "0", "7 leaning"]
+  expect tab.texts(css(".totals")) == ["On the tray: 20 ink, 21 water"]
+
+  tab.click("Open F–J")
+  expect headline(tab) == "Clear to move" and scores(tab) == ["0", "7 leaning", "0", "6 leaning"]
+  expect tab.texts(css(".totals")) == ["On the tray: 20 ink, 21 water"]
+  expect not tab.is_visible(role(:button, "Open F–J"))
+
+  for move in ["Add water to D", "Grind ink into B", "Add water to A"] { tab.click(move) }
+  expect scores(tab) == ["2", "5 leaning", "1", "5 leaning"]
+  expect tab.texts(css(".totals")) == ["On the tray: 21 ink, 23 water"]
+  expect history(tab) == [
+    "Add water to A. Seals A for Clear, at 0/5 ink.",
+    "Grind ink into B. Seals B for Black, at 5/5 ink.",
+    "Add water to D. Seals D for Black, at 3/5 ink.",
+    "Open F–J. Tips F to Black, at 4/6 ink.",
+  ]
+}
+
+test "a sealed dish takes nothing more, and loses its gates" {
+  tab = open_game(two_players())
+  expect tab.is_visible(role(:button, "Open B–C"))
+  tab.click("Grind ink into B")
+  tab.press("enter")
+  expect tab.attribute("Add water to B", "aria-disabled") == "true"
+  expect history(tab).size == 1 and not tab.is_visible(role(:button, "Open B–C"))
+}
+
+test "dishes that are sealed at the reference gray count for neither side" {
+  tab = open_game(two_players())
+  for move in [
+    "Open G–H", "Add water to G", "Grind ink into H", "Add water to H", "Grind ink into G",
+  ] {
+    tab.click(move)
+  }
+
+  expect scores(tab) == ["0", "5 leaning", "0", "6 leaning"] and tab.is_visible("2 for neither")
+}
+
+test "a double click is one move" {
+  tab = open_game(two_players())
+  tab.double_click("Grind ink into C")
+  expect history(tab).size == 1
+}
+
+test "a game outlasts a reload, and two tabs share it" {
+  first = open_game(two_players())
+  first.click("Grind ink into B")
+  first.reload()
+  second = open_tab("/")
+  second.click("Add water to A")
+  expect history(first).size == 2 and history(first) == history(second)
 }

@@ -5,6 +5,7 @@ import ./paint/brush { Pen }
 import ./paint/scene { Scene }
 import ./paint/wood
 import ./session
+import ./targets { Targets }
 
 // A sharper canvas than this would cost more to paint than anyone could see.
 const most_pixels = 1800
@@ -18,6 +19,7 @@ pub view Board() {
       aria-label="A wooden tray of linked dishes"
       on.mount={await animate(element)}
     ></canvas>
+    <Targets/>
   </div>
 }
 

@@ -1,4 +1,5 @@
 // A game is how it began and the moves since. Its trays are always worked out again by the rules.
+import json { Json }
 import ./deal { Shape, deal }
 import ./layout { Layout }
 import ./pool { Side }
@@ -10,7 +11,8 @@ import ./turn { Turn }
 pub data Rival { side: Side, skill: Skill }
 
 // With no rival, two people take turns at one screen.
-pub data Game { shape: Shape, seed: Int, rival: Rival?, moves: List<Move> = [] }
+pub data Game { shape: Shape, seed: u32, rival: Rival?, moves: List<Move> = [] }
+Game is Json
 
 pub fn Game.layout(self) -> Layout { @shape.layout() }
 

@@ -1,5 +1,5 @@
 // Where the dishes stand on a round tray, and which of them are linked.
-import ./tray { Channel }
+import ./tray { Channel, Move }
 
 // The picture is a square of this many units, whatever its size on the screen.
 pub const picture_size = 1000.0
@@ -67,6 +67,14 @@ fn link_neighbors(spots: [Point]) -> List<Channel> {
 pub fn Layout.gate(self, channel: Int) -> Point {
   Channel { from, to } = @channels[channel]
   @centers[from].toward(@centers[to], 0.5)
+}
+
+// Where to press to make a move.
+pub fn Layout.place(self, move: Move) -> Point {
+  match move {
+    :pour(dish) => @centers[dish]
+    :open(channel) => @gate(channel)
+  }
 }
 
 test "in a flower, each petal is linked to the middle and to the two beside it" {

@@ -1,0 +1,28 @@
+import json
+import test_tabs { BrowserTab, css, open_blank_tab }
+import ./game { Game }
+import ./tray { Move }
+
+// Most page tests play on this tray. Each dish has its ink, and then its water.
+//
+//                 A 0,4
+//     B 4,0   C 0,2   D 3,1   E 0,3
+//         F 1,2   G 1,2   H 2,1
+//     I 1,2   J 3,0   K 2,0   L 1,3
+//                 M 2,1
+pub fn two_players(moves: List<Move> = []) -> Game {
+  Game { shape: :star, seed: 1, rival: none, moves }
+}
+
+pub fn open_game(game: Game) -> BrowserTab {
+  tab = open_blank_tab()
+  tab.store(:local, "game", json.encode(game))
+  tab.set_frame_rate(5)
+  tab.visit("/")
+  tab
+}
+
+pub fn headline(tab: BrowserTab) -> Text { tab.texts(css(".prompt h2")).join("") }
+pub fn prompt(tab: BrowserTab) -> List<Text> { tab.texts(css(".prompt p")) }
+pub fn history(tab: BrowserTab) -> List<Text> { tab.texts(css(".history li")) }
+pub fn scores(tab: BrowserTab) -> List<Text> { tab.texts(css(".score strong, .score small")) }

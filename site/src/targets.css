@@ -1,0 +1,15 @@
+button {
+  position: absolute;
+  aspect-ratio: 1;
+  min-height: 0;
+  min-width: 0;
+  translate: -50% -50%;
+  border-radius: 50%;
+  background: none;
+  cursor: pointer;
+  touch-action: manipulation;
+  -webkit-tap-highlight-color: transparent;
+}
+
+button[aria-disabled="true"] { cursor: default }
+button:focus-visible { outline: 3px dashed white; outline-offset: 6px }
