@@ -2,6 +2,8 @@
 import browser
 import ./layout { picture_size }
 import ./paint/brush { Pen }
+import ./paint/clouds { Clouds }
+import ./paint/motion { Motion }
 import ./paint/scene { Scene }
 import ./paint/wood
 import ./session
@@ -27,21 +29,31 @@ pub view Board() {
 fn animate(canvas: HTMLCanvasElement) {
   pen = canvas.get_context("2d") else return
   backdrop = document.create_element("canvas").get_context("2d") else return
-  var painted_pixels = 0
+  clouds = Clouds()
+  var motion = Motion(session.tray, session.game.moves)
+  var last_frame: F64? = none
   loop {
-    _ = await Window.next_frame()
-    pixels = (F64(canvas.client_width) * window.device_pixel_ratio).to_int_clamped(1, most_pixels)
-    if pixels != painted_pixels {
-      resize(pen, pixels)
-      resize(backdrop, pixels)
-      wood.paint(backdrop)
-      painted_pixels = pixels
+    now = await Window.next_frame()
+    if Window.matches_media("(prefers-reduced-motion: reduce)") {
+      motion = Motion(session.tray, session.game.moves)
+    } else {
+      motion.advance(session.tray, session.game.moves, (now - (last_frame else now)) / 1000.0)
     }
 
+    last_frame = now
+    fit_to_screen(pen, backdrop)
     pen.clear_rect(0, 0, picture_size, picture_size)
     pen.draw_image(backdrop.canvas, 0, 0, picture_size, picture_size)
-    @scene.paint(pen)
+    @scene.paint(pen, motion, clouds)
   }
+}
+
+fn fit_to_screen(pen: Pen, backdrop: Pen) {
+  pixels = (F64(pen.canvas.client_width) * window.device_pixel_ratio).to_int_clamped(1, most_pixels)
+  if pen.canvas.width == pixels and pen.canvas.height == pixels { return }
+  resize(pen, pixels)
+  resize(backdrop, pixels)
+  wood.paint(backdrop)
 }
 
 fn resize(pen: Pen, pixels: Int) {

@@ -27,7 +27,7 @@
 
 /* It has room for its longest text, so that what's below it stays put. */
 .prompt { display: grid; align-content: start; justify-items: start; gap: 0.3rem; min-height: 11rem }
-.prompt p { line-height: 1.35 }
+.prompt p { margin: 0; line-height: 1.35 }
 h2 { font-size: 1.45rem }
 
 .history { display: flex; flex-direction: column; gap: 0.4rem; min-height: 0 }

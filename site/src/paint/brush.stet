@@ -57,13 +57,6 @@ pub fn ring(pen: Pen, center: Point, radius: F64, width: F64, color: Str) {
   stroke(pen, width, color)
 }
 
-pub fn line(pen: Pen, from: Point, to: Point, width: F64, color: Str) {
-  pen.begin_path()
-  pen.move_to(from.x, from.y)
-  pen.line_to(to.x, to.y)
-  stroke(pen, width, color)
-}
-
 pub fn tablet(pen: Pen, center: Point, width: F64, height: F64, corner: F64, color: Str) {
   pen.begin_path()
   pen.round_rect(center.x - width / 2.0, center.y - height / 2.0, width, height, corner)

@@ -4,6 +4,7 @@ import math { tau }
 import ../layout { Point }
 import ../pool { Pool, capacity }
 import ./brush { Pen, origin }
+import ./clouds { Clouds }
 import ./look { Look }
 
 const well_radius = 77.0
@@ -17,19 +18,30 @@ pub fn paint_shadow(pen: Pen) {
   brush.blended_disc(pen, Point { x: 3.0, y: 8.0 }, (86.0, "#160a02aa"), (114.0, "#160a0200"))
 }
 
-pub fn paint(pen: Pen, look: Look, letter: Str) {
+pub fn paint(pen: Pen, pool: Pool, letter: Str, look: Look, clouds: Clouds) {
   brush.blended_disc(pen, origin, (95.0, brush.porcelain), (100.0, "#cfc5b0"))
   brush.blended_disc(pen, origin, (52.0, "#efe9db"), (well_radius, "#d3cab6"))
-  paint_liquid(pen, look)
+  paint_liquid(pen, look, clouds)
   paint_gauge(pen, look)
   brush.write(pen, letter, Point { x: 0.0, y: -87.5 }, 22.0, "#5a4632")
+
+  // The seal comes down as the last clouds settle.
+  pressed = (look.glaze - 0.8) / 0.2
+  if look.glaze < 1.0 { paint_label(pen, pool) }
+  if pressed > 0.0 { paint_seal(pen, pool, min(pressed, 1.0)) }
 }
 
 // The dish is a shallow bowl, so its liquid spreads as it rises.
-fn paint_liquid(pen: Pen, look: Look) {
-  radius = well_radius * (0.7 + 0.3 * (look.ink + look.water) / F64(capacity))
+fn paint_liquid(pen: Pen, look: Look, clouds: Clouds) {
+  radius = well_radius * (0.78 + 0.22 * (look.ink + look.water) / F64(capacity))
   brush.disc(pen, origin, radius, brush.gray(look.shade))
+  clouds.paint(pen, radius, look.shade, look.spin, 1.0 - look.glaze)
   brush.blended_disc(pen, origin, (radius - 9.0, "#10182000"), (radius, "#10182044"))
+
+  // A window is reflected at the upper left.
+  pen.begin_path()
+  pen.arc(0, 0, radius - 7.0, 0.56 * tau, 0.67 * tau)
+  brush.stroke(pen, 3.0, "#ffffff66")
 }
 
 // Ink runs down the left of the rim, and water down the right. In a full dish they meet, and the
@@ -53,7 +65,7 @@ fn paint_band(pen: Pen, from: F64, to: F64, color: Str) {
 }
 
 // Gives the exact shade, and under it the measures by which one side leads.
-pub fn paint_label(pen: Pen, pool: Pool) {
+fn paint_label(pen: Pen, pool: Pool) {
   (ground, lettering) = brush.label_colors(pool.leader())
   shade = pool.shade().written()
   lead = (pool.ink - pool.water).abs()
@@ -69,9 +81,11 @@ pub fn paint_label(pen: Pen, pool: Pool) {
   )
 }
 
-pub fn paint_seal(pen: Pen, pool: Pool) {
+fn paint_seal(pen: Pen, pool: Pool, pressed: F64) {
   (ground, lettering) = brush.label_colors(pool.leader())
   owner = pool.leader()?.title else "Neither"
+  pen.global_alpha = pressed
+  pen.scale(2.0 - pressed, 2.0 - pressed)
   pen.rotate(-0.09)
   brush.tablet(pen, origin, 88.0, 82.0, 9.0, "#c2402a")
   brush.tablet(pen, origin, 76.0, 70.0, 4.0, ground)

@@ -5,37 +5,47 @@ import ../tray { Tray }
 import ../words
 import ./brush { Pen }
 import ./channel
+import ./clouds { Clouds }
 import ./dish
-import ./look { Look }
+import ./motion { Motion }
+import ./splash
 
 pub data Scene { layout: Layout, tray: Tray }
 
-pub fn Scene.paint(self, pen: Pen) {
-  for center in @layout.centers {
-    brush.around(pen, center, @layout.radius, () => dish.paint_shadow(pen))
+pub fn Scene.paint(self, pen: Pen, motion: Motion, clouds: Clouds) {
+  for index in @tray.dishes() { @at_dish(pen, index, () => dish.paint_shadow(pen)) }
+  for index, ends in @tray.channels {
+    @at_gate(pen, index, () => {
+      channel.paint_shut(pen, @tray.allows(:open(index)))
+      channel.paint_open(
+        pen,
+        motion.openings[index],
+        motion.looks[ends.from],
+        motion.looks[ends.to],
+      )
+    })
   }
 
-  for index in 0..@layout.channels.size {
-    brush.around(pen, @layout.gate(index), @layout.radius, () => @paint_channel(pen, index))
+  for index, look in motion.looks {
+    @at_dish(
+      pen,
+      index,
+      () => dish.paint(pen, @tray.pool(index), words.letter(index), look, clouds),
+    )
   }
 
-  for index, center in @layout.centers {
-    brush.around(pen, center, @layout.radius, () => @paint_dish(pen, index))
-  }
+  if motion.splash is some(pour) { @at_dish(pen, pour.dish, () => splash.paint(pen, pour)) }
 }
 
-fn Scene.paint_channel(self, pen: Pen, index: Int) {
+fn Scene.at_dish(self, pen: Pen, index: Int, paint: fn()) {
+  brush.around(pen, @layout.centers[index], @layout.radius, paint)
+}
+
+// The channel lies along the x axis.
+fn Scene.at_gate(self, pen: Pen, index: Int, paint: fn()) {
   ends = @layout.channels[index]
-  pen.rotate(@layout.centers[ends.from].angle_to(@layout.centers[ends.to]))
-  if @tray.are_joined(ends.from, ends.to) {
-    channel.paint_open(pen, Look(@tray.pool(ends.from)).shade)
-  } else {
-    channel.paint_shut(pen, @tray.allows(:open(index)))
-  }
-}
-
-fn Scene.paint_dish(self, pen: Pen, index: Int) {
-  pool = @tray.pool(index)
-  dish.paint(pen, Look(pool), words.letter(index))
-  if pool.is_sealed() { dish.paint_seal(pen, pool) } else { dish.paint_label(pen, pool) }
+  brush.around(pen, @layout.gate(index), @layout.radius, () => {
+    pen.rotate(@layout.centers[ends.from].angle_to(@layout.centers[ends.to]))
+    paint()
+  })
 }

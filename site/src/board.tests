@@ -1,0 +1,61 @@
+import test_tabs { BrowserTab, TestColor, css, wait }
+import ./helpers { open_game, two_players }
+
+with test_tabs
+
+// The color at a point of the dish under this button, where the dish's radius is 100.
+fn color_in(tab: BrowserTab, button: Str, x: F64, y: F64) -> TestColor {
+  (canvas, dish) = (tab.bounding_box(css("canvas")), tab.bounding_box(button))
+  left = dish.x - canvas.x + dish.width * (100.0 + x) / 200.0
+  top = dish.y - canvas.y + dish.height * (100.0 + y) / 200.0
+  tab.color_at(css("canvas"), left, top)
+}
+
+// Reads the rim clockwise, with a letter for each half measure: i for ink, w for water, - for none.
+fn gauge(tab: BrowserTab, button: Str) -> Text {
+  List
+    .filled_by(10, half => {
+      angle = 0.2 + (F64(half) + 0.5) * 0.588
+      color = color_in(tab, button, 88.0 * angle.sin(), -88.0 * angle.cos())
+      if color.b < 60 { "i" } else if color.r < 150 { "w" } else { "-" }
+    })
+    .join("")
+}
+
+fn liquid(tab: BrowserTab, button: Str) -> List<Int> {
+  [(58.0, 0.0), (0.0, 58.0), (-58.0, 0.0)].map(((x, y)) => color_in(tab, button, x, y).r)
+}
+
+test "the rims show what each dish holds, and a mix evens them out" {
+  tab = open_game(two_players())
+  wait(400ms)
+  expect gauge(tab, "Grind ink into B") == "--iiiiiiii"
+  expect gauge(tab, "Grind ink into F") == "wwww----ii"
+  tab.click("Open B–F")
+  wait(3s)
+  expect gauge(tab, "Add water to B") == "ww---iiiii"
+  expect gauge(tab, "Add water to F") == "ww---iiiii"
+}
+
+test "clouds swirl in an open dish, and a sealed one settles to its own gray" {
+  tab = open_game(two_players())
+  tab.click("Grind ink into L")
+  wait(4s)
+  swirling = liquid(tab, "Add water to G")
+  wait(2s)
+  expect liquid(tab, "Add water to G") != swirling
+
+  // This is two fifths of the way from water's red, 232, to ink's, 16.
+  expect liquid(tab, "Add water to L") == [146, 146, 146]
+}
+
+test "with reduced motion, a move shows at once and nothing swirls" {
+  tab = open_game(two_players())
+  tab.set_reduced_motion(true)
+  tab.click("Grind ink into G")
+  wait(400ms)
+  expect gauge(tab, "Add water to G") == "wwww--iiii"
+  still = liquid(tab, "Add water to G")
+  wait(2s)
+  expect liquid(tab, "Add water to G") == still
+}
