@@ -1,5 +1,6 @@
 // The canvas that the tray is painted on.
 import browser
+import ./aim
 import ./layout { picture_size }
 import ./paint/brush { Pen }
 import ./paint/clouds { Clouds }
@@ -12,7 +13,12 @@ import ./targets { Targets }
 // A sharper canvas than this would cost more to paint than anyone could see.
 const most_pixels = 1800
 
-live scene = Scene { layout: session.layout, tray: session.tray }
+live scene = Scene {
+  layout: session.layout,
+  tray: session.tray,
+  best_mixes: session.best_mixes,
+  preview: aim.preview,
+}
 
 pub view Board() {
   <div class="board">

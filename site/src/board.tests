@@ -49,6 +49,21 @@ test "clouds swirl in an open dish, and a sealed one settles to its own gray" {
   expect liquid(tab, "Add water to L") == [146, 146, 146]
 }
 
+test "the dishes that a move would reach are ringed, and the best mix is marked" {
+  tab = open_game(two_players())
+  for move in ["Grind ink into M", "Open F–G"] { tab.click(move) }
+  tab.hover("Open F–J")
+  wait(2s)
+  ringed = ["B", "F", "G", "I", "J"].filter(
+    it => color_in(tab, "Grind ink into {it}", 0.0, -104.0).r > 250
+  )
+  expect ringed == ["F", "G", "J"]
+  red = ["B–F", "F–J", "G–J", "G–K", "G–H"].filter(
+    it => color_in(tab, "Open {it}", 38.0, 0.0).g == 64
+  )
+  expect red == ["B–F", "F–J", "G–J"]
+}
+
 test "with reduced motion, a move shows at once and nothing swirls" {
   tab = open_game(two_players())
   tab.set_reduced_motion(true)

@@ -1,5 +1,4 @@
 .panel { grid-area: panel; display: flex; flex-direction: column; gap: 1rem; min-height: 0 }
-.faded, small { color: var(--faded) }
 
 .scores { display: grid; grid-template-columns: repeat(3, 1fr); gap: 0.5rem; text-align: center }
 .score { display: grid; padding: 0.6rem 0.25rem; border-radius: 0.6rem; transition: box-shadow 0.3s }
@@ -25,11 +24,6 @@
   font-weight: 700;
 }
 
-/* It has room for its longest text, so that what's below it stays put. */
-.prompt { display: grid; align-content: start; justify-items: start; gap: 0.3rem; min-height: 11rem }
-.prompt p { margin: 0; line-height: 1.35 }
-h2 { font-size: 1.45rem }
-
 .history { display: flex; flex-direction: column; gap: 0.4rem; min-height: 0 }
 
 .history header {
@@ -46,5 +40,4 @@ li::marker { color: var(--faded) }
 
 @media (max-width: 56rem) {
   .panel { padding: 0 0.75rem }
-  .prompt { order: -1; min-height: 9rem }
 }

@@ -1,5 +1,6 @@
 // The column beside the tray, with the score, whose turn it is and the moves so far.
 import ./pool { Side }
+import ./prompt { Prompt }
 import ./session
 import ./words
 
@@ -32,28 +33,6 @@ view Reference() {
     <span class="swatch">"1/2"</span>
     <small>"Reference gray"</small>
     if @unowned > 0 { <small class="unowned">"{@unowned} for neither"</small> }
-  </div>
-}
-
-live headline = if session.tray.is_finished() {
-  words.verdict(session.tray)
-} else {
-  "{session.tray.turn.title} to move"
-}
-
-view Prompt() {
-  live pour = if session.tray.turn == :black { "Grind ink into" } else { "Add water to" }
-
-  <div class="prompt">
-    <h2 role="status">{@headline}</h2>
-    if session.tray.is_finished() {
-      <p>"Every dish is sealed."</p>
-    } else {
-      <p>"{@pour} a dish, or open a brass gate to mix two neighbors."</p>
-      <p class="faded">
-        "Five measures seal a dish. It's Black's if it's darker than the reference, and Clear's if it's paler."
-      </p>
-    }
   </div>
 }
 

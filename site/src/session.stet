@@ -2,6 +2,7 @@
 import storage
 import ./game { Game }
 import ./tray { Move }
+import ./turn
 
 live saved = storage.slot("game", Game { shape: :star, seed: 1, rival: none })
 
@@ -9,6 +10,7 @@ pub live game = @saved.value
 pub live tray = @game.tray()
 pub live turns = @game.turns()
 pub live layout = @game.layout()
+pub live best_mixes = turn.best_mixes(@tray)
 
 pub fn can_play(move: Move) -> Bool { @tray.allows(move) }
 

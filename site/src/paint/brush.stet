@@ -11,6 +11,7 @@ pub const origin = Point { x: 0.0, y: 0.0 }
 pub const ink = "#17161a"
 pub const water = "#6fb7d6"
 pub const porcelain = "#f6f1e6"
+pub const vermilion = "#c2402a"
 pub const gold = "#ffd470"
 
 // The gray of a shade, from 0 for pure water to 1 for pure ink.

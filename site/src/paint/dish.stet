@@ -87,7 +87,7 @@ fn paint_seal(pen: Pen, pool: Pool, pressed: F64) {
   pen.global_alpha = pressed
   pen.scale(2.0 - pressed, 2.0 - pressed)
   pen.rotate(-0.09)
-  brush.tablet(pen, origin, 88.0, 82.0, 9.0, "#c2402a")
+  brush.tablet(pen, origin, 88.0, 82.0, 9.0, brush.vermilion)
   brush.tablet(pen, origin, 76.0, 70.0, 4.0, ground)
   brush.write(pen, pool.shade().written(), Point { x: 0.0, y: -12.0 }, 28.0, lettering)
   brush.write(pen, owner, Point { x: 0.0, y: 16.0 }, 20.0, lettering)

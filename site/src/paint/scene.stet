@@ -2,15 +2,17 @@
 import browser
 import ../layout { Layout }
 import ../tray { Tray }
+import ../turn { Turn, tipped_by }
 import ../words
 import ./brush { Pen }
 import ./channel
 import ./clouds { Clouds }
 import ./dish
+import ./marks
 import ./motion { Motion }
 import ./splash
 
-pub data Scene { layout: Layout, tray: Tray }
+pub data Scene { layout: Layout, tray: Tray, best_mixes: List<Int>, preview: Turn? }
 
 pub fn Scene.paint(self, pen: Pen, motion: Motion, clouds: Clouds) {
   for index in @tray.dishes() { @at_dish(pen, index, () => dish.paint_shadow(pen)) }
@@ -34,7 +36,23 @@ pub fn Scene.paint(self, pen: Pen, motion: Motion, clouds: Clouds) {
     )
   }
 
+  @paint_marks(pen)
   if motion.splash is some(pour) { @at_dish(pen, pour.dish, () => splash.paint(pen, pour)) }
+}
+
+fn Scene.paint_marks(self, pen: Pen) {
+  for index in @best_mixes {
+    brush.around(pen, @layout.gate(index), @layout.radius, () => {
+      marks.paint_tipping_gate(pen, tipped_by(@tray, index))
+    })
+  }
+
+  preview = @preview else return
+  for index in preview.reached() {
+    @at_dish(pen, index, () => marks.paint_forecast(pen, preview.pool()))
+  }
+
+  if preview.move is :open(index) { @at_gate(pen, index, () => marks.paint_aimed_gate(pen)) }
 }
 
 fn Scene.at_dish(self, pen: Pen, index: Int, paint: fn()) {

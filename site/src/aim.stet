@@ -1,0 +1,45 @@
+// The move that someone is considering, which the page shows before it's made.
+import ./game { Game }
+import ./session
+import ./tray { Move }
+import ./turn { Turn }
+
+// An aim lapses as soon as the game changes.
+type Aim { game: Game, move: Move, is_tapped: Bool }
+
+var latest: Aim? = none
+live current = if @latest?.game == session.game { @latest } else { none }
+
+pub live move = @current?.move
+pub live is_tapped = @current?.is_tapped else false
+
+// This is none unless the move can be made.
+pub live preview: Turn? = match @move {
+  some(move) if session.can_play(move) => Turn { tray: session.tray, move }
+  else => none
+}
+
+pub fn point_at(target: Move) {
+  if @move != target {
+    @latest = Aim { game: session.game, move: target, is_tapped: false }
+  }
+}
+
+pub fn leave(target: Move) {
+  if @move == target { @latest = none }
+}
+
+// A finger can't hover, so its first tap shows the move, and its second makes it.
+pub fn tap(target: Move) {
+  if @is_tapped and @move == target {
+    play(target)
+  } else {
+    @latest = Aim { game: session.game, move: target, is_tapped: true }
+  }
+}
+
+pub fn play(target: Move) {
+  if not session.can_play(target) { return }
+  @latest = none
+  session.play(target)
+}

@@ -1,0 +1,46 @@
+import test_tabs { css }
+import ./helpers { history, open_game, prompt, two_players }
+
+with test_tabs
+
+test "pointing at a move says what it would do, until the pointer leaves" {
+  tab = open_game(two_players())
+  advice = prompt(tab)
+  tab.hover("Grind ink into G")
+  expect prompt(tab) == [
+    "Grind ink into G. Makes G even, at 2/4 ink.",
+    "G holds 1 ink and 2 water. It has room for 2 more.",
+  ]
+  tab.hover("Open A–D")
+  expect prompt(tab) == ["Open A–D. Tips D to Clear, at 3/8 ink."]
+  tab.hover(css("h1"))
+  expect prompt(tab) == advice and history(tab).is_empty()
+}
+
+test "a finger has to tap the same move twice, for every move" {
+  tab = open_game(two_players())
+  tab.tap("Grind ink into G")
+  tab.tap("Grind ink into C")
+  expect history(tab).is_empty() and tab.is_visible("Tap it again to play.")
+  tab.tap("Grind ink into C")
+  tab.tap("Add water to C")
+  expect history(tab) == ["Grind ink into C. Leaves C pale, at 1/3 ink."]
+}
+
+test "a press that slides off its dish plays nothing" {
+  tab = open_game(two_players())
+  tab.hover("Grind ink into G")
+  tab.pointer_down()
+  tab.point_at("Grind ink into H", 50.0, 50.0)
+  tab.pointer_up()
+  expect history(tab).is_empty()
+}
+
+test "the page finds a mix that tips several dishes, and it does tip them" {
+  tab = open_game(two_players())
+  for move in ["Open F–I", "Open F–G"] { tab.click(move) }
+  tab.hover(css("h1"))
+  expect tab.is_visible("Open B–F to tip 3 dishes at once.")
+  tab.click("Open B–F")
+  expect history(tab)[0] == "Open B–F. Tips F, G and I to Black, at 7/13 ink."
+}

@@ -1,0 +1,10 @@
+/* It has room for its longest text, so that what's below it stays put. */
+.prompt { display: grid; flex: none; place-content: start; gap: 0.3rem; min-height: 11rem }
+
+h2 { margin: 0; font-size: 1.45rem }
+p { margin: 0; line-height: 1.35 }
+.notable { color: #a5321f; font-weight: 600 }
+
+@media (max-width: 56rem) {
+  .prompt { order: -1; min-height: 9.75rem }
+}

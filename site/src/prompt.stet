@@ -1,0 +1,48 @@
+// Says whose turn it is, and what the move that they're considering would do.
+import ./aim
+import ./session
+import ./turn { Turn, tipped_by }
+import ./words
+
+live headline = if session.tray.is_finished() {
+  words.verdict(session.tray)
+} else {
+  "{session.tray.turn.title} to move"
+}
+
+pub view Prompt() {
+  <div class="prompt">
+    <h2 role="status">{@headline}</h2>
+    if session.tray.is_finished() {
+      <p>"Every dish is sealed."</p>
+    } else if aim.preview is not none or aim.move is some(:pour(_)) {
+      <Forecast/>
+    } else {
+      <Advice/>
+    }
+  </div>
+}
+
+view Forecast() {
+  if aim.preview is some(turn) {
+    <p><strong>"{words.move_name(turn)}. "</strong>{words.outcome(turn)}</p>
+    if aim.is_tapped { <p class="notable">"Tap it again to play."</p> }
+  }
+  if aim.move is some(:pour(dish)) { <p class="faded">{words.contents(session.tray, dish)}</p> }
+}
+
+view Advice() {
+  live tray = session.tray
+  live pour = if @tray.turn == :black { "Grind ink into" } else { "Add water to" }
+
+  <p>"{@pour} a dish, or open a brass gate to mix two neighbors."</p>
+  if session.best_mixes.first() is some(channel) {
+    mix = words.move_name(Turn { tray: @tray, move: :open(channel) })
+    <p class="notable">"{mix} to tip {tipped_by(@tray, channel)} dishes at once."</p>
+  } else {
+    <p class="faded">
+      "Five measures seal a dish. It's Black's if it's darker than the reference, "
+      "and Clear's if it's paler. The side with more dishes wins."
+    </p>
+  }
+}
