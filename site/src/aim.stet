@@ -10,7 +10,12 @@ type Aim { game: Game, move: Move, is_tapped: Bool }
 var latest: Aim? = none
 live current = if @latest?.game == session.game { @latest } else { none }
 
-pub live move = @current?.move
+var hint: Aim? = none
+live hinted = if @hint?.game == session.game { @hint?.move } else { none }
+
+// A hint shows whenever nothing else is pointed at.
+pub live move = if @current is some(current) { some(current.move) } else { @hinted }
+pub live is_hint = @hinted is not none and @move == @hinted
 pub live is_tapped = @current?.is_tapped else false
 
 // This is none unless the move can be made.
@@ -42,4 +47,14 @@ pub fn play(target: Move) {
   if not session.can_play(target) { return }
   @latest = none
   session.play(target)
+}
+
+pub action ask_for_hint() {
+  restart if running
+
+  if not session.is_persons_turn { return }
+  game = session.game
+  best = await session.think(game, :master) else return
+  @hint = Aim { game, move: best, is_tapped: false }
+  @latest = none
 }

@@ -17,6 +17,7 @@ live scene = Scene {
   layout: session.layout,
   tray: session.tray,
   best_mixes: session.best_mixes,
+  last_move: session.turns.last()?.move,
   preview: aim.preview,
 }
 

@@ -1,4 +1,5 @@
 // The column beside the tray, with the score, whose turn it is and the moves so far.
+import ./controls { Controls }
 import ./pool { Side }
 import ./prompt { Prompt }
 import ./session
@@ -12,6 +13,7 @@ pub view Panel() {
       <Score side={:clear}/>
     </div>
     <Prompt/>
+    <Controls/>
     <History/>
   </aside>
 }

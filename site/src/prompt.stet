@@ -6,8 +6,12 @@ import ./words
 
 live headline = if session.tray.is_finished() {
   words.verdict(session.tray)
-} else {
+} else if session.is_rivals_turn {
+  "{session.tray.turn.title} is thinking…"
+} else if session.game.rival is none {
   "{session.tray.turn.title} to move"
+} else {
+  "Your move, as {session.tray.turn.title}"
 }
 
 pub view Prompt() {
@@ -17,6 +21,8 @@ pub view Prompt() {
       <p>"Every dish is sealed."</p>
     } else if aim.preview is not none or aim.move is some(:pour(_)) {
       <Forecast/>
+    } else if session.is_rivals_turn {
+      <p class="faded">"It's weighing every pour and every mix."</p>
     } else {
       <Advice/>
     }
@@ -25,7 +31,11 @@ pub view Prompt() {
 
 view Forecast() {
   if aim.preview is some(turn) {
-    <p><strong>"{words.move_name(turn)}. "</strong>{words.outcome(turn)}</p>
+    <p>
+      if aim.is_hint { <span class="notable">"Hint: "</span> }
+      <strong>"{words.move_name(turn)}. "</strong>
+      {words.outcome(turn)}
+    </p>
     if aim.is_tapped { <p class="notable">"Tap it again to play."</p> }
   }
   if aim.move is some(:pour(dish)) { <p class="faded">{words.contents(session.tray, dish)}</p> }

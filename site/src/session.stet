@@ -1,21 +1,55 @@
 // The game that's on the table. The browser keeps it, and every tab shows the same one.
 import storage
-import ./game { Game }
+import worker
+import ./game { Game, Rival }
+import ./search { Skill }
 import ./tray { Move }
 import ./turn
 
-live saved = storage.slot("game", Game { shape: :star, seed: 1, rival: none })
+// A first visit starts here.
+const first_game = Game { shape: :star, seed: 1, rival: Rival { side: :clear, skill: :novice } }
+
+// The rival lets the last move settle before it answers.
+const pause = 1200ms
+
+live saved = storage.slot("game", first_game)
 
 pub live game = @saved.value
 pub live tray = @game.tray()
 pub live turns = @game.turns()
 pub live layout = @game.layout()
-pub live best_mixes = turn.best_mixes(@tray)
+pub live best_mixes = if @is_rivals_turn { List<Int>() } else { turn.best_mixes(@tray) }
+pub live is_rivals_turn = not @tray.is_finished() and @game.is_rival(@tray.turn)
+pub live is_persons_turn = not @tray.is_finished() and not @is_rivals_turn
 
-pub fn can_play(move: Move) -> Bool { @tray.allows(move) }
+pub fn can_play(move: Move) -> Bool { @is_persons_turn and @tray.allows(move) }
 
-// A move is dropped if another tab has changed the game that it was meant for.
 pub fn play(move: Move) {
-  (seen, side) = (@game, @tray.turn)
-  @saved.change(it => if it == seen { it.play(side, move) })
+  if can_play(move) { play_in(@game, move) }
+}
+
+// The move is dropped if the game that it was meant for has changed, as it may in another tab.
+fn play_in(take seen: Game, move: Move) {
+  @saved.change(it => if it == seen { it.play(seen.tray().turn, move) })
+}
+
+pub fn take_back() { @saved.change(it => it.take_back()) }
+
+task answer {
+  run while @is_rivals_turn
+  restart on @game
+
+  seen = @game
+  rival = seen.rival else return
+  ready_at = Clock.monotonic() + pause
+  move = await think(seen, rival.skill) else return
+  await sleep(max(0s, ready_at - Clock.monotonic()))
+  play_in(seen, move)
+}
+
+// The search runs in a worker, so that the clouds keep moving, unless no worker can be loaded.
+pub fn think(seen: Game, skill: Skill) -> Move? {
+  (position, seed) = (seen.tray(), Int(seen.seed) + seen.moves.size)
+  found = await worker.run(() => search.choose(position, skill, seed))
+  found else search.choose(position, skill, seed)
 }

@@ -2,6 +2,7 @@
 import browser
 import ../layout { Point }
 import ../pool { Pool }
+import ../tray { Move }
 import ./brush { Pen, origin }
 
 // Rings a dish that a move would reach, and tags it with the shade that it would have.
@@ -22,4 +23,9 @@ pub fn paint_tipping_gate(pen: Pen, dishes: Int) {
   brush.blended_disc(pen, origin, (18.0, "{brush.gold}ee"), (52.0, "{brush.gold}00"))
   brush.disc(pen, origin, 23.0, brush.vermilion)
   brush.write(pen, "{dishes}", origin, 32.0, "white")
+}
+
+pub fn paint_last_move(pen: Pen, move: Move) {
+  radius = if move is :pour(_) { 103.0 } else { 12.0 }
+  brush.ring(pen, origin, radius, 6.0, "#ee6a4c")
 }

@@ -1,7 +1,7 @@
 // Paints the dishes and channels of a tray.
 import browser
 import ../layout { Layout }
-import ../tray { Tray }
+import ../tray { Move, Tray }
 import ../turn { Turn, tipped_by }
 import ../words
 import ./brush { Pen }
@@ -12,7 +12,13 @@ import ./marks
 import ./motion { Motion }
 import ./splash
 
-pub data Scene { layout: Layout, tray: Tray, best_mixes: List<Int>, preview: Turn? }
+pub data Scene {
+  layout: Layout,
+  tray: Tray,
+  best_mixes: List<Int>,
+  last_move: Move?,
+  preview: Turn?,
+}
 
 pub fn Scene.paint(self, pen: Pen, motion: Motion, clouds: Clouds) {
   for index in @tray.dishes() { @at_dish(pen, index, () => dish.paint_shadow(pen)) }
@@ -41,6 +47,10 @@ pub fn Scene.paint(self, pen: Pen, motion: Motion, clouds: Clouds) {
 }
 
 fn Scene.paint_marks(self, pen: Pen) {
+  if @last_move is some(move) {
+    brush.around(pen, @layout.place(move), @layout.radius, () => marks.paint_last_move(pen, move))
+  }
+
   for index in @best_mixes {
     brush.around(pen, @layout.gate(index), @layout.radius, () => {
       marks.paint_tipping_gate(pen, tipped_by(@tray, index))

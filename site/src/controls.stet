@@ -1,0 +1,37 @@
+// The buttons under the score, and their keys.
+import icons { Icon }
+import widgets/shortcuts { Command }
+import ./aim
+import ./session
+
+type Action = hint | take_back
+
+const commands: List<Command<Action>> = [
+  Command { id: Action.hint, label: "Hint", keys: "h" },
+  Command { id: Action.take_back, label: "Take back", keys: "u" },
+]
+
+var listener = shortcuts.Listener()
+
+pub fn press_key(event: KeyEvent) {
+  match @listener.press(event, commands) {
+    some(:hint) => aim.ask_for_hint()
+    some(:take_back) => session.take_back()
+    none => return
+  }
+}
+
+pub view Controls() {
+  <div class="controls">
+    <button
+      disabled={not session.is_persons_turn}
+      aria-busy={aim.ask_for_hint.running}
+      on.click={aim.ask_for_hint()}
+    >
+      <Icon name={icons.lightbulb}/>"Hint"
+    </button>
+    <button disabled={not session.game.can_take_back()} on.click={session.take_back()}>
+      <Icon name={icons.undo_2}/>"Take back"
+    </button>
+  </div>
+}

@@ -1,0 +1,56 @@
+import test_tabs { open_tab, wait }
+import ./game { Rival }
+import ./helpers { headline, history, open_game, prompt, two_players }
+import ./pool { Side }
+
+with test_tabs
+
+fn against(side: Side) -> Game {
+  Game { ..two_players(), rival: Rival { side, skill: :student } }
+}
+
+test "the rival answers once, and nobody can move for it meanwhile" {
+  tab = open_game(against(:clear))
+  tab.click("Grind ink into C")
+  tab.press("enter")
+  expect headline(tab) == "Clear is thinking…"
+    and history(tab).size == 1
+    and tab.is_disabled("Hint")
+  wait(4s)
+  expect headline(tab) == "Your move, as Black" and history(tab).size == 2
+}
+
+test "the rival opens as Black, even after a reload" {
+  tab = open_game(against(:black))
+  tab.reload()
+  wait(2s)
+  expect headline(tab) == "Your move, as Clear" and history(tab).size == 1
+  expect tab.is_disabled("Take back")
+}
+
+test "taking back undoes the reply too, or calls it off" {
+  tab = open_game(against(:clear))
+  tab.click("Grind ink into C")
+  wait(each(500ms, 2s))
+  tab.click("Take back")
+  wait(2s)
+  expect history(tab).is_empty() and headline(tab) == "Your move, as Black"
+}
+
+test "when two tabs think at once, only one reply is made" {
+  first = open_game(against(:clear))
+  second = open_tab("/")
+  second.set_frame_rate(5)
+  first.click("Grind ink into C")
+  wait(3s)
+  expect history(first).size == 2 and history(second) == history(first)
+}
+
+test "a hint shows a move without making it, and lapses when the game moves on" {
+  tab = open_game(two_players([:pour(1), :pour(0)]))
+  tab.press("h")
+  wait(1s)
+  expect prompt(tab)[0].starts_with("Hint: ") and history(tab).size == 2
+  tab.press("u")
+  expect not prompt(tab)[0].starts_with("Hint: ") and history(tab).size == 1
+}
