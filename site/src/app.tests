@@ -1,5 +1,7 @@
 import test_tabs { css, open_tab, role, wait }
-import ./helpers { headline, history, open_game, scores, two_players }
+import ./game { Game, Rival }
+import ./tray { Move }
+import ./helpers { headline, history, open_game, prompt, scores, two_players }
 
 with test_tabs
 
@@ -65,4 +67,25 @@ test "a game outlasts a reload, and two tabs share it" {
   second = open_tab("/")
   second.click("Add water to A")
   expect history(first).size == 2 and history(first) == history(second)
+}
+
+// These pours fill every dish but M, in order. Black gets B, D, H, J and K, and M is left dark.
+fn nearly_finished() -> Game {
+  dishes = [0, 1, 2, 2, 2, 3, 4, 4, 5, 5, 6, 6, 7, 7, 8, 8, 9, 9, 10, 10, 10, 11, 12]
+  two_players(dishes.map(dish => Move.pour(dish)))
+}
+
+test "the last seal ends the game, and another can be dealt" {
+  tab = open_game(Game { ..nearly_finished(), rival: Rival { side: :black, skill: :novice } })
+  tab.click("Add water to M")
+  expect headline(tab) == "Clear wins, 7 to 6" and prompt(tab) == ["You have beaten the Novice."]
+  expect scores(tab) == ["6", "0 leaning", "7", "0 leaning"] and tab.is_disabled("Hint")
+  tab.click("Play again")
+  expect scores(tab) == ["0", "6 leaning", "0", "7 leaning"]
+}
+
+test "the rival's win is called its own" {
+  tab = open_game(Game { ..nearly_finished(), rival: Rival { side: :clear, skill: :master } })
+  wait(2s)
+  expect prompt(tab)[0].starts_with("The Master takes this tray.")
 }

@@ -2,6 +2,7 @@
 import icons { Icon }
 import widgets/shortcuts { Command }
 import ./aim
+import ./new_game { NewGame }
 import ./session
 
 type Action = hint | take_back
@@ -22,6 +23,8 @@ pub fn press_key(event: KeyEvent) {
 }
 
 pub view Controls() {
+  var is_setting_up = false
+
   <div class="controls">
     <button
       disabled={not session.is_persons_turn}
@@ -33,5 +36,7 @@ pub view Controls() {
     <button disabled={not session.game.can_take_back()} on.click={session.take_back()}>
       <Icon name={icons.undo_2}/>"Take back"
     </button>
+    <button on.click={@is_setting_up = true}>"New game"</button>
   </div>
+  if @is_setting_up { <NewGame on.close={@is_setting_up = false}/> }
 }

@@ -22,10 +22,15 @@ view Score(side: Side) {
   live tray = session.tray
 
   <div class="score {side.name}" class.to-move={@tray.turn == side and not @tray.is_finished()}>
-    <span>{side.title}</span>
+    <span>{player_name(side)}</span>
     <strong>"{@tray.score(side)}"</strong>
     <small>"{@tray.leaning(side)} leaning"</small>
   </div>
+}
+
+fn player_name(side: Side) -> Text {
+  rival = session.game.rival else return side.title
+  "{side.title} · {if rival.side == side { rival.skill.title } else { "you" }}"
 }
 
 view Reference() {

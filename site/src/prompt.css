@@ -3,6 +3,7 @@
 
 h2 { margin: 0; font-size: 1.45rem }
 p { margin: 0; line-height: 1.35 }
+button { justify-self: start; margin-top: 0.5rem }
 .notable { color: #a5321f; font-weight: 600 }
 
 @media (max-width: 56rem) {

@@ -18,7 +18,7 @@ pub view Prompt() {
   <div class="prompt">
     <h2 role="status">{@headline}</h2>
     if session.tray.is_finished() {
-      <p>"Every dish is sealed."</p>
+      <Ending/>
     } else if aim.preview is not none or aim.move is some(:pour(_)) {
       <Forecast/>
     } else if session.is_rivals_turn {
@@ -55,4 +55,21 @@ view Advice() {
       "and Clear's if it's paler. The side with more dishes wins."
     </p>
   }
+}
+
+view Ending() {
+  live game = session.game
+
+  match (@game.rival, session.tray.winner()) {
+    (some(rival), some(winner)) if winner == rival.side => {
+      <p>
+        "The {rival.skill.title} takes this tray. You can take moves back to see where it turned."
+      </p>
+    }
+    (some(rival), some(_)) => <p>"You have beaten the {rival.skill.title}."</p>
+    else => <p>"Every dish is sealed."</p>
+  }
+  <button class="primary" on.click={session.deal_afresh(@game.shape, @game.rival)}>
+    "Play again"
+  </button>
 }

@@ -1,6 +1,7 @@
 // The game that's on the table. The browser keeps it, and every tab shows the same one.
 import storage
 import worker
+import ./deal { Shape }
 import ./game { Game, Rival }
 import ./search { Skill }
 import ./tray { Move }
@@ -34,6 +35,10 @@ fn play_in(take seen: Game, move: Move) {
 }
 
 pub fn take_back() { @saved.change(it => it.take_back()) }
+
+pub fn deal_afresh(shape: Shape, rival: Rival?) {
+  @saved.set(Game { shape, seed: u32(Random.below(1 << 32)), rival })
+}
 
 task answer {
   run while @is_rivals_turn

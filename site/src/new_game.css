@@ -1,0 +1,21 @@
+fieldset { display: flex; flex-direction: row; gap: 0.4rem; padding: 0; border: 0 }
+fieldset:disabled { opacity: 0.45 }
+
+/* Each choice is a tile, with its radio button stretched unseen over it. */
+label {
+  position: relative;
+  display: flex;
+  flex: 1;
+  flex-direction: column;
+  align-items: center;
+  gap: 0;
+  padding: 0.5rem 0.1rem;
+  border: 1px solid var(--rule);
+  border-radius: 0.5rem;
+  text-align: center;
+}
+
+input { position: absolute; inset: 0; width: 100%; height: 100%; margin: 0; opacity: 0 }
+label:has(:checked) { background: var(--ink); color: var(--porcelain) }
+label:has(:focus-visible) { outline: 2px solid var(--ring); outline-offset: 2px }
+small { color: inherit; pointer-events: none }

@@ -1,0 +1,97 @@
+// The dialog that sets up a game. Nothing changes until its form is sent.
+import widgets/dialog
+import ./deal { Shape }
+import ./game { Rival }
+import ./pool { Side }
+import ./search { Skill }
+import ./session
+
+pub view NewGame(on.close) {
+  var shape = session.game.shape
+  var skill: Skill? = session.game.rival?.skill
+  var side = session.game.rival?.side.other() else Side.black
+
+  fn begin() {
+    session.deal_afresh(@shape, @skill.map(it => Rival { side: @side.other(), skill: it }))
+    on.close()
+  }
+
+  <dialog.Dialog aria-label="Set up a game" on.close={on.close()}>
+    <form on.submit={begin()}>
+      <h2>"A new tray"</h2>
+      <fieldset>
+        <legend>"Tray"</legend>
+        for it in Shape.all {
+          <Choice
+            group="tray"
+            title={it.title}
+            note="{it.dishes} dishes"
+            is_chosen={@shape == it}
+            on.choose={@shape = it}
+          />
+        }
+      </fieldset>
+      <fieldset>
+        <legend>"Opponent"</legend>
+        for it in Skill.all {
+          <Choice
+            group="rival"
+            title={it.title}
+            note={manner(it)}
+            is_chosen={@skill == it}
+            on.choose={@skill = it}
+          />
+        }
+        <Choice
+          group="rival"
+          title="A friend"
+          note="one screen"
+          is_chosen={@skill is none}
+          on.choose={@skill = none}
+        />
+      </fieldset>
+      <fieldset disabled={@skill is none}>
+        <legend>"You play"</legend>
+        for it in Side.all {
+          <Choice
+            group="side"
+            title={it.title}
+            note={part(it)}
+            is_chosen={@side == it}
+            on.choose={@side = it}
+          />
+        }
+      </fieldset>
+      <footer>
+        <button type="button" on.click={on.close()}>"Cancel"</button>
+        <button class="primary">"Begin"</button>
+      </footer>
+    </form>
+  </dialog.Dialog>
+}
+
+view Choice(group: Literal, title: Str, note: Str, is_chosen: Bool, on.choose) {
+  <label>
+    <input
+      type="radio"
+      name={group}
+      aria-label={title}
+      aria-description={note}
+      checked={is_chosen}
+      on.change={on.choose()}
+    />
+    <strong>{title}</strong>
+    <small>{note}</small>
+  </label>
+}
+
+table manner(skill: Skill) -> Str {
+  :novice  => "greedy"
+  :student => "wary"
+  :master  => "farsighted"
+}
+
+table part(side: Side) -> Str {
+  :black => "ink, and moves first"
+  :clear => "water"
+}
