@@ -4,7 +4,9 @@ import widgets/shortcuts { Command }
 import ./aim
 import ./new_game { NewGame }
 import ./session
+import ./studies { Studies }
 
+type Popup = new_game | studies
 type Action = hint | take_back
 
 const commands: List<Command<Action>> = [
@@ -12,6 +14,7 @@ const commands: List<Command<Action>> = [
   Command { id: Action.take_back, label: "Take back", keys: "u" },
 ]
 
+var popup: Popup? = none
 var listener = shortcuts.Listener()
 
 pub fn press_key(event: KeyEvent) {
@@ -23,8 +26,6 @@ pub fn press_key(event: KeyEvent) {
 }
 
 pub view Controls() {
-  var is_setting_up = false
-
   <div class="controls">
     <button
       disabled={not session.is_persons_turn}
@@ -36,7 +37,9 @@ pub view Controls() {
     <button disabled={not session.game.can_take_back()} on.click={session.take_back()}>
       <Icon name={icons.undo_2}/>"Take back"
     </button>
-    <button on.click={@is_setting_up = true}>"New game"</button>
+    <button on.click={@popup = Popup.new_game}>"New game"</button>
+    <button on.click={@popup = Popup.studies}>"Studies"</button>
   </div>
-  if @is_setting_up { <NewGame on.close={@is_setting_up = false}/> }
+  if @popup is some(:new_game) { <NewGame on.close={@popup = none}/> }
+  if @popup is some(:studies) { <Studies on.close={@popup = none}/> }
 }

@@ -4,19 +4,36 @@ import ./deal { Shape, deal }
 import ./layout { Layout }
 import ./pool { Side }
 import ./search { Skill }
+import ./study { Study }
 import ./tray { Move, Tray }
 import ./turn { Turn }
+
+pub type Opening = dealt(shape: Shape, seed: u32) | study(Study)
 
 // The page plays this side.
 pub data Rival { side: Side, skill: Skill }
 
 // With no rival, two people take turns at one screen.
-pub data Game { shape: Shape, seed: u32, rival: Rival?, moves: List<Move> = [] }
+pub data Game { opening: Opening, rival: Rival?, moves: List<Move> = [] }
 Game is Json
 
-pub fn Game.layout(self) -> Layout { @shape.layout() }
+pub fn Game.study(self) -> Study? {
+  if @opening is :study(study) { study } else { none }
+}
 
-fn Game.first_tray(self) -> Tray { deal(@shape, @seed) }
+pub fn Game.layout(self) -> Layout {
+  match @opening {
+    :dealt(shape, _) => shape.layout()
+    :study(study) => study.layout()
+  }
+}
+
+fn Game.first_tray(self) -> Tray {
+  match @opening {
+    :dealt(shape, seed) => deal(shape, seed)
+    :study(study) => study.tray()
+  }
+}
 
 // A move that the rules refuse, as one in a damaged save might be, ends the list.
 pub fn Game.turns(self) -> List<Turn> {

@@ -1,5 +1,5 @@
 fn against(side: Side?) -> Game {
-  Game { shape: :star, seed: 1, rival: side.map(it => Rival { side: it, skill: :novice }) }
+  Game { opening: :dealt(:star, 1), rival: side.map(it => Rival { side: it, skill: :novice }) }
 }
 
 test "nobody moves twice in a row" {

@@ -11,7 +11,7 @@ import ./tray { Move }
 //     I 1,2   J 3,0   K 2,0   L 1,3
 //                 M 2,1
 pub fn two_players(moves: List<Move> = []) -> Game {
-  Game { shape: :star, seed: 1, rival: none, moves }
+  Game { opening: :dealt(:star, 1), rival: none, moves }
 }
 
 pub fn open_game(game: Game) -> BrowserTab {

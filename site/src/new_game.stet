@@ -7,7 +7,7 @@ import ./search { Skill }
 import ./session
 
 pub view NewGame(on.close) {
-  var shape = session.game.shape
+  var shape = if session.game.opening is :dealt(current, _) { current } else { Shape.star }
   var skill: Skill? = session.game.rival?.skill
   var side = session.game.rival?.side.other() else Side.black
 

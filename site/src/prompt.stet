@@ -1,6 +1,8 @@
 // Says whose turn it is, and what the move that they're considering would do.
 import ./aim
+import ./deal { Shape }
 import ./session
+import ./study { Study }
 import ./turn { Turn, tipped_by }
 import ./words
 
@@ -18,7 +20,10 @@ pub view Prompt() {
   <div class="prompt">
     <h2 role="status">{@headline}</h2>
     if session.tray.is_finished() {
-      <Ending/>
+      match session.game.opening {
+        :dealt(shape, _) => <GameEnding shape={shape}/>
+        :study(study) => <StudyEnding study={study}/>
+      }
     } else if aim.preview is not none or aim.move is some(:pour(_)) {
       <Forecast/>
     } else if session.is_rivals_turn {
@@ -49,6 +54,8 @@ view Advice() {
   if session.best_mixes.first() is some(channel) {
     mix = words.move_name(Turn { tray: @tray, move: :open(channel) })
     <p class="notable">"{mix} to tip {tipped_by(@tray, channel)} dishes at once."</p>
+  } else if session.game.study() is some(study) {
+    <p class="faded"><strong>"Study {Int(study) + 1}, {study.title}. "</strong>{study.clue}</p>
   } else {
     <p class="faded">
       "Five measures seal a dish. It's Black's if it's darker than the reference, "
@@ -57,7 +64,7 @@ view Advice() {
   }
 }
 
-view Ending() {
+view GameEnding(shape: Shape) {
   live game = session.game
 
   match (@game.rival, session.tray.winner()) {
@@ -69,7 +76,17 @@ view Ending() {
     (some(rival), some(_)) => <p>"You have beaten the {rival.skill.title}."</p>
     else => <p>"Every dish is sealed."</p>
   }
-  <button class="primary" on.click={session.deal_afresh(@game.shape, @game.rival)}>
-    "Play again"
-  </button>
+  <button class="primary" on.click={session.deal_afresh(shape, @game.rival)}>"Play again"</button>
+}
+
+view StudyEnding(study: Study) {
+  if session.tray.winner() != study.side {
+    <p>"There is a way to win. {study.clue}"</p>
+    <button class="primary" on.click={session.begin_study(study)}>"Try again"</button>
+  } else if study.next() is some(next) {
+    <p>"You have solved “{study.title}”."</p>
+    <button class="primary" on.click={session.begin_study(next)}>"Next study"</button>
+  } else {
+    <p>"You have solved the last study. The Master is waiting, under New game."</p>
+  }
 }

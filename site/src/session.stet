@@ -4,11 +4,12 @@ import worker
 import ./deal { Shape }
 import ./game { Game, Rival }
 import ./search { Skill }
+import ./study { Study }
 import ./tray { Move }
 import ./turn
 
 // A first visit starts here.
-const first_game = Game { shape: :star, seed: 1, rival: Rival { side: :clear, skill: :novice } }
+const first_game = Game { opening: :dealt(:star, 1), rival: Rival { side: :clear, skill: :novice } }
 
 // The rival lets the last move settle before it answers.
 const pause = 1200ms
@@ -37,7 +38,12 @@ fn play_in(take seen: Game, move: Move) {
 pub fn take_back() { @saved.change(it => it.take_back()) }
 
 pub fn deal_afresh(shape: Shape, rival: Rival?) {
-  @saved.set(Game { shape, seed: u32(Random.below(1 << 32)), rival })
+  @saved.set(Game { opening: :dealt(shape, u32(Random.below(1 << 32))), rival })
+}
+
+pub fn begin_study(study: Study) {
+  rival = Rival { side: study.side.other(), skill: :master }
+  @saved.set(Game { opening: :study(study), rival })
 }
 
 task answer {
@@ -54,7 +60,7 @@ task answer {
 
 // The search runs in a worker, so that the clouds keep moving, unless no worker can be loaded.
 pub fn think(seen: Game, skill: Skill) -> Move? {
-  (position, seed) = (seen.tray(), Int(seen.seed) + seen.moves.size)
+  (position, seed) = (seen.tray(), seen.moves.size)
   found = await worker.run(() => search.choose(position, skill, seed))
   found else search.choose(position, skill, seed)
 }

@@ -1,0 +1,29 @@
+import test_tabs { css, wait }
+import ./helpers { headline, history, open_game, prompt, two_players }
+
+with test_tabs
+
+test "a study is marked as solved only once it's won, and stays marked" {
+  set_time_limit(120s)
+  tab = open_game(two_players())
+  for control in ["Studies", "The last measure", "Grind ink into A"] { tab.click(control) }
+  wait(1500ms)
+  tab.click("Grind ink into B")
+  wait(1500ms)
+  expect headline(tab) == "Clear wins, 2 to 1" and tab.stored(:local, "studies") is none
+
+  tab.click("Try again")
+  for _ in 0..2 {
+    tab.press("h")
+    wait(200ms)
+    tab.click(tab.texts(css(".prompt strong"))[0].cut('.').0)
+    wait(1500ms)
+  }
+
+  expect headline(tab) == "Black wins, 2 to 1"
+  tab.click("Next study")
+  expect history(tab).is_empty() and prompt(tab)[1].starts_with("Study 2, Ink to spare.")
+  tab.reload()
+  tab.click("Studies")
+  expect tab.texts(css(".choices small"))[..3] == ["Solved", "Black to win", "Clear to win"]
+}
