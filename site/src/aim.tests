@@ -44,3 +44,11 @@ test "the page finds a mix that tips several dishes, and it does tip them" {
   tab.click("Open B–F")
   expect history(tab)[0] == "Open B–F. Tips F, G and I to Black, at 7/13 ink."
 }
+
+test "the arrow keys walk over dishes and gates, and Enter plays" {
+  tab = open_game(two_players())
+  tab.focus("Grind ink into F")
+  for key in ["right", "right", "right", "enter"] { tab.press(key) }
+  expect history(tab) == ["Open G–H. Makes G and H even, at 3/6 ink."]
+  expect tab.is_focused("Add water to G")
+}

@@ -77,6 +77,20 @@ pub fn Layout.place(self, move: Move) -> Point {
   }
 }
 
+// The nearest of these moves that lies roughly in the direction of `heading`, a unit vector.
+pub fn Layout.step(self, from: Move, heading: Point, moves: [Move]) -> Move? {
+  start = @place(from)
+  var nearest: Move? = none, least_cost = 3.0 * picture_size
+  for move in moves {
+    (dx, dy) = (@place(move).x - start.x, @place(move).y - start.y)
+    ahead = dx * heading.x + dy * heading.y
+    cost = ahead + 2.0 * (dx * heading.y - dy * heading.x).abs()
+    if ahead > 1.0 and cost < least_cost { (nearest, least_cost) = (some(move), cost) }
+  }
+
+  nearest
+}
+
 test "in a flower, each petal is linked to the middle and to the two beside it" {
   links = Layout([2, 3, 2]).channels.map(it => "{it.from}{it.to}").join(" ")
   expect links == "01 02 03 13 14 23 25 34 35 36 46 56"
@@ -88,4 +102,20 @@ test "the dishes fit on the tray, and don't touch" {
     expect middle.distance_to(center) + layout.radius < 447.0
     expect layout.centers[..dish].all(it => it.distance_to(center) > 2.0 * layout.radius)
   }
+}
+
+test "the arrow keys can reach every dish and gate" {
+  layout = each(Layout([2, 1, 2]), Layout([1, 4, 3, 4, 1]), Layout([3, 4, 5, 4, 3]))
+  moves = List.filled_by(layout.centers.size, it => Move.pour(it))
+    + List.filled_by(layout.channels.size, it => Move.open(it))
+  var reached = Set<Move>(), waiting: List<Move> = [:pour(0)]
+  while waiting.pop() is some(move) {
+    if reached.has(move) { continue }
+    reached.add(move)
+    for (x, y) in [(1.0, 0.0), (-1.0, 0.0), (0.0, 1.0), (0.0, -1.0)] {
+      if layout.step(move, Point { x, y }, moves) is some(next) { waiting.push(next) }
+    }
+  }
+
+  expect reached.size == moves.size
 }

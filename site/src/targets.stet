@@ -1,21 +1,22 @@
 // An unseen button lies over each dish and gate, for the pointer, the keyboard and screen readers.
 import ./aim
-import ./layout { picture_size }
+import ./layout { Point, picture_size }
 import ./session
 import ./tray { Move }
 import ./turn { Turn }
 import ./words
 
+live pours = session.tray.dishes().map(dish => Move.pour(dish))
+live mixes = List.filled_by(session.tray.channels.size, channel => Move.open(channel))
+
+// A sealed dish keeps its button, so that it can still be asked what it holds.
+live targets = @pours + @mixes.filter(move => session.tray.allows(move))
+
 pub view Targets() {
-  for dish in session.tray.dishes() {
-    <Target move={:pour(dish)} aria-description={words.contents(session.tray, dish)}/>
-  }
-  for channel in 0..session.tray.channels.size {
-    if session.tray.allows(:open(channel)) { <Target move={:open(channel)}/> }
-  }
+  for move in @targets key id_of(move) { <Target move={move}/> }
 }
 
-view Target(move: Move, ...button) {
+view Target(move: Move) {
   var is_touched = false
   live center = session.layout.place(move)
   live width = session.layout.radius * (if move is :pour(_) { 2.0 } else { 0.84 })
@@ -23,12 +24,20 @@ view Target(move: Move, ...button) {
   // A key makes a click with a count of 0. The second half of a double click is ignored, since it
   // would make the other player's move.
   fn press(click_count: Int) {
-    if @is_touched and click_count > 0 { aim.tap(move) } else if click_count <= 1 { aim.play(move) }
+    if click_count == 0 {
+      play_by_key(move)
+    } else if @is_touched {
+      aim.tap(move)
+    } else if click_count == 1 {
+      aim.play(move)
+    }
   }
 
   <button
+    id={id_of(move)}
     class="plain"
     aria-label={words.move_name(Turn { tray: session.tray, move })}
+    aria-description={if move is :pour(dish) { words.contents(session.tray, dish) } else { "" }}
     aria-disabled={not session.can_play(move)}
     style.left="{percent(@center.x)}%"
     style.top="{percent(@center.y)}%"
@@ -39,8 +48,37 @@ view Target(move: Move, ...button) {
     on.blur={aim.leave(move)}
     on.pointerdown={@is_touched = event.touch}
     on.click={press(event.click_count)}
-    ...
+    on.keydown={step_from(move, event)}
   ></button>
 }
 
 fn percent(units: F64) -> F64 { 100.0 * units / picture_size }
+
+fn id_of(move: Move) -> HtmlName {
+  match move {
+    :pour(dish) => "dish-{dish}"
+    :open(channel) => "gate-{channel}"
+  }
+}
+
+// An open gate has no button, so the keyboard goes on from a dish beside it.
+fn play_by_key(move: Move) {
+  if not session.can_play(move) { return }
+  aim.play(move)
+  if move is :open(channel) {
+    Window.focus(id_of(:pour(session.tray.channels[channel].from)))
+  }
+}
+
+fn step_from(move: Move, event: KeyEvent) {
+  (x, y) = match event.key {
+    "ArrowLeft" => (-1.0, 0.0)
+    "ArrowRight" => (1.0, 0.0)
+    "ArrowUp" => (0.0, -1.0)
+    "ArrowDown" => (0.0, 1.0)
+    else => return
+  }
+
+  event.prevent_default()
+  if session.layout.step(move, Point { x, y }, @targets) is some(next) { Window.focus(id_of(next)) }
+}
