@@ -32,7 +32,7 @@ main {
 main > header { grid-area: title; padding-top: 1rem }
 main > .board { grid-area: board; align-self: center }
 
-dialog { background: var(--porcelain) }
+dialog { width: 38rem; background: var(--porcelain) }
 .faded, small { color: var(--faded) }
 
 h1 { font-size: 1.9rem; font-weight: 600; letter-spacing: -0.01em }

@@ -89,3 +89,12 @@ test "the rival's win is called its own" {
   wait(2s)
   expect prompt(tab)[0].starts_with("The Master takes this tray.")
 }
+
+test "the rules open by their button or their key" {
+  tab = open_game(two_players())
+  tab.click("How to play")
+  tab.click("Back to the tray")
+  expect not tab.is_visible("Reading a dish")
+  tab.press("?")
+  expect tab.is_visible("Reading a dish")
+}

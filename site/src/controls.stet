@@ -2,16 +2,18 @@
 import icons { Icon }
 import widgets/shortcuts { Command }
 import ./aim
+import ./help { Help }
 import ./new_game { NewGame }
 import ./session
 import ./studies { Studies }
 
-type Popup = new_game | studies
-type Action = hint | take_back
+type Popup = new_game | studies | help
+type Action = hint | take_back | help
 
 const commands: List<Command<Action>> = [
   Command { id: Action.hint, label: "Hint", keys: "h" },
   Command { id: Action.take_back, label: "Take back", keys: "u" },
+  Command { id: Action.help, label: "The rules", keys: "?" },
 ]
 
 var popup: Popup? = none
@@ -21,6 +23,7 @@ pub fn press_key(event: KeyEvent) {
   match @listener.press(event, commands) {
     some(:hint) => aim.ask_for_hint()
     some(:take_back) => session.take_back()
+    some(:help) => @popup = Popup.help
     none => return
   }
 }
@@ -39,7 +42,11 @@ pub view Controls() {
     </button>
     <button on.click={@popup = Popup.new_game}>"New game"</button>
     <button on.click={@popup = Popup.studies}>"Studies"</button>
+    <button on.click={@popup = Popup.help}>"How to play"</button>
   </div>
+  if @popup is some(:help) {
+    <Help on.close={@popup = none}><shortcuts.Sheet commands={commands}/></Help>
+  }
   if @popup is some(:new_game) { <NewGame on.close={@popup = none}/> }
   if @popup is some(:studies) { <Studies on.close={@popup = none}/> }
 }

@@ -1,0 +1,48 @@
+// The rules, as a player needs them.
+import widgets/dialog
+
+// The children list the keyboard's shortcuts.
+pub view Help(children: view(), on.close) {
+  <dialog.Dialog aria-label="The rules" on.close={on.close()}>
+    <h2 tabindex="-1" autofocus>"Mix it to your shade"</h2>
+    <p>"On your turn, do one of two things."</p>
+    <ul>
+      <li>
+        <strong>"Pour. "</strong>
+        "Black grinds a measure of ink into a dish. Clear adds a measure of water."
+      </li>
+      <li>
+        <strong>"Open a channel. "</strong>
+        "Press a brass gate, and the two sides mix evenly. The channel stays open, so its dishes "
+        "are now one pool. They share every pour, and fill together."
+      </li>
+    </ul>
+    <p>
+      "A dish is " <strong>"sealed"</strong> " for good when it holds five measures. "
+      "It's Black's if more than half is ink, Clear's if less is, and nobody's at exactly half. "
+      "When all are sealed, the side with more dishes wins."
+    </p>
+    <h3>"Reading a dish"</h3>
+    <ul>
+      <li><strong>"5/7"</strong>" means that 5 of the 7 measures in its pool are ink."</li>
+      <li>
+        <strong>"+3"</strong>
+        " is the lead, in measures. Mix a dark +3 with a pale +1, and both become a dark +2."
+      </li>
+      <li>
+        <strong>"The rim"</strong>
+        " shows how full it is, with ink on the left and water on the right."
+      </li>
+      <li>
+        <strong>"A red number"</strong>
+        " marks the mix that tips the most dishes your way, if one tips several."
+      </li>
+    </ul>
+    <div class="wide-only">
+      <h3>"Keys"</h3>
+      <p>"Tab to the tray, move with the arrows, and play with Enter."</p>
+      children()
+    </div>
+    <footer><button class="primary" on.click={on.close()}>"Back to the tray"</button></footer>
+  </dialog.Dialog>
+}
