@@ -37,6 +37,14 @@ test "the rims show what each dish holds, and a mix evens them out" {
   expect gauge(tab, "Add water to F") == "ww---iiiii"
 }
 
+test "a label has the color of the side that leads, and a seal that of its owner" {
+  tab = open_game(two_players([:pour(6), :pour(3), :pour(11), :pour(2)]))
+  wait(400ms)
+  grounds = ["H", "G", "F", "D", "L"].map(it => color_in(tab, "Grind ink into {it}", -26.0, 4.0).r)
+  expect grounds == [23, 185, 217, 23, 217]
+  expect color_in(tab, "Grind ink into D", -41.0, 4.0) == TestColor { r: 194, g: 64, b: 42, a: 255 }
+}
+
 test "clouds swirl in an open dish, and a sealed one settles to its own gray" {
   tab = open_game(two_players())
   tab.click("Grind ink into L")

@@ -19,3 +19,7 @@ input { position: absolute; inset: 0; width: 100%; height: 100%; margin: 0; opac
 label:has(:checked) { background: var(--ink); color: var(--porcelain) }
 label:has(:focus-visible) { outline: 2px solid var(--ring); outline-offset: 2px }
 small { color: inherit; pointer-events: none }
+
+@media (max-width: 30rem) {
+  .opponents { display: grid; grid-template-columns: 1fr 1fr }
+}

@@ -31,7 +31,7 @@ pub view NewGame(on.close) {
           />
         }
       </fieldset>
-      <fieldset>
+      <fieldset class="opponents">
         <legend>"Opponent"</legend>
         for it in Skill.all {
           <Choice

@@ -1,6 +1,6 @@
 .panel { grid-area: panel; display: flex; flex-direction: column; gap: 1rem; min-height: 0 }
 
-.scores { display: grid; grid-template-columns: repeat(3, 1fr); gap: 0.5rem; text-align: center }
+.scores { display: grid; grid-template-columns: 1fr 4.5rem 1fr; gap: 0.5rem; text-align: center }
 .score { display: grid; padding: 0.6rem 0.25rem; border-radius: 0.6rem; transition: box-shadow 0.3s }
 .score strong { font-size: 2.6rem; line-height: 1.05 }
 .score small { color: inherit; opacity: 0.85 }
@@ -8,7 +8,7 @@
 .score.clear { background: var(--pale-water); color: var(--deep-water); border: 1px solid var(--water) }
 .score.to-move { box-shadow: 0 0 0 3px var(--paper), 0 0 0 5px #c2402a }
 
-.reference { display: grid; gap: 0.15rem; place-content: center; justify-items: center }
+.reference { display: grid; gap: 0.15rem; place-content: center; justify-items: center; line-height: 1.05 }
 
 .swatch {
   display: grid;

@@ -18,14 +18,16 @@ pub fn paint_shadow(pen: Pen) {
   brush.blended_disc(pen, Point { x: 3.0, y: 8.0 }, (86.0, "#160a02aa"), (114.0, "#160a0200"))
 }
 
-pub fn paint(pen: Pen, pool: Pool, letter: Str, look: Look, clouds: Clouds) {
+pub fn paint(pen: Pen, letter: Str, look: Look, clouds: Clouds) {
   brush.blended_disc(pen, origin, (95.0, brush.porcelain), (100.0, "#cfc5b0"))
   brush.blended_disc(pen, origin, (52.0, "#efe9db"), (well_radius, "#d3cab6"))
   paint_liquid(pen, look, clouds)
   paint_gauge(pen, look)
   brush.write(pen, letter, Point { x: 0.0, y: -87.5 }, 22.0, "#5a4632")
+}
 
-  // The seal comes down as the last clouds settle.
+// The label gives way to a seal as the last clouds settle.
+pub fn paint_figures(pen: Pen, pool: Pool, look: Look) {
   pressed = (look.glaze - 0.8) / 0.2
   if look.glaze < 1.0 { paint_label(pen, pool) }
   if pressed > 0.0 { paint_seal(pen, pool, min(pressed, 1.0)) }

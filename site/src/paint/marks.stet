@@ -5,12 +5,13 @@ import ../pool { Pool }
 import ../tray { Move }
 import ./brush { Pen, origin }
 
-// Rings a dish that a move would reach, and tags it with the shade that it would have.
+pub fn paint_reached_dish(pen: Pen) { brush.ring(pen, origin, 104.0, 6.0, brush.gold) }
+
+// Tags a dish with the shade that a move would give it.
 pub fn paint_forecast(pen: Pen, pool: Pool) {
   (ground, lettering) = brush.label_colors(pool.leader())
   text = "{if pool.is_sealed() { "seals" } else { "→" }} {pool.shade().written()}"
   tag = Point { x: 0.0, y: 56.0 }
-  brush.ring(pen, origin, 104.0, 6.0, brush.gold)
   brush.tablet(pen, tag, 18.0 + 12.0 * F64(text.size), 36.0, 18.0, ground)
   brush.stroke(pen, 3.0, brush.gold)
   brush.write(pen, text, tag, 26.0, lettering)
@@ -26,6 +27,6 @@ pub fn paint_tipping_gate(pen: Pen, dishes: Int) {
 }
 
 pub fn paint_last_move(pen: Pen, move: Move) {
-  radius = if move is :pour(_) { 103.0 } else { 12.0 }
-  brush.ring(pen, origin, radius, 6.0, "#ee6a4c")
+  radius = if move is :pour(_) { 102.0 } else { 12.0 }
+  brush.ring(pen, origin, radius, 4.0, "#e8603f")
 }

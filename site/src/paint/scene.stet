@@ -1,6 +1,6 @@
 // Paints the dishes and channels of a tray.
 import browser
-import ../layout { Layout }
+import ../layout { Layout, picture_size }
 import ../tray { Move, Tray }
 import ../turn { Turn, tipped_by }
 import ../words
@@ -11,6 +11,9 @@ import ./dish
 import ./marks
 import ./motion { Motion }
 import ./splash
+
+// A dish with this radius on the screen has room for its label at the usual size.
+const legible_pixels = 52.0
 
 pub data Scene {
   layout: Layout,
@@ -35,11 +38,8 @@ pub fn Scene.paint(self, pen: Pen, motion: Motion, clouds: Clouds) {
   }
 
   for index, look in motion.looks {
-    @at_dish(
-      pen,
-      index,
-      () => dish.paint(pen, @tray.pool(index), words.letter(index), look, clouds),
-    )
+    @at_dish(pen, index, () => dish.paint(pen, words.letter(index), look, clouds))
+    @at_label(pen, index, () => dish.paint_figures(pen, @tray.pool(index), look))
   }
 
   @paint_marks(pen)
@@ -59,7 +59,8 @@ fn Scene.paint_marks(self, pen: Pen) {
 
   preview = @preview else return
   for index in preview.reached() {
-    @at_dish(pen, index, () => marks.paint_forecast(pen, preview.pool()))
+    @at_dish(pen, index, () => marks.paint_reached_dish(pen))
+    @at_label(pen, index, () => marks.paint_forecast(pen, preview.pool()))
   }
 
   if preview.move is :open(index) { @at_gate(pen, index, () => marks.paint_aimed_gate(pen)) }
@@ -67,6 +68,13 @@ fn Scene.paint_marks(self, pen: Pen) {
 
 fn Scene.at_dish(self, pen: Pen, index: Int, paint: fn()) {
   brush.around(pen, @layout.centers[index], @layout.radius, paint)
+}
+
+// On a small screen, a label takes up more of its dish, so that it can still be read.
+fn Scene.at_label(self, pen: Pen, index: Int, paint: fn()) {
+  legible_radius = legible_pixels * picture_size / F64(max(1, pen.canvas.client_width))
+  radius = legible_radius.clamp(@layout.radius, 1.5 * @layout.radius)
+  brush.around(pen, @layout.centers[index], radius, paint)
 }
 
 // The channel lies along the x axis.
