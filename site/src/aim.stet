@@ -4,11 +4,12 @@ import ./session
 import ./tray { Move }
 import ./turn { Turn }
 
-// An aim lapses as soon as the game changes.
+// A tap or a hint lapses as soon as anyone moves. A resting pointer keeps its aim until the tray is
+// replaced.
 type Aim { game: Game, move: Move, is_tapped: Bool }
 
 var latest: Aim? = none
-live current = if @latest?.game == session.game { @latest } else { none }
+live current = if @latest?.game.opening == session.game.opening { @latest } else { none }
 
 var hint: Aim? = none
 live hinted = if @hint?.game == session.game { @hint?.move } else { none }
@@ -16,7 +17,9 @@ live hinted = if @hint?.game == session.game { @hint?.move } else { none }
 // A hint shows whenever nothing else is pointed at.
 pub live move = if @current is some(current) { some(current.move) } else { @hinted }
 pub live is_hint = @hinted is not none and @move == @hinted
-pub live is_tapped = @current?.is_tapped else false
+
+pub live is_tapped =
+  @current is some(current) and current.is_tapped and current.game == session.game
 
 // This is none unless the move can be made.
 pub live preview: Turn? = match @move {

@@ -20,6 +20,24 @@ test "the rival answers once, and nobody can move for it meanwhile" {
   expect headline(tab) == "Your move, as Black" and history(tab).size == 2
 }
 
+test "a dish that's pointed at while the rival thinks is previewed once it has moved" {
+  tab = open_game(against(:black))
+  tab.hover("Grind ink into E")
+  expect history(tab).is_empty()
+  wait(2s)
+  expect prompt(tab)[0].starts_with("Add water to E.")
+}
+
+test "a tap while the rival thinks doesn't count as the first of two" {
+  tab = open_game(against(:black))
+  tab.finger_down("Grind ink into E", 50.0, 50.0)
+  tab.finger_up()
+  expect history(tab).is_empty()
+  wait(2s)
+  tab.tap("Add water to E")
+  expect history(tab).size == 1
+}
+
 test "the rival opens as Black, even after a reload" {
   tab = open_game(against(:black))
   tab.reload()
