@@ -98,3 +98,22 @@ test "the rules open by their button or their key" {
   tab.press("?")
   expect tab.is_visible("Reading a dish")
 }
+
+test "a save that can't be read gives way to the first game" {
+  tab = open_game(two_players([:pour(1)]))
+  tab.store(:local, "game", "[1, 2")
+  tab.reload()
+  expect headline(tab) == "Your move, as Black" and history(tab).is_empty()
+}
+
+test "a game goes on when the browser can't save it" {
+  tab = open_game(two_players())
+  tab.set_storage_full(true)
+  for move in ["Grind ink into B", "Add water to A"] { tab.click(move) }
+  expect history(tab).size == 2
+}
+
+test "random presses don't break the page" {
+  set_time_limit(120s)
+  open_game(two_players()).run_random_steps(60)
+}

@@ -41,6 +41,8 @@ pub fn Pool.water_each(self) -> Fraction { Fraction { top: @water, bottom: @dish
 
 // The part of the liquid that's ink. A dry dish is neither darker nor paler than the reference.
 pub fn Pool.shade(self) -> Fraction {
+  claim result.top * (@ink + @water) == @ink * result.bottom
+
   if @ink + @water == 0 { return reference_gray }
   Fraction { top: @ink, bottom: @ink + @water }
 }

@@ -127,6 +127,9 @@ pub fn Tray.play(edit self, move: Move) -> Bool {
     if result { @pool(dish) == pool_after(old self, move, dish) }
   }
 
+  // Every move uses up some room or a pool, so every game ends.
+  claim if result { 0 <= moves_left(self) < moves_left(old self) }
+
   if not @allows(move) { return false }
   match move {
     :pour(dish) => @pools[@pool_of[dish]] = @pool(dish).poured(@turn)
@@ -136,6 +139,8 @@ pub fn Tray.play(edit self, move: Move) -> Bool {
   @turn = @turn.other()
   true
 }
+
+spec fn moves_left(tray: Tray) -> Int { tray.pools.sum(it => it.room() + min(it.dishes, 1)) }
 
 spec fn pool_after(tray: Tray, move: Move, dish: Int) -> Pool {
   require tray.allows(move), 0 <= dish < tray.dish_count()
