@@ -5,8 +5,9 @@ import ./turn { Turn }
 
 pub fn letter(dish: Int) -> Text { "{Char(u8(dish) + 'A')}" }
 
-// Gives "A", "A and B" or "A, B and C".
+// Gives "A", "A and B" or "A, B and C". A longer list than the eye can take in is just counted.
 pub fn letters(dishes: [Int]) -> Text {
+  if dishes.size > 4 { return "{dishes.size} dishes" }
   var names = dishes.map(letter)
   last = names.pop() else return ""
   if names.is_empty() { last } else { "{names.join(", ")} and {last}" }

@@ -27,3 +27,5 @@ test "a pool that's sealed at the reference" {
   expect contents(tray.after(:pour(1)), 0) == "A is sealed for neither side, at 5/10 ink."
   expect verdict(tray.after(:pour(1))) == "Clear wins, 1 to 0"
 }
+
+expect letters([0, 1, 2, 18]) == "A, B, C and S" and letters([0, 1, 2, 3, 4]) == "5 dishes"
