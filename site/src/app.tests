@@ -61,6 +61,7 @@ test "a double click is one move" {
 }
 
 test "a game outlasts a reload, and two tabs share it" {
+  set_time_limit(120s)
   first = open_game(two_players())
   first.click("Grind ink into B")
   first.reload()

@@ -35,6 +35,9 @@ test "the rims show what each dish holds, and a mix evens them out" {
   wait(3s)
   expect gauge(tab, "Add water to B") == "ww---iiiii"
   expect gauge(tab, "Add water to F") == "ww---iiiii"
+
+  // The stream between them has the gray of 5/7 ink.
+  expect color_in(tab, "Add water to B", 54.0, 94.0) == TestColor { r: 78, g: 81, b: 85, a: 255 }
 }
 
 test "a label has the color of the side that leads, and a seal that of its owner" {
@@ -66,6 +69,9 @@ test "the dishes that a move would reach are ringed, and the best mix is marked"
     it => color_in(tab, "Grind ink into {it}", 0.0, -104.0).r > 250
   )
   expect ringed == ["F", "G", "J"]
+
+  // G is pale now, but its tag has Black's color.
+  expect color_in(tab, "Grind ink into G", -15.0, 68.0).r == 23
   red = ["B–F", "F–J", "G–J", "G–K", "G–H"].filter(
     it => color_in(tab, "Open {it}", 38.0, 0.0).g == 64
   )

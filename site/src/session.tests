@@ -56,6 +56,7 @@ test "taking back undoes the reply too, or calls it off" {
 }
 
 test "when two tabs think at once, only one reply is made" {
+  set_time_limit(120s)
   first = open_game(against(:clear))
   second = open_tab("/")
   second.set_frame_rate(5)

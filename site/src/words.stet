@@ -1,5 +1,5 @@
 // What the page says about dishes and moves.
-import ./pool { Side }
+import ./pool { Pool, Side }
 import ./tray { Tray }
 import ./turn { Turn }
 
@@ -48,6 +48,11 @@ pub fn contents(tray: Tray, dish: Int) -> Text {
   water = pool.water_each().in_lowest_terms().written()
   holder = if pool.dishes == 1 { "It" } else { "Its pool of {letters(tray.dishes_with(dish))}" }
   "{name} holds {ink} ink and {water} water. {holder} has room for {pool.room()} more."
+}
+
+// The measures by which one side leads in a pool.
+pub fn lead(pool: Pool) -> Text {
+  if pool.leader() is none { "even" } else { "+{(pool.ink - pool.water).abs()}" }
 }
 
 pub fn verdict(tray: Tray) -> Text {

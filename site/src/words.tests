@@ -29,3 +29,4 @@ test "a pool that's sealed at the reference" {
 }
 
 expect letters([0, 1, 2, 18]) == "A, B, C and S" and letters([0, 1, 2, 3, 4]) == "5 dishes"
+expect lead(Pool { ink: 1, water: 3 }) == "+2" and lead(Pool { ink: 2, water: 2 }) == "even"

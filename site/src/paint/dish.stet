@@ -3,6 +3,7 @@ import browser
 import math { tau }
 import ../layout { Point }
 import ../pool { Pool, capacity }
+import ../words
 import ./brush { Pen, origin }
 import ./clouds { Clouds }
 import ./look { Look }
@@ -70,17 +71,10 @@ fn paint_band(pen: Pen, from: F64, to: F64, color: Str) {
 fn paint_label(pen: Pen, pool: Pool) {
   (ground, lettering) = brush.label_colors(pool.leader())
   shade = pool.shade().written()
-  lead = (pool.ink - pool.water).abs()
   brush.tablet(pen, origin, max(62.0, 14.0 + 14.0 * F64(shade.size)), 62.0, 31.0, ground)
   brush.stroke(pen, 1.2, "{lettering}88")
   brush.write(pen, shade, Point { x: 0.0, y: -8.0 }, 28.0, lettering)
-  brush.write(
-    pen,
-    if lead == 0 { "even" } else { "+{lead}" },
-    Point { x: 0.0, y: 15.0 },
-    21.0,
-    lettering,
-  )
+  brush.write(pen, words.lead(pool), Point { x: 0.0, y: 15.0 }, 21.0, lettering)
 }
 
 fn paint_seal(pen: Pen, pool: Pool, pressed: F64) {
