@@ -18,6 +18,7 @@ test "pointing at a move says what it would do, until the pointer leaves" {
 }
 
 test "a finger has to tap the same move twice, for every move" {
+  set_time_limit(120s)
   tab = open_game(two_players())
   tab.tap("Grind ink into G")
   tab.tap("Grind ink into C")

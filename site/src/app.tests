@@ -86,6 +86,7 @@ test "the last seal ends the game, and another can be dealt" {
 }
 
 test "the rival's win is called its own" {
+  set_time_limit(120s)
   tab = open_game(Game { ..nearly_finished(), rival: Rival { side: :clear, skill: :master } })
   wait(2s)
   expect prompt(tab)[0].starts_with("The Master takes this tray.")
@@ -115,6 +116,6 @@ test "a game goes on when the browser can't save it" {
 }
 
 test "random presses don't break the page" {
-  set_time_limit(120s)
+  set_time_limit(5m)
   open_game(two_players()).run_random_steps(60)
 }

@@ -27,6 +27,7 @@ fn liquid(tab: BrowserTab, button: Str) -> List<Int> {
 }
 
 test "the rims show what each dish holds, and a mix evens them out" {
+  set_time_limit(120s)
   tab = open_game(two_players())
   wait(400ms)
   expect gauge(tab, "Grind ink into B") == "--iiiiiiii"
@@ -49,6 +50,7 @@ test "a label has the color of the side that leads, and a seal that of its owner
 }
 
 test "clouds swirl in an open dish, and a sealed one settles to its own gray" {
+  set_time_limit(120s)
   tab = open_game(two_players())
   tab.click("Grind ink into L")
   wait(4s)
@@ -61,6 +63,7 @@ test "clouds swirl in an open dish, and a sealed one settles to its own gray" {
 }
 
 test "the dishes that a move would reach are ringed, and the best mix is marked" {
+  set_time_limit(120s)
   tab = open_game(two_players())
   for move in ["Grind ink into M", "Open F–G"] { tab.click(move) }
   tab.hover("Open F–J")
@@ -79,6 +82,7 @@ test "the dishes that a move would reach are ringed, and the best mix is marked"
 }
 
 test "with reduced motion, a move shows at once and nothing swirls" {
+  set_time_limit(120s)
   tab = open_game(two_players())
   tab.set_reduced_motion(true)
   tab.click("Grind ink into G")

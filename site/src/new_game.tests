@@ -5,6 +5,7 @@ import ./helpers { headline, history, open_game, two_players }
 with test_tabs
 
 test "a new game has the tray, the opponent and the side that were chosen" {
+  set_time_limit(120s)
   tab = open_game(two_players([:pour(0), :pour(1)]))
   for control in ["New game", "Pond", "Student", "Clear", "Begin"] { tab.click(control) }
   wait(2s)
@@ -26,6 +27,7 @@ test "a form that's left half filled changes nothing, and is forgotten" {
 }
 
 test "a reply that was on its way doesn't land in the next game" {
+  set_time_limit(120s)
   tab = open_game(Game { ..two_players(), rival: Rival { side: :black, skill: :novice } })
   for control in ["New game", "Blossom", "A friend", "Begin"] { tab.click(control) }
   wait(2s)

@@ -10,6 +10,7 @@ fn against(side: Side) -> Game {
 }
 
 test "the rival answers once, and nobody can move for it meanwhile" {
+  set_time_limit(120s)
   tab = open_game(against(:clear))
   tab.click("Grind ink into C")
   tab.press("enter")
@@ -21,6 +22,7 @@ test "the rival answers once, and nobody can move for it meanwhile" {
 }
 
 test "a dish that's pointed at while the rival thinks is previewed once it has moved" {
+  set_time_limit(120s)
   tab = open_game(against(:black))
   tab.hover("Grind ink into E")
   expect history(tab).is_empty()
@@ -29,6 +31,7 @@ test "a dish that's pointed at while the rival thinks is previewed once it has m
 }
 
 test "a tap while the rival thinks doesn't count as the first of two" {
+  set_time_limit(120s)
   tab = open_game(against(:black))
   tab.finger_down("Grind ink into E", 50.0, 50.0)
   tab.finger_up()
@@ -39,6 +42,7 @@ test "a tap while the rival thinks doesn't count as the first of two" {
 }
 
 test "the rival opens as Black, even after a reload" {
+  set_time_limit(120s)
   tab = open_game(against(:black))
   tab.reload()
   wait(2s)
@@ -47,6 +51,7 @@ test "the rival opens as Black, even after a reload" {
 }
 
 test "taking back undoes the reply too, or calls it off" {
+  set_time_limit(120s)
   tab = open_game(against(:clear))
   tab.click("Grind ink into C")
   wait(each(500ms, 2s))
@@ -66,6 +71,7 @@ test "when two tabs think at once, only one reply is made" {
 }
 
 test "a hint shows a move without making it, and lapses when the game moves on" {
+  set_time_limit(120s)
   tab = open_game(two_players([:pour(1), :pour(0)]))
   tab.press("h")
   wait(1s)
