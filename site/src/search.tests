@@ -1,13 +1,11 @@
 import ./deal { deal }
-import ./tray { line }
+import ./tray { allowed_moves, line }
 
 // This tries every dish and every channel, and prunes nothing.
 fn plain_worth(tray: Tray, depth: Int) -> Int {
   if depth == 0 or tray.is_finished() { return judge(tray) }
-  pours = List.filled_by(tray.dish_count(), it => Move.pour(it))
-  mixes = List.filled_by(tray.channels.size, it => Move.open(it))
-  allowed = (pours + mixes).filter(move => tray.allows(move))
-  allowed.map(move => -plain_worth(tray.after(move), depth - 1)).max() else panic("no move")
+  allowed_moves(tray).map(move => -plain_worth(tray.after(move), depth - 1)).max()
+    else panic("no move")
 }
 
 test "pruning and skipping like moves never lose the best one" (seed: u8, picks: [u8; 5]) {

@@ -1,13 +1,15 @@
 // The rules of play. A tray's contents are private, and `play` is the only thing that changes them.
 import ./pool { Pool, Side, max_dishes }
 
+part proofs/tray
+
 // A channel links two dishes, which are numbered from 0.
 pub data Channel { from: Int, to: Int }
 
 pub type Move = pour(dish: Int) | open(channel: Int)
 
-// `pool_of` gives each dish's place in `pools`. When two pools are mixed, the first takes in
-// everything, and the second stays in the list with no dishes.
+// `pool_of` gives each dish's place in `pools`. When two pools are mixed, the earlier takes in
+// everything, and the later stays in the list with no dishes.
 pub type Tray {
   pools: List<Pool>,
   pool_of: List<Int>,
@@ -85,20 +87,50 @@ pub fn Tray.allows(self, move: Move) -> Bool {
 // The moves that are allowed, leaving out any that would do the same as an earlier one.
 pub fn Tray.moves(self) -> List<Move> {
   claim every move in result { @allows(move) }
+  claim every move: Move {
+    if @allows(move) {
+      any listed in result { @after(listed) == @after(move) }
+    }
+  }
 
   var moves = List<Move>()
   var seen = List<Int>()
   for dish, place in @pool_of {
+    invariant every move in moves { @allows(move) }
+    invariant seen == moves.map(move => key_of(self, move))
+    invariant every done in 0..dish {
+      if @allows(:pour(done)) { seen.has(key_of(self, :pour(done))) }
+    }
+
     if @pools[place].is_sealed() or seen.has(pair_key(place, place)) { continue }
     seen.push(pair_key(place, place))
     moves.push(:pour(dish))
   }
 
   for index, channel in @channels {
+    invariant every move in moves { @allows(move) }
+    invariant seen == moves.map(move => key_of(self, move))
+    invariant every done in 0..@dish_count() {
+      if @allows(:pour(done)) { seen.has(key_of(self, :pour(done))) }
+    }
+
+    invariant every done in 0..index {
+      if @allows(:open(done)) { seen.has(key_of(self, :open(done))) }
+    }
+
     pair = pair_key(@pool_of[channel.from], @pool_of[channel.to])
     if not @allows(:open(index)) or seen.has(pair) { continue }
     seen.push(pair)
     moves.push(:open(index))
+  }
+
+  prove every move: Move {
+    if @allows(move) {
+      any listed in moves { @after(listed) == @after(move) }
+    }
+  } by {
+    prove seen.has(key_of(self, move))
+    if seen.find(key_of(self, move)) is some(at) { same_key_same_tray(self, moves[at], move) }
   }
 
   moves
@@ -156,9 +188,11 @@ spec fn pool_after(tray: Tray, move: Move, dish: Int) -> Pool {
   }
 }
 
-fn Tray.join(edit self, kept: Int, drained: Int) {
-  require kept != drained
+// Keeping the earlier pool makes every channel between two pools lead to the very same tray.
+fn Tray.join(edit self, one: Int, other: Int) {
+  require one != other
 
+  (kept, drained) = (min(one, other), max(one, other))
   @pools[kept] = @pools[kept].mixed(@pools[drained])
   @pools[drained] = Pool { ink: 0, water: 0, dishes: 0 }
   @pool_of = @pool_of.map(place => if place == drained { kept } else { place })

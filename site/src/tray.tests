@@ -1,7 +1,17 @@
+import random
+import ./deal { Shape, deal }
+
 // Makes a line of dishes from their ink and water. Channel 0 links the first two, and so on.
 pub fn line(contents: [(Int, Int)], turn: Side = :black) -> Tray {
   dishes = contents.map(((ink, water)) => Pool { ink, water })
   Tray(dishes, List.filled_by(dishes.size - 1, i => Channel { from: i, to: i + 1 }), turn)
+}
+
+// Tries every dish and every channel, so that a search by these doesn't rely on `Tray.moves`.
+pub fn allowed_moves(tray: Tray) -> List<Move> {
+  pours = List.filled_by(tray.dish_count(), it => Move.pour(it))
+  mixes = List.filled_by(tray.channels.size, it => Move.open(it))
+  (pours + mixes).filter(move => tray.allows(move))
 }
 
 test "Black pours ink, and then Clear pours water" {
@@ -33,6 +43,19 @@ test "a sealed dish takes no pour, and its channels stay shut" {
 test "a channel opens once, and there's no move outside the tray" {
   tray = line([(0, 1), (1, 0)]).after(:open(0))
   expect not tray.allows(each(Move.open(0), Move.open(1), Move.open(-1), Move.pour(2)))
+}
+
+test "the listed moves reach each tray that can come next, just once" (shape: Shape, seed: u32) {
+  var tray = deal(shape, seed), chance = random.new(seed)
+  while chance.choice(allowed_moves(tray)) is some(next) {
+    listed = tray.moves().map(move => tray.after(move))
+    for move in allowed_moves(tray) {
+      reached = tray.after(move)
+      expect listed.count(it => it == reached) == 1
+    }
+
+    tray = tray.after(next)
+  }
 }
 
 // The model has no pools. It keeps each dish's own liquid, in sixtieths of a measure, which any
