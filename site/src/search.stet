@@ -18,8 +18,14 @@ const sealed_worth = 100
 const victory_worth = 10_000
 const beyond_any_worth = 1_000_000
 
+type Worth = Int where -beyond_any_worth <= it <= beyond_any_worth
+
 // The seed chooses among moves that are equally good. There's no move once the tray is finished.
 pub fn choose(tray: Tray, skill: Skill, seed: Int) -> Move? {
+  // The opponent never thinks forever.
+  claim terminates
+  claim never panics except ["deep recursion"]
+  claim (result is none) == tray.is_finished()
   claim if result is some(move) { tray.allows(move) }
 
   var moves = tray.moves()
@@ -33,17 +39,21 @@ pub fn choose(tray: Tray, skill: Skill, seed: Int) -> Move? {
     invariant moves.all(move => tray.allows(move))
 
     best = search.find_best(tray, moves, depth)
-    if search.trays_left <= 0 { break }
+    if search.trays_left == 0 { break }
     moves.swap(0, best)
   }
 
   moves[0]
 }
 
-type Search { trays_left: Int }
+type Search { trays_left: Size }
+
+fn Search.spend(edit self, trays: Size) { @trays_left = max(0, @trays_left - trays) }
 
 fn Search.find_best(edit self, tray: Tray, moves: [Move], depth: Int) -> Int {
-  var best = 0, best_worth = -beyond_any_worth
+  require depth >= 1
+
+  var best = 0, best_worth: Worth = -beyond_any_worth
   for index, move in moves {
     worth = -@look_ahead(tray.after(move), depth - 1, -beyond_any_worth, -best_worth)
     if worth > best_worth { (best, best_worth) = (index, worth) }
@@ -54,12 +64,14 @@ fn Search.find_best(edit self, tray: Tray, moves: [Move], depth: Int) -> Int {
 
 // What a tray is worth to the side that's to move, kept between `floor` and `ceiling`. This is
 // negamax with alpha-beta pruning. Its answer means nothing if it runs out of trays.
-fn Search.look_ahead(edit self, tray: Tray, depth: Int, floor: Int, ceiling: Int) -> Int {
-  if depth == 0 or @trays_left <= 0 or tray.is_finished() { return judge(tray) }
+fn Search.look_ahead(edit self, tray: Tray, depth: Int, floor: Worth, ceiling: Worth) -> Worth {
+  require depth >= 0
+
+  if depth == 0 or @trays_left == 0 or tray.is_finished() { return judge(tray) }
 
   var best = floor
   for move in @likeliest_first(tray, depth) {
-    @trays_left -= 1
+    @spend(1)
     best = max(best, -@look_ahead(tray.after(move), depth - 1, -ceiling, -best))
     if best >= ceiling { return ceiling }
   }
@@ -71,7 +83,7 @@ fn Search.look_ahead(edit self, tray: Tray, depth: Int, floor: Int, ceiling: Int
 fn Search.likeliest_first(edit self, tray: Tray, depth: Int) -> List<Move> {
   moves = tray.moves()
   if depth == 1 { return moves }
-  @trays_left -= moves.size
+  @spend(moves.size)
   moves.map(move => (judge(tray.after(move)), move)).sorted_by(it => it.0).map(it => it.1)
 }
 

@@ -1,4 +1,4 @@
-import ./deal { deal }
+import ./deal { Shape, deal }
 import ./tray { allowed_moves, line }
 
 // This tries every dish and every channel, and prunes nothing.
@@ -26,6 +26,15 @@ test "it seals the dish that hangs in the balance, and not one that's lost or sa
 }
 
 expect choose(line([(5, 0)]), :master, 0) is none
+
+test "it has a move until the last dish is sealed, on every tray" (shape: Shape, seed: u32) {
+  var tray = deal(shape, seed)
+  while choose(tray, if tray.turn == :black { :novice } else { :student }, seed) is some(move) {
+    expect tray.play(move)
+  }
+
+  expect tray.dishes().all(dish => tray.pool(dish).is_sealed())
+}
 
 fn winner_between(black: Skill, clear: Skill, seed: Int) -> Side {
   var tray = deal(:star, seed)

@@ -86,6 +86,7 @@ pub fn Tray.allows(self, move: Move) -> Bool {
 
 // The moves that are allowed, leaving out any that would do the same as an earlier one.
 pub fn Tray.moves(self) -> List<Move> {
+  claim result.is_empty() == @is_finished()
   claim every move in result { @allows(move) }
   claim every move: Move {
     if @allows(move) {
@@ -133,6 +134,7 @@ pub fn Tray.moves(self) -> List<Move> {
     if seen.find(key_of(self, move)) is some(at) { same_key_same_tray(self, moves[at], move) }
   }
 
+  proof has_a_move_until_finished(self)
   moves
 }
 

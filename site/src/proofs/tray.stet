@@ -15,3 +15,7 @@ proof fn same_key_same_tray(tray: Tray, one: Move, other: Move) {
   require tray.allows(one), tray.allows(other), key_of(tray, one) == key_of(tray, other)
   claim tray.after(one) == tray.after(other)
 }
+
+proof fn has_a_move_until_finished(tray: Tray) {
+  claim tray.is_finished() == every dish in 0..tray.dish_count() { not tray.allows(:pour(dish)) }
+}
