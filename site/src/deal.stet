@@ -1,4 +1,5 @@
-// The trays that a game can start from.
+// The trays that a game can start from. A save holds only the seed, so what a seed deals must never
+// change (see saves.tests).
 import random
 import ./layout { Layout }
 import ./pool { Pool }

@@ -14,9 +14,11 @@ pub fn two_players(moves: List<Move> = []) -> Game {
   Game { opening: :dealt(:star, 1), rival: none, moves }
 }
 
-pub fn open_game(game: Game) -> BrowserTab {
+pub fn open_game(game: Game) -> BrowserTab { open_save(json.encode(game)) }
+
+pub fn open_save(save: Str) -> BrowserTab {
   tab = open_blank_tab()
-  tab.store(:local, "game", json.encode(game))
+  tab.store(:local, "game", save)
   tab.set_frame_rate(5)
   tab.visit("/")
   tab

@@ -52,6 +52,7 @@ fn honeycomb(rows: [Int]) -> List<Point> {
   spots
 }
 
+// Saved moves name a channel by its place in this list (see saves.tests).
 fn link_neighbors(spots: [Point]) -> List<Channel> {
   var channels = List<Channel>()
   for from, spot in spots {

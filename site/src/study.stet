@@ -22,7 +22,7 @@ pub fn Study.layout(self) -> Layout {
   }
 }
 
-// Each dish's ink and water.
+// Each dish's ink and water. Saved games rely on these (see saves.tests).
 fn Study.contents(self) -> List<(Int, Int)> {
   match self {
     :measure => [(1, 3), (2, 1), (2, 2)]
