@@ -83,6 +83,7 @@ test "the last seal ends the game, and another can be dealt" {
   expect scores(tab) == ["6", "0 leaning", "7", "0 leaning"] and tab.is_disabled("Hint")
   tab.click("Play again")
   expect scores(tab) == ["0", "6 leaning", "0", "7 leaning"]
+  expect tab.texts(css(".score span")) == ["Black · Novice", "Clear · you"]
 }
 
 test "the rival's win is called its own" {

@@ -16,6 +16,15 @@ test "a new game has the tray, the opponent and the side that were chosen" {
   expect ["Pond", "Student", "Clear"].all(choice => tab.is_checked(choice))
 }
 
+test "each of the opponents can be chosen" {
+  set_time_limit(120s)
+  tab = open_game(two_players())
+  for opponent in ["Master", "Novice", "Student"] {
+    for control in ["New game", opponent, "Begin"] { tab.click(control) }
+    expect tab.texts(css(".score span")) == ["Black · you", "Clear · {opponent}"]
+  }
+}
+
 test "a form that's left half filled changes nothing, and is forgotten" {
   tab = open_game(two_players([:pour(0), :pour(1)]))
   for control in ["New game", "Blossom"] { tab.click(control) }

@@ -1,4 +1,4 @@
-import test_tabs { open_tab, wait }
+import test_tabs { css, open_tab, wait }
 import ./game { Rival }
 import ./helpers { headline, history, open_game, prompt, two_players }
 import ./pool { Side }
@@ -78,4 +78,29 @@ test "a hint shows a move without making it, and lapses when the game moves on" 
   expect prompt(tab)[0].starts_with("Hint: ") and history(tab).size == 2
   tab.press("u")
   expect not prompt(tab)[0].starts_with("Hint: ") and history(tab).size == 1
+}
+
+// Each opponent opens this tray in its own way, however its ties are broken.
+const telling_tray = Game { opening: :dealt(:blossom, 3), rival: none }
+
+table first_move_of(skill: Skill) -> Str {
+  :novice  => "Open D–F"
+  :student => "Open A–B"
+  :master  => "Grind ink into B"
+}
+
+test "the opponent that was chosen is the one that plays" {
+  set_time_limit(120s)
+  skill = each(Skill.novice, Skill.student, Skill.master)
+  tab = open_game(Game { ..telling_tray, rival: Rival { side: :black, skill } })
+  wait(2s)
+  expect history(tab).map(line => line.cut('.').0) == [first_move_of(skill)]
+}
+
+test "a hint is the Master's move, whoever the opponent is" {
+  set_time_limit(120s)
+  tab = open_game(Game { ..telling_tray, rival: Rival { side: :clear, skill: :novice } })
+  tab.click("Hint")
+  wait(200ms)
+  expect tab.texts(css(".prompt strong")) == ["{first_move_of(:master)}."]
 }

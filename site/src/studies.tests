@@ -7,6 +7,7 @@ test "a study is marked as solved only once it's won, and stays marked" {
   set_time_limit(120s)
   tab = open_game(two_players())
   for control in ["Studies", "The last measure", "Grind ink into A"] { tab.click(control) }
+  expect tab.texts(css(".score span")) == ["Black · you", "Clear · Master"]
   wait(1500ms)
   tab.click("Grind ink into B")
   wait(1500ms)
