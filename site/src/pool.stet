@@ -35,6 +35,15 @@ pub fn Pool.is_sealed(self) -> Bool {
   @room() == 0
 }
 
+// The brief's rule of ownership, for claims. The reference gray is half ink.
+pub spec fn Pool.belongs_to(self, owner: Side?) -> Bool {
+  @ink + @water == 5 * @dishes and match owner {
+    some(:black) => 2 * @ink > 5 * @dishes
+    some(:clear) => 2 * @ink < 5 * @dishes
+    none => 2 * @ink == 5 * @dishes
+  }
+}
+
 // What each of its dishes holds.
 pub fn Pool.ink_each(self) -> Fraction { Fraction { top: @ink, bottom: @dishes } }
 pub fn Pool.water_each(self) -> Fraction { Fraction { top: @water, bottom: @dishes } }

@@ -58,7 +58,15 @@ pub fn Tray.water(self) -> Int { @pools.sum(it => it.water) }
 
 // How many dishes are sealed for this side, or for neither.
 pub fn Tray.score(self, owner: Side?) -> Int {
+  claim result == @dishes_owned(owner)
+
+  proof pools_add_up_to_dishes(self, owner)
   @pools.sum(it => if it.is_sealed() and it.leader() == owner { it.dishes } else { 0 })
+}
+
+// This looks at each dish in turn, as a player would.
+pub spec fn Tray.dishes_owned(self, owner: Side?) -> Int {
+  @pool_of.count(place => @pools.get(place) is some(pool) and pool.belongs_to(owner))
 }
 
 // How many dishes favor this side, but can still change.
@@ -66,10 +74,22 @@ pub fn Tray.leaning(self, side: Side) -> Int {
   @pools.sum(it => if not it.is_sealed() and it.leader() == side { it.dishes } else { 0 })
 }
 
-pub fn Tray.is_finished(self) -> Bool { @pools.all(it => it.is_sealed()) }
+pub fn Tray.is_finished(self) -> Bool {
+  claim result == every dish in 0..@dish_count() { @pool(dish).is_sealed() }
+
+  @pools.all(it => it.is_sealed())
+}
 
 // The side that has sealed more dishes, once the tray is finished.
 pub fn Tray.winner(self) -> Side? {
+  spec lead = @dishes_owned(Side.black) - @dishes_owned(Side.clear)
+  claim (result == some(Side.black)) == (@is_finished() and lead > 0)
+  claim (result == some(Side.clear)) == (@is_finished() and lead < 0)
+
+  // A tray with an odd number of dishes is never drawn.
+  claim if @is_finished() and @dish_count() % 2 == 1 { result is not none }
+
+  proof scores_add_up(self)
   if not @is_finished() { return none }
   Side.all.first_where(side => @score(side) > @score(side.other()))
 }

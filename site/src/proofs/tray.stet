@@ -19,3 +19,44 @@ proof fn same_key_same_tray(tray: Tray, one: Move, other: Move) {
 proof fn has_a_move_until_finished(tray: Tray) {
   claim tray.is_finished() == every dish in 0..tray.dish_count() { not tray.allows(:pour(dish)) }
 }
+
+proof fn pools_add_up_to_dishes(tray: Tray, owner: Side?) {
+  claim owned_in(tray.pools, owner) == tray.dishes_owned(owner)
+
+  first_pools_add_up(tray, owner, tray.pools.size)
+}
+
+proof fn first_pools_add_up(tray: Tray, owner: Side?, end: Int) {
+  require 0 <= end <= tray.pools.size
+  claim owned_in(tray.pools[..end], owner)
+    == tray.pool_of.count(place => 0 <= place < end and tray.pools[place].belongs_to(owner))
+
+  if end > 0 { first_pools_add_up(tray, owner, end - 1) }
+}
+
+// Once a tray is finished, each dish is counted just once, and those for neither come in pairs.
+proof fn scores_add_up(tray: Tray) {
+  spec owned = tray.dishes_owned(Side.black) + tray.dishes_owned(Side.clear)
+  claim if tray.is_finished() { owned + tray.dishes_owned(none) == tray.dish_count() }
+  claim tray.dishes_owned(none) % 2 == 0
+
+  pools_add_up_to_dishes(tray, Side.black)
+  pools_add_up_to_dishes(tray, Side.clear)
+  pools_add_up_to_dishes(tray, none)
+  shares_add_up(tray.pools)
+}
+
+spec fn owned_in(pools: [Pool], owner: Side?) -> Int {
+  pools.sum(it => if it.belongs_to(owner) { it.dishes } else { 0 })
+}
+
+proof fn shares_add_up(pools: [Pool]) {
+  spec owned = owned_in(pools, Side.black) + owned_in(pools, Side.clear)
+  claim if pools.all(it => it.is_sealed()) {
+    owned + owned_in(pools, none) == pools.sum(it => it.dishes)
+  }
+
+  claim owned_in(pools, none) % 2 == 0
+
+  if pools.size > 0 { shares_add_up(pools[..pools.size - 1]) }
+}
