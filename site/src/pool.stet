@@ -45,8 +45,17 @@ pub spec fn Pool.belongs_to(self, owner: Side?) -> Bool {
 }
 
 // What each of its dishes holds.
-pub fn Pool.ink_each(self) -> Fraction { Fraction { top: @ink, bottom: @dishes } }
-pub fn Pool.water_each(self) -> Fraction { Fraction { top: @water, bottom: @dishes } }
+pub fn Pool.ink_each(self) -> Fraction {
+  claim result.top * @dishes == @ink * result.bottom
+
+  Fraction { top: @ink, bottom: @dishes }
+}
+
+pub fn Pool.water_each(self) -> Fraction {
+  claim result.top * @dishes == @water * result.bottom
+
+  Fraction { top: @water, bottom: @dishes }
+}
 
 // The part of the liquid that's ink. A dry dish is neither darker nor paler than the reference.
 pub fn Pool.shade(self) -> Fraction {

@@ -29,6 +29,8 @@ fn Channel.is_within(self, dishes: Int) -> Bool { 0 <= @from < dishes and 0 <= @
 pub fn Tray.new(dishes: [Pool], channels: [Channel], turn: Side) -> Tray {
   require dishes.size <= max_dishes, dishes.all(dish => dish.dishes == 1)
   require channels.all(channel => channel.is_within(dishes.size))
+  claim result.dish_count() == dishes.size and result.channels == channels and result.turn == turn
+  claim every dish, pool in dishes { result.pool(dish) == pool }
 
   var pool_of = List<Int>()
   for dish in 0..dishes.size { pool_of.push(dish) }
@@ -95,6 +97,16 @@ pub fn Tray.winner(self) -> Side? {
 }
 
 pub fn Tray.allows(self, move: Move) -> Bool {
+  // Nobody is refused a dish that has room, or a shut channel between two such dishes.
+  claim if move is :pour(dish) { result == has_room(self, dish) }
+  claim if move is :open(index) {
+    result
+      == (@channels.get(index) is some(ends)
+        and has_room(self, ends.from)
+        and has_room(self, ends.to)
+        and not @are_joined(ends.from, ends.to))
+  }
+
   match move {
     :pour(dish) => 0 <= dish < @dish_count() and not @pool(dish).is_sealed()
     :open(index) => {
@@ -102,6 +114,12 @@ pub fn Tray.allows(self, move: Move) -> Bool {
       not (@are_joined(from, to) or @pool(from).is_sealed() or @pool(to).is_sealed())
     }
   }
+}
+
+spec fn has_room(tray: Tray, dish: Int) -> Bool {
+  if not (0 <= dish < tray.dish_count()) { return false }
+  Pool { ink, water, dishes } = tray.pool(dish)
+  ink + water < 5 * dishes
 }
 
 // The moves that are allowed, leaving out any that would do the same as an earlier one.
@@ -181,6 +199,17 @@ pub fn Tray.play(edit self, move: Move) -> Bool {
     if result { @pool(dish) == pool_after(old self, move, dish) }
   }
 
+  // A channel stays open, and dishes are joined only by opening one between their pools.
+  claim every one in 0..@dish_count() {
+    every other in 0..@dish_count() {
+      if result {
+        @are_joined(one, other)
+          == ((old self).are_joined(one, other)
+            or (reaches(old self, move, one) and reaches(old self, move, other)))
+      }
+    }
+  }
+
   // Every move uses up some room or a pool, so every game ends.
   claim if result { 0 <= moves_left(self) < moves_left(old self) }
 
@@ -199,13 +228,21 @@ spec fn moves_left(tray: Tray) -> Int { tray.pools.sum(it => it.room() + min(it.
 spec fn pool_after(tray: Tray, move: Move, dish: Int) -> Pool {
   require tray.allows(move), 0 <= dish < tray.dish_count()
 
-  before = tray.pool(dish)
+  if not reaches(tray, move, dish) { return tray.pool(dish) }
   match move {
-    :pour(target) => if tray.are_joined(dish, target) { before.poured(tray.turn) } else { before }
+    :pour(_) => tray.pool(dish).poured(tray.turn)
+    :open(index) => tray.pool(tray.channels[index].from).mixed(tray.pool(tray.channels[index].to))
+  }
+}
+
+spec fn reaches(tray: Tray, move: Move, dish: Int) -> Bool {
+  require tray.allows(move), 0 <= dish < tray.dish_count()
+
+  match move {
+    :pour(target) => tray.are_joined(dish, target)
     :open(index) => {
       Channel { from, to } = tray.channels[index]
-      is_reached = tray.are_joined(dish, from) or tray.are_joined(dish, to)
-      if is_reached { tray.pool(from).mixed(tray.pool(to)) } else { before }
+      tray.are_joined(dish, from) or tray.are_joined(dish, to)
     }
   }
 }
