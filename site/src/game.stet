@@ -8,6 +8,8 @@ import ./study { Study }
 import ./tray { Move, Tray }
 import ./turn { Turn }
 
+part proofs/game
+
 pub type Opening = dealt(shape: Shape, seed: u32) | study(Study)
 
 // The page plays this side.
@@ -16,6 +18,11 @@ pub data Rival { side: Side, skill: Skill }
 // With no rival, two people take turns at one screen.
 pub data Game { opening: Opening, rival: Rival?, moves: List<Move> = [] }
 Game is Json
+
+// So the rules below hold across a reload too.
+pub proof fn a_save_reads_back(game: Game) {
+  claim json.try_decode<Game>(json.encode(game)) == game
+}
 
 pub fn Game.study(self) -> Study? {
   if @opening is :study(study) { study } else { none }
@@ -28,17 +35,48 @@ pub fn Game.layout(self) -> Layout {
   }
 }
 
-fn Game.first_tray(self) -> Tray {
-  match @opening {
+fn Opening.tray(self) -> Tray {
+  match self {
     :dealt(shape, seed) => deal(shape, seed)
     :study(study) => study.tray()
   }
 }
 
+// The tray that the first `count` moves lead to.
+spec fn tray_at(first: Tray, moves: [Move], count: Int) -> Tray {
+  require 0 <= count <= moves.size
+
+  if count == 0 { first } else { tray_at(first, moves, count - 1).after(moves[count - 1]) }
+}
+
+// The rules allow the first `count` moves, and refuse any next one.
+spec fn stops_at(first: Tray, moves: [Move], count: Int) -> Bool {
+  0 <= count <= moves.size
+    and every at in 0..count { tray_at(first, moves, at).allows(moves[at]) }
+    and (count == moves.size or not tray_at(first, moves, count).allows(moves[count]))
+}
+
+spec fn pours_by(side: Side, turns: [Turn]) -> Int {
+  turns.count(turn => turn.tray.turn == side and turn.move is :pour(_))
+}
+
 // A move that the rules refuse, as one in a damaged save might be, ends the list.
 pub fn Game.turns(self) -> List<Turn> {
-  var turns = List<Turn>(), tray = @first_tray()
-  for move in @moves {
+  claim stops_at(@opening.tray(), @moves, result.size)
+  claim every at, turn in result {
+    turn.move == @moves[at] and turn.tray == tray_at(@opening.tray(), @moves, at)
+  }
+
+  var turns = List<Turn>(), tray = @opening.tray()
+  spec first = tray
+  for done, move in @moves {
+    invariant turns.size == done and tray == tray_at(first, @moves, done)
+    invariant every at, turn in turns {
+      turn.move == @moves[at] and turn.tray == tray_at(first, @moves, at)
+    }
+
+    invariant every at in 0..done { tray_at(first, @moves, at).allows(@moves[at]) }
+
     turn = Turn { tray, move }
     if not tray.play(move) { break }
     turns.push(turn)
@@ -47,21 +85,55 @@ pub fn Game.turns(self) -> List<Turn> {
   turns
 }
 
-pub fn Game.tray(self) -> Tray { @turns().last().map(turn => turn.next()) else @first_tray() }
+pub fn Game.tray(self) -> Tray {
+  claim result == tray_at(@opening.tray(), @moves, @turns().size)
+
+  // The tray holds what was dealt and what has been poured, however it has been mixed.
+  claim result.ink() == @opening.tray().ink() + pours_by(:black, @turns())
+  claim result.water() == @opening.tray().water() + pours_by(:clear, @turns())
+
+  // A dish that was sealed at any point of the game is still as it was.
+  claim every turn in @turns() { result.keeps_seals_of(turn.tray) }
+
+  turns = @turns()
+  proof replay_keeps_the_rules(@opening.tray(), @moves, turns)
+  if turns.last() is some(turn) { turn.next() } else { @opening.tray() }
+}
 
 pub fn Game.is_rival(self, side: Side) -> Bool { @rival?.side == side }
 
 // The move is ignored if it isn't allowed, or if it isn't this side's turn.
 pub fn Game.play(edit self, side: Side, move: Move) {
+  spec before = (old self).tray()
+  spec is_fair = before.turn == side and before.allows(move)
+  claim @opening == old @opening and @rival == old @rival
+  claim if not is_fair { identical(self, old self) }
+  claim if is_fair and @tray() returns now {
+    now == before.after(move) and now.keeps_seals_of(before)
+  }
+
   tray = @tray()
   if tray.turn != side or not tray.allows(move) { return }
-  @moves.truncate(@turns().size)
+  made = @turns().size
+  @moves.truncate(made)
   @moves.push(move)
+  proof same_start(@opening.tray(), old @moves, @moves, made)
+  proof stops_only_at(@opening.tray(), @moves, made + 1)
 }
 
 // Takes back a person's last move, and the rival's reply if there was one.
 pub fn Game.take_back(edit self) {
-  if @last_own_move() is some(index) { @moves.truncate(index) }
+  spec own_turn = (old self).turns().last_where(turn => old @rival?.side != turn.tray.turn)
+  claim @opening == old @opening and @rival == old @rival
+  claim if own_turn is none { identical(self, old self) }
+  claim if own_turn is some(turn) and @opening.tray() returns _ and @tray() returns now {
+    now == turn.tray
+  }
+
+  index = @last_own_move() else return
+  @moves.truncate(index)
+  proof same_start(@opening.tray(), old @moves, @moves, index)
+  proof stops_only_at(@opening.tray(), @moves, index)
 }
 
 pub fn Game.can_take_back(self) -> Bool { @last_own_move() is not none }

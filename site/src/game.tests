@@ -25,3 +25,31 @@ test "a game goes on from just before a move that the rules refuse" {
   game.play(:clear, :pour(2))
   expect game.moves == [Move.pour(0), Move.pour(2)]
 }
+
+type Step = pour(u8) | open(u8) | take_back | reload
+
+test "a game follows a plain stack of trays, through saves and take backs" (
+  shape: Shape,
+  seed: u32,
+  steps: List<Step>,
+) {
+  var game = Game { opening: :dealt(shape, seed), rival: none }
+  var tray = deal(shape, seed), earlier = List<Tray>()
+  for step in steps {
+    match step {
+      :pour(at) | :open(at) => {
+        move = if step is :pour(_) { Move.pour(at % 20) } else { Move.open(at % 43) }
+        game.play(tray.turn, move)
+        if tray.allows(move) { earlier.push(tray) }
+        tray = tray.after(move)
+      }
+      :take_back => {
+        game.take_back()
+        if earlier.pop() is some(last) { tray = last }
+      }
+      :reload => game = json.decode<Game>(json.encode(game))
+    }
+
+    expect game.tray() == tray and game.turns().map(turn => turn.tray) == earlier
+  }
+}

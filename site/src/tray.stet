@@ -190,9 +190,7 @@ pub fn Tray.play(edit self, move: Move) -> Bool {
   claim @water() == old @water() + (if old @turn == :clear { poured } else { 0 })
 
   // A sealed dish never changes.
-  claim every dish in 0..@dish_count() {
-    if (old self).pool(dish).is_sealed() { @pool(dish) == (old self).pool(dish) }
-  }
+  claim @keeps_seals_of(old self)
 
   // A move reaches every dish that's joined to it, and no other.
   claim every dish in 0..@dish_count() {
@@ -221,6 +219,12 @@ pub fn Tray.play(edit self, move: Move) -> Bool {
 
   @turn = @turn.other()
   true
+}
+
+pub spec fn Tray.keeps_seals_of(self, earlier: Tray) -> Bool {
+  @dish_count() == earlier.dish_count() and every dish in 0..@dish_count() {
+    if earlier.pool(dish).is_sealed() { @pool(dish) == earlier.pool(dish) }
+  }
 }
 
 spec fn moves_left(tray: Tray) -> Int { tray.pools.sum(it => it.room() + min(it.dishes, 1)) }
