@@ -3,6 +3,8 @@ import random
 import ./pool { Pool, Side }
 import ./tray { Move, Tray }
 
+part proofs/search
+
 // `depth` is the most moves that it looks ahead, counting both sides'.
 pub table Skill | title: Str | depth: Int {
   novice        | "Novice"   | 1
@@ -89,8 +91,35 @@ fn Search.likeliest_first(edit self, tray: Tray, depth: Int) -> List<Move> {
 
 // What a tray is worth to the side that's to move, without looking ahead.
 fn judge(tray: Tray) -> Int {
+  claim result == true_worth(tray)
+
+  // No hope outweighs a win, and no fear outweighs a loss.
+  claim (result >= victory_worth) == (tray.winner() == tray.turn)
+  claim (result <= -victory_worth) == (tray.winner() == tray.turn.other())
+
+  proof worths_add_up(tray)
   worth = tray.total(pool => worth_to(tray.turn, pool))
   if tray.is_finished() { worth + worth.clamp(-1, 1) * victory_worth } else { worth }
+}
+
+// How many more sealed dishes are this side's than the other's, by their exact shades.
+spec fn margin(tray: Tray, side: Side) -> Int {
+  tray.dishes_owned(side) - tray.dishes_owned(side.other())
+}
+
+// Each sealed dish counts alike for its true owner. Only the unsealed pools are guessed at.
+spec fn true_worth(tray: Tray) -> Int {
+  lead = margin(tray, tray.turn)
+  if tray.is_finished() {
+    return lead * sealed_worth + max(-1, min(lead, 1)) * victory_worth
+  }
+
+  lead * sealed_worth + tray.all_pools().sum(pool => prospect(tray.turn, pool))
+}
+
+spec fn prospect(side: Side, pool: Pool) -> Int {
+  if pool.is_sealed() or pool.ink == pool.water { return 0 }
+  if (pool.ink > pool.water) == (side == :black) { promise(pool) } else { -promise(pool) }
 }
 
 fn worth_to(side: Side, pool: Pool) -> Int {

@@ -1,9 +1,37 @@
 import ./deal { Shape, deal }
 import ./tray { allowed_moves, line }
 
+// This goes dish by dish, and shares no code with `judge`.
+fn plain_judgment(tray: Tray) -> Int {
+  var for_black = 0, is_over = true
+  for dish in 0..tray.dish_count() {
+    Pool { ink, water, dishes } = tray.pool(dish)
+    (sign, lead) = ((ink - water).clamp(-1, 1), (ink - water).abs())
+    if ink + water == 5 * dishes {
+      for_black += sign * 100
+      continue
+    }
+
+    is_over = false
+    for_black += sign * [0, 55, 80, 85][min(lead, 3)]
+    if tray.dishes_with(dish)[0] == dish { for_black += sign * lead * 10 }
+  }
+
+  if is_over { for_black += for_black.clamp(-1, 1) * 10_000 }
+  if tray.turn == :black { for_black } else { -for_black }
+}
+
+test "every tray of a game is judged as it would be dish by dish" (shape: Shape, seed: u32) {
+  var tray = deal(shape, seed), chance = random.new(seed)
+  while chance.choice(allowed_moves(tray)) is some(move) {
+    tray = tray.after(move)
+    expect judge(tray) == plain_judgment(tray)
+  }
+}
+
 // This tries every dish and every channel, and prunes nothing.
 fn plain_worth(tray: Tray, depth: Int) -> Int {
-  if depth == 0 or tray.is_finished() { return judge(tray) }
+  if depth == 0 or tray.is_finished() { return plain_judgment(tray) }
   allowed_moves(tray).map(move => -plain_worth(tray.after(move), depth - 1)).max()
     else panic("no move")
 }

@@ -52,6 +52,9 @@ pub fn Tray.dishes_with(self, dish: Int) -> List<Int> {
   @dishes().filter(other => @are_joined(dish, other))
 }
 
+// For claims in other files.
+pub spec fn Tray.all_pools(self) -> [Pool] { @pools }
+
 // Adds something up over the pools.
 pub fn Tray.total(self, amount: fn(Pool) -> Int) -> Int { @pools.sum(amount) }
 
