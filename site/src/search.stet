@@ -3,6 +3,7 @@ import random
 import ./pool { Pool, Side }
 import ./tray { Move, Tray }
 
+part best_play
 part proofs/search
 
 // `depth` is the most moves that it looks ahead, counting both sides'.
@@ -15,6 +16,9 @@ pub table Skill | title: Str | depth: Int {
 // The search goes no deeper once it has tried this many trays. Counting trays, and not time, makes
 // it play equally well on any machine.
 const patience = 400_000
+
+// That's always enough to see a reply, among this many dishes and channels. The Pond has 61.
+const most_moves = 600
 
 const sealed_worth = 100
 const victory_worth = 10_000
@@ -30,6 +34,15 @@ pub fn choose(tray: Tray, skill: Skill, seed: Int) -> Move? {
   claim (result is none) == tray.is_finished()
   claim if result is some(move) { tray.allows(move) }
 
+  // Its move is the best of all that are allowed, by true fractions, as far as it looks.
+  claim if result is some(move) and is_searchable(tray) {
+    match skill {
+      :novice => is_best(tray, move, 1)
+      :student => is_best(tray, move, 2)
+      :master => any depth in 2..=24 { is_best(tray, move, depth) }
+    }
+  }
+
   var moves = tray.moves()
   if moves.is_empty() { return none }
   var shuffler = random.new(seed)
@@ -37,15 +50,32 @@ pub fn choose(tray: Tray, skill: Skill, seed: Int) -> Move? {
 
   // It deepens by whole rounds, since a search that stops before a reply is too hopeful.
   var search = Search { trays_left: patience }
+  spec var reached = 0
   for depth in min(skill.depth, 2)..=skill.depth by 2 {
-    invariant moves.all(move => tray.allows(move))
+    invariant covers(tray, moves) and 1 <= moves.size <= move_count(tray)
+    invariant if depth == min(skill.depth, 2) {
+      search.trays_left == patience
+    } else {
+      min(skill.depth, 2) <= reached <= skill.depth and is_best(tray, moves[0], reached)
+    }
 
     best = search.find_best(tray, moves, depth)
     if search.trays_left == 0 { break }
+    proof best_listed_is_best(tray, moves, moves[best], depth)
     moves.swap(0, best)
+    spec reached = depth
   }
 
   moves[0]
+}
+
+// Whenever the opponent seals the last dishes, no other way of sealing them would have won it more.
+// This doesn't depend on what it takes a tray to be worth.
+pub proof fn the_last_seal_is_never_wasted(tray: Tray, skill: Skill, seed: Int, other: Move) {
+  require is_searchable(tray), tray.allows(other), tray.after(other).is_finished()
+  claim if choose(tray, skill, seed) returns some(move) and tray.after(move).is_finished() {
+    margin(tray.after(move), tray.turn) >= margin(tray.after(other), tray.turn)
+  }
 }
 
 type Search { trays_left: Size }
@@ -53,11 +83,32 @@ type Search { trays_left: Size }
 fn Search.spend(edit self, trays: Size) { @trays_left = max(0, @trays_left - trays) }
 
 fn Search.find_best(edit self, tray: Tray, moves: [Move], depth: Int) -> Int {
-  require depth >= 1
+  require depth >= 1, moves.size >= 1
+  claim 0 <= result < moves.size
+  claim if @trays_left > 0 {
+    every move in moves { gain(tray, move, depth) <= gain(tray, moves[result], depth) }
+  }
+
+  claim if depth <= 2 and is_searchable(tray) {
+    @trays_left >= old @trays_left - moves.size * most_moves
+  }
 
   var best = 0, best_worth: Worth = -beyond_any_worth
   for index, move in moves {
+    invariant 0 <= best < moves.size
+    invariant if index == 0 { best_worth == -beyond_any_worth }
+    invariant if @trays_left > 0 and index > 0 { best_worth == gain(tray, moves[best], depth) }
+
+    invariant if @trays_left > 0 {
+      every tried in moves[..index] { gain(tray, tried, depth) <= best_worth }
+    }
+
+    invariant if depth <= 2 and is_searchable(tray) {
+      @trays_left >= old @trays_left - index * most_moves
+    }
+
     worth = -@look_ahead(tray.after(move), depth - 1, -beyond_any_worth, -best_worth)
+    proof outlook_is_bounded(tray.after(move), depth - 1)
     if worth > best_worth { (best, best_worth) = (index, worth) }
   }
 
@@ -68,11 +119,28 @@ fn Search.find_best(edit self, tray: Tray, moves: [Move], depth: Int) -> Int {
 // negamax with alpha-beta pruning. Its answer means nothing if it runs out of trays.
 fn Search.look_ahead(edit self, tray: Tray, depth: Int, floor: Worth, ceiling: Worth) -> Worth {
   require depth >= 0
+  claim @trays_left <= old @trays_left
+  claim if @trays_left > 0 {
+    kept(result, floor, ceiling) == kept(outlook(tray, depth), floor, ceiling)
+  }
+
+  claim if depth == 0 { @trays_left == old @trays_left }
+  claim if depth == 1 { @trays_left >= old @trays_left - move_count(tray) }
 
   if depth == 0 or @trays_left == 0 or tray.is_finished() { return judge(tray) }
 
   var best = floor
-  for move in @likeliest_first(tray, depth) {
+  moves = @likeliest_first(tray, depth)
+  proof listed_moves_are_enough(tray, moves, depth)
+  for tried, move in moves {
+    invariant @trays_left <= old @trays_left and floor <= best
+    invariant if depth == 1 { @trays_left >= old @trays_left - tried }
+    invariant if @trays_left > 0 and floor < ceiling {
+      best < ceiling
+        and best <= max(floor, outlook(tray, depth))
+        and every earlier in moves[..tried] { gain(tray, earlier, depth) <= best }
+    }
+
     @spend(1)
     best = max(best, -@look_ahead(tray.after(move), depth - 1, -ceiling, -best))
     if best >= ceiling { return ceiling }
@@ -83,6 +151,8 @@ fn Search.look_ahead(edit self, tray: Tray, depth: Int, floor: Worth, ceiling: W
 
 // Trying good moves first prunes more. For the last move, sorting would cost more than it saves.
 fn Search.likeliest_first(edit self, tray: Tray, depth: Int) -> List<Move> {
+  claim covers(tray, result) and result.size <= move_count(tray)
+
   moves = tray.moves()
   if depth == 1 { return moves }
   @spend(moves.size)
@@ -100,26 +170,6 @@ fn judge(tray: Tray) -> Int {
   proof worths_add_up(tray)
   worth = tray.total(pool => worth_to(tray.turn, pool))
   if tray.is_finished() { worth + worth.clamp(-1, 1) * victory_worth } else { worth }
-}
-
-// How many more sealed dishes are this side's than the other's, by their exact shades.
-spec fn margin(tray: Tray, side: Side) -> Int {
-  tray.dishes_owned(side) - tray.dishes_owned(side.other())
-}
-
-// Each sealed dish counts alike for its true owner. Only the unsealed pools are guessed at.
-spec fn true_worth(tray: Tray) -> Int {
-  lead = margin(tray, tray.turn)
-  if tray.is_finished() {
-    return lead * sealed_worth + max(-1, min(lead, 1)) * victory_worth
-  }
-
-  lead * sealed_worth + tray.all_pools().sum(pool => prospect(tray.turn, pool))
-}
-
-spec fn prospect(side: Side, pool: Pool) -> Int {
-  if pool.is_sealed() or pool.ink == pool.water { return 0 }
-  if (pool.ink > pool.water) == (side == :black) { promise(pool) } else { -promise(pool) }
 }
 
 fn worth_to(side: Side, pool: Pool) -> Int {

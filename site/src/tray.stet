@@ -128,6 +128,7 @@ spec fn has_room(tray: Tray, dish: Int) -> Bool {
 // The moves that are allowed, leaving out any that would do the same as an earlier one.
 pub fn Tray.moves(self) -> List<Move> {
   claim result.is_empty() == @is_finished()
+  claim result.size <= @dish_count() + @channels.size
   claim every move in result { @allows(move) }
   claim every move: Move {
     if @allows(move) {

@@ -27,3 +27,66 @@ proof fn pool_worths_add_up(pools: [Pool], side: Side) {
 
   if pools.size > 0 { pool_worths_add_up(pools[..pools.size - 1], side) }
 }
+
+proof fn greatest_gain_is_a_gain(tray: Tray, count: Int, depth: Int) {
+  require depth >= 1, 0 <= count <= move_count(tray)
+
+  spec greatest = greatest_gain(tray, count, depth)
+  claim every at in 0..count {
+    if tray.allows(move_at(tray, at)) { gain(tray, move_at(tray, at), depth) <= greatest }
+  }
+
+  claim greatest == -beyond_any_worth
+    or any move: Move { tray.allows(move) and gain(tray, move, depth) == greatest }
+
+  if count > 0 { greatest_gain_is_a_gain(tray, count - 1, depth) }
+}
+
+proof fn no_move_gains_more(tray: Tray, move: Move, depth: Int) {
+  require depth >= 1, tray.allows(move)
+  claim gain(tray, move, depth) <= outlook(tray, depth)
+
+  greatest_gain_is_a_gain(tray, move_count(tray), depth)
+  match move {
+    :pour(dish) => { prove move_at(tray, dish) == move }
+    :open(channel) => { prove move_at(tray, tray.dish_count() + channel) == move }
+  }
+}
+
+proof fn outlook_is_bounded(tray: Tray, depth: Int) {
+  decreases max(depth, 0)
+  claim -beyond_any_worth < outlook(tray, depth) < beyond_any_worth
+
+  worths_add_up(tray)
+  if depth > 0 and not tray.is_finished() {
+    greatest_gain_is_a_gain(tray, move_count(tray), depth)
+    prove every move: Move {
+      if tray.allows(move) {
+        -beyond_any_worth < outlook(tray, depth) and gain(tray, move, depth) < beyond_any_worth
+      }
+    } by {
+      outlook_is_bounded(tray.after(move), depth - 1)
+      no_move_gains_more(tray, move, depth)
+    }
+
+    prove any dish in 0..tray.dish_count() { tray.allows(:pour(dish)) }
+  }
+}
+
+proof fn listed_moves_are_enough(tray: Tray, moves: [Move], depth: Int) {
+  require depth >= 1, not tray.is_finished(), covers(tray, moves)
+  claim every move in moves { gain(tray, move, depth) <= outlook(tray, depth) }
+  claim any move in moves { gain(tray, move, depth) == outlook(tray, depth) }
+
+  greatest_gain_is_a_gain(tray, move_count(tray), depth)
+  outlook_is_bounded(tray, depth)
+  prove every move in moves { gain(tray, move, depth) <= outlook(tray, depth) } by {
+    no_move_gains_more(tray, move, depth)
+  }
+}
+
+proof fn best_listed_is_best(tray: Tray, moves: [Move], best: Move, depth: Int) {
+  require covers(tray, moves)
+  require every move in moves { gain(tray, move, depth) <= gain(tray, best, depth) }
+  claim is_best(tray, best, depth)
+}
