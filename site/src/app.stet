@@ -2,8 +2,11 @@
 import ./board { Board }
 import ./controls
 import ./game { Game }
+import ./paint/brush
 import ./panel { Panel }
 import ./session
+
+with brush.Lettering = brush.OnCanvas {}
 
 // Any move that's made for the rival is what the rival that was chosen thought of, in that game.
 claim before session.play_in(game, move) {

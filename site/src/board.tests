@@ -49,6 +49,22 @@ test "a label has the color of the side that leads, and a seal that of its owner
   expect color_in(tab, "Grind ink into D", -41.0, 4.0) == TestColor { r: 194, g: 64, b: 42, a: 255 }
 }
 
+// Whether a line across the middle of a label, at this height, crosses strokes that stand out.
+fn has_lettering(tab: BrowserTab, button: Str, y: F64) -> Bool {
+  blues = List.filled_by(24, step => color_in(tab, button, F64(step) - 12.0, y).b).sorted()
+  blues[23] - blues[0] > 80
+}
+
+test "both lines of a label or a seal stand out from its ground" {
+  set_time_limit(120s)
+  tab = open_game(two_players([:pour(6), :pour(3)]))
+  wait(400ms)
+  for dish in ["H", "G", "F", "D"] {
+    for y in [-10.0, 16.0] { expect has_lettering(tab, "Grind ink into {dish}", y) }
+    expect not has_lettering(tab, "Grind ink into {dish}", -25.0)
+  }
+}
+
 test "clouds swirl in an open dish, and a sealed one settles to its own gray" {
   set_time_limit(120s)
   tab = open_game(two_players())

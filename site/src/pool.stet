@@ -65,6 +65,15 @@ pub fn Pool.shade(self) -> Fraction {
   Fraction { top: @ink, bottom: @ink + @water }
 }
 
+// How a shade has to be written, for claims.
+pub spec fn Pool.exact_shade(self) -> Text {
+  match @ink + @water {
+    0 => "1/2"
+    1 => "{@ink}"
+    else => "{@ink}/{@ink + @water}"
+  }
+}
+
 // The side that the shade favors, or none if it equals the reference.
 pub fn Pool.leader(self) -> Side? {
   claim (result == some(Side.black)) == (@ink > @water)

@@ -66,7 +66,7 @@ test "a saved study has the tray that it always had" {
 }
 
 // The first version of the page wrote this.
-const whole_game = `{"opening":{"dealt":["pond",4000000000]},`
+pub const whole_game = `{"opening":{"dealt":["pond",4000000000]},`
   + `"rival":{"side":"clear","skill":"student"},"moves":[`
   + `{"open":22},{"open":37},{"open":7},{"open":39},{"pour":15},{"pour":15},{"pour":15},`
   + `{"pour":13},{"pour":13},{"pour":7},{"pour":7},{"open":0},{"pour":0},{"pour":5},`

@@ -70,7 +70,16 @@ pub fn write(pen: Pen, text: Str, center: Point, size: F64, color: Str) {
     "600 {size}px 'Iowan Old Style', Palatino, 'Palatino Linotype', 'Times New Roman', serif"
   pen.text_align = :center
   pen.fill_style = color
-  pen.fill_text(text, center.x, center.y + size * 0.34)
+  Lettering.put(pen, text, center.x, center.y + size * 0.34)
+}
+
+// All the lettering goes through this port, so that a test can read it.
+pub port Lettering { put(pen: Pen, text: Str, x: F64, y: F64) }
+
+pub data OnCanvas {}
+
+pub OnCanvas is Lettering {
+  fn put(self, pen: Pen, text: Str, x: F64, y: F64) { pen.fill_text(text, x, y) }
 }
 
 // Paints with the origin at `center`, in units that make a dish's radius 100.

@@ -4,7 +4,7 @@ import math { tau }
 import ../layout { Point }
 import ../pool { Pool, capacity }
 import ../words
-import ./brush { Pen, origin }
+import ./brush { Lettering, Pen, origin }
 import ./clouds { Clouds }
 import ./look { Look }
 
@@ -69,6 +69,10 @@ fn paint_band(pen: Pen, from: F64, to: F64, color: Str) {
 
 // Gives the exact shade, and under it the measures by which one side leads.
 fn paint_label(pen: Pen, pool: Pool) {
+  spec lead = if pool.ink == pool.water { "even" } else { "+{(pool.ink - pool.water).abs()}" }
+  claim Lettering.put(text: pool.exact_shade()) called and Lettering.put(text: lead) called
+  claim Lettering.put.calls.size == 2
+
   (ground, lettering) = brush.label_colors(pool.leader())
   shade = pool.shade().written()
   brush.tablet(pen, origin, max(62.0, 14.0 + 14.0 * F64(shade.size)), 62.0, 31.0, ground)
@@ -78,6 +82,12 @@ fn paint_label(pen: Pen, pool: Pool) {
 }
 
 fn paint_seal(pen: Pen, pool: Pool, pressed: F64) {
+  claim Lettering.put(text: pool.exact_shade()) called
+  claim if pool.ink > pool.water { Lettering.put(text: "Black") called }
+  claim if pool.ink < pool.water { Lettering.put(text: "Clear") called }
+  claim if pool.ink == pool.water { Lettering.put(text: "Neither") called }
+  claim Lettering.put.calls.size == 2
+
   (ground, lettering) = brush.label_colors(pool.leader())
   owner = pool.leader()?.title else "Neither"
   pen.global_alpha = pressed
