@@ -1,6 +1,8 @@
 // What a move does, and the search for the mix that tips the most dishes.
 import ./pool { Pool }
-import ./tray { Move, Tray }
+import ./tray { Move, Tray, joined_among, pool_size_is_true }
+
+part proofs/turn
 
 // A move, with the tray that it's made on.
 pub data Turn { tray: Tray, move: Move }
@@ -26,11 +28,22 @@ pub fn Turn.swayed(self) -> List<Int> {
 
 // How many dishes would come to favor the side that's to move, if it opened this channel.
 pub fn tipped_by(tray: Tray, channel: Int) -> Int {
+  claim result == range_list(0, tray.dish_count()).count(dish => is_tipped(tray, channel, dish))
+
+  proof tipped_dishes_add_up(tray, channel, tray.dish_count())
   if not tray.allows(:open(channel)) { return 0 }
   ends = tray.channels[channel]
   (one, other) = (tray.pool(ends.from), tray.pool(ends.to))
+  proof pool_size_is_true(tray, ends.from)
+  proof pool_size_is_true(tray, ends.to)
   if one.mixed(other).leader() != tray.turn { return 0 }
   [one, other].sum(pool => if pool.leader() == tray.turn { 0 } else { pool.dishes })
+}
+
+spec fn is_tipped(tray: Tray, channel: Int, dish: Int) -> Bool {
+  0 <= dish < tray.dish_count()
+    and tray.pool(dish).leader() != tray.turn
+    and tray.after(:open(channel)).pool(dish).leader() == tray.turn
 }
 
 // The channels that tip the most dishes, if any tip two or more.

@@ -74,7 +74,9 @@ pub fn write(pen: Pen, text: Str, center: Point, size: F64, color: Str) {
 }
 
 // All the lettering goes through this port, so that a test can read it.
-pub port Lettering { put(pen: Pen, text: Str, x: F64, y: F64) }
+pub port Lettering {
+  put(pen: Pen, text: Str, x: F64, y: F64)
+}
 
 pub data OnCanvas {}
 

@@ -3,7 +3,7 @@ import browser
 import ../layout { Point }
 import ../pool { Pool }
 import ../tray { Move }
-import ./brush { Pen, origin }
+import ./brush { Lettering, Pen, origin }
 
 pub fn paint_reached_dish(pen: Pen) { brush.ring(pen, origin, 104.0, 6.0, brush.gold) }
 
@@ -21,6 +21,8 @@ pub fn paint_aimed_gate(pen: Pen) { brush.ring(pen, origin, 28.0, 6.0, brush.gol
 
 // A gate that would tip several dishes glows, and says how many.
 pub fn paint_tipping_gate(pen: Pen, dishes: Int) {
+  claim Lettering.put(text: "{dishes}") called and Lettering.put.calls.size == 1
+
   brush.blended_disc(pen, origin, (18.0, "{brush.gold}ee"), (52.0, "{brush.gold}00"))
   brush.disc(pen, origin, 23.0, brush.vermilion)
   brush.write(pen, "{dishes}", origin, 32.0, "white")

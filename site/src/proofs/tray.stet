@@ -60,3 +60,26 @@ proof fn shares_add_up(pools: [Pool]) {
 
   if pools.size > 0 { shares_add_up(pools[..pools.size - 1]) }
 }
+
+// How many of the first `end` dishes are in this one's pool.
+pub spec fn joined_among(tray: Tray, dish: Int, end: Int) -> Int {
+  size = tray.dish_count()
+  range_list(0, end)
+    .count(other => 0 <= dish < size and 0 <= other < size and tray.are_joined(dish, other))
+}
+
+pub proof fn pool_size_is_true(tray: Tray, dish: Int) {
+  require 0 <= dish < tray.dish_count()
+  claim tray.pool(dish).dishes == joined_among(tray, dish, tray.dish_count())
+
+  joined_by_place(tray, dish, tray.dish_count())
+}
+
+proof fn joined_by_place(tray: Tray, dish: Int, end: Int) {
+  require 0 <= dish < tray.dish_count(), 0 <= end <= tray.dish_count()
+
+  spec place = tray.pool_of[dish]
+  claim joined_among(tray, dish, end) == tray.pool_of[..end].count(it => it == place)
+
+  if end > 0 { joined_by_place(tray, dish, end - 1) }
+}
