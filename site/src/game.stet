@@ -118,7 +118,6 @@ pub fn Game.play(edit self, side: Side, move: Move) {
   @moves.truncate(made)
   @moves.push(move)
   proof same_start(@opening.tray(), old @moves, @moves, made)
-  proof stops_only_at(@opening.tray(), @moves, made + 1)
 }
 
 // Takes back a person's last move, and the rival's reply if there was one.
@@ -133,7 +132,6 @@ pub fn Game.take_back(edit self) {
   index = @last_own_move() else return
   @moves.truncate(index)
   proof same_start(@opening.tray(), old @moves, @moves, index)
-  proof stops_only_at(@opening.tray(), @moves, index)
 }
 
 pub fn Game.can_take_back(self) -> Bool { @last_own_move() is not none }

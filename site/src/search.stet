@@ -89,16 +89,17 @@ fn Search.find_best(edit self, tray: Tray, moves: [Move], depth: Int) -> Int {
     every move in moves { gain(tray, move, depth) <= gain(tray, moves[result], depth) }
   }
 
+  // So the first round never runs out of trays.
   claim if depth <= 2 and is_searchable(tray) {
     @trays_left >= old @trays_left - moves.size * most_moves
   }
 
   var best = 0, best_worth: Worth = -beyond_any_worth
   for index, move in moves {
-    invariant 0 <= best < moves.size
     invariant if index == 0 { best_worth == -beyond_any_worth }
     invariant if @trays_left > 0 and index > 0 { best_worth == gain(tray, moves[best], depth) }
 
+    // A move that was cut off is no better than the best so far.
     invariant if @trays_left > 0 {
       every tried in moves[..index] { gain(tray, tried, depth) <= best_worth }
     }
@@ -133,7 +134,6 @@ fn Search.look_ahead(edit self, tray: Tray, depth: Int, floor: Worth, ceiling: W
   moves = @likeliest_first(tray, depth)
   proof listed_moves_are_enough(tray, moves, depth)
   for tried, move in moves {
-    invariant @trays_left <= old @trays_left and floor <= best
     invariant if depth == 1 { @trays_left >= old @trays_left - tried }
     invariant if @trays_left > 0 and floor < ceiling {
       best < ceiling

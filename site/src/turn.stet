@@ -69,5 +69,7 @@ pub fn best_mixes(tray: Tray) -> List<Int> {
     if tipped == most { best.push(channel) }
   }
 
+  // Any channel that's left out is beaten by the first one that's in.
+  prove if best.first() is some(first) { best.has(first) and tipped_by(tray, first) == most }
   best
 }

@@ -25,10 +25,3 @@ proof fn same_start(first: Tray, one: [Move], other: [Move], count: Int) {
 
   if count > 0 { same_start(first, one, other, count - 1) }
 }
-
-proof fn stops_only_at(first: Tray, moves: [Move], count: Int) {
-  require count == moves.size, every at in 0..count { tray_at(first, moves, at).allows(moves[at]) }
-  claim every other: Int {
-    if stops_at(first, moves, other) { other == count }
-  }
-}

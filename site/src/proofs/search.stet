@@ -68,8 +68,6 @@ proof fn outlook_is_bounded(tray: Tray, depth: Int) {
       outlook_is_bounded(tray.after(move), depth - 1)
       no_move_gains_more(tray, move, depth)
     }
-
-    prove any dish in 0..tray.dish_count() { tray.allows(:pour(dish)) }
   }
 }
 

@@ -40,9 +40,11 @@ proof fn scores_add_up(tray: Tray) {
   claim if tray.is_finished() { owned + tray.dishes_owned(none) == tray.dish_count() }
   claim tray.dishes_owned(none) % 2 == 0
 
-  pools_add_up_to_dishes(tray, Side.black)
-  pools_add_up_to_dishes(tray, Side.clear)
-  pools_add_up_to_dishes(tray, none)
+  // Each score is a sum over the pools, and those sums are easy to add up.
+  prove every owner: Side? { tray.dishes_owned(owner) == owned_in(tray.pools, owner) } by {
+    pools_add_up_to_dishes(tray, owner)
+  }
+
   shares_add_up(tray.pools)
 }
 
@@ -71,15 +73,4 @@ pub spec fn joined_among(tray: Tray, dish: Int, end: Int) -> Int {
 pub proof fn pool_size_is_true(tray: Tray, dish: Int) {
   require 0 <= dish < tray.dish_count()
   claim tray.pool(dish).dishes == joined_among(tray, dish, tray.dish_count())
-
-  joined_by_place(tray, dish, tray.dish_count())
-}
-
-proof fn joined_by_place(tray: Tray, dish: Int, end: Int) {
-  require 0 <= dish < tray.dish_count(), 0 <= end <= tray.dish_count()
-
-  spec place = tray.pool_of[dish]
-  claim joined_among(tray, dish, end) == tray.pool_of[..end].count(it => it == place)
-
-  if end > 0 { joined_by_place(tray, dish, end - 1) }
 }
