@@ -17,28 +17,57 @@ A dish shows its exact shade, such as 5/7 ink, and the measures by which one sid
 - **A channel stays open.** The dishes that it joins become one pool, which shares every pour and is sealed together. That's what lets one mix tip several dishes. Any other gates inside a pool open with it.
 - **Taking back rewinds the game,** so it can go back to before a dish was sealed.
 - **The deal.** Each dark dish has a pale twin, and Black moves first. On 13 and 19 dishes, the odd one leans to Clear to make up for that. On 7 it's even, and in trials that tray favored Black. Only a first visit's deal is fixed.
-- **Saving.** The browser keeps one game, shared by its tabs, and which studies are solved. A new game or a study replaces the game.
+- **Saving.** The browser keeps one game, shared by its tabs, and which studies are solved. A new game or a study replaces the game. A save is a seed and its moves, so what a seed deals must never change.
 
 ## The rules that it keeps
 
 A pool counts whole measures, and each dish's share is that count over the number of dishes. The rules never divide or round. Floats are used only to place and paint things.
 
-These are proved, for every tray and move:
+### Proved
+
+For every tray and move:
 
 - Mixing conserves ink and water exactly, and a pour adds one measure of the player's own.
-- A move reaches every dish that's joined to it, and no other. A pool is shared among just the dishes that are in it.
+- A pour is allowed just when its dish has room, and a mix just when it joins two pools that have room.
+- A move reaches every dish that's joined to it, and no other, and joined dishes stay joined. A pool is shared evenly among just the dishes that are in it.
 - No move changes a sealed dish.
 - A dish favors Black just when it has more ink than water, Clear just when it has less, and neither side when it equals the reference.
-- The opponent values a sealed dish in full for its true owner, however narrow the lead, and at nothing if it equals the reference. Any move that it picks is allowed.
+- A side's score is the number of full dishes on its side of the reference. It wins just when all are sealed and it has more. An odd number of dishes can't end in a draw.
 - No game can go on forever.
-- The mixes that are marked are just those with the highest count of tipped dishes, if that's two or more. The counting itself is only tested.
+- The mixes that are picked for marking are just those that tip the most dishes, if that's two or more, and their count of dishes is right.
+
+For every game, even one from a damaged save:
+
+- Its tray is what its moves lead to, up to the first that the rules refuse.
+- That tray holds exactly what was dealt and poured, and a dish that was sealed at any point is still as it was.
+- A move that's allowed and in turn is made, and any other changes nothing. Taking back returns to the very tray of a person's last move.
+- Its save reads back as the same game.
+
+For the opponent:
+
+- Its search ends, and gives an allowed move unless the tray is finished. It skips a move only if another leads to the same tray.
+- It counts each sealed dish in full for its true owner, however narrow the lead, and for nobody at the reference. No unfinished tray counts for as much as a win, or as little as a loss.
+- By that count, no allowed move is better than the one it picks. The Novice looks one move ahead, the Student two and the Master at least two. If it seals the last dishes, no other way of sealing them would have left it further ahead. This is for up to 600 dishes and channels, and the largest tray has 61.
+- The page makes a move for the opponent only after asking the one that was chosen, about that very game, and it makes the move that came back.
+
+On the canvas, a label gives its pool's exact shade and lead, and a seal gives its exact shade and true owner.
+
+### Where the proofs stop
 
 These are only tested:
 
-- Which moves are allowed, each dish's share and the score, against a model in which the liquid flows from dish to dish.
-- That the opponent's search finds a best move, against one that prunes nothing, three moves deep on the small tray. The Master, which also gives the hints, stops after a fixed number of trays, so it can be wrong.
-- That each study has just one winning first move, by an exhaustive search.
-- The page: mouse, touch and keys, taking back, two tabs, bad saves, its words, and the colors of the rims, labels and seals on the canvas. The lettering on the canvas has been checked only by eye.
+- **The first tray.** The proofs start from whatever was dealt. saves.tests pins two seeds of each size, every study, the channels' numbers and one whole saved game, since a change to any of them would change people's saves.
+- **What reaches the canvas.** Tests check that each dish is handed its own pool, read back the labels, seals, tags and red numbers, and look at the pixels of the rims, labels and seals. The shapes of the letters are checked only by eye.
+- **The way to the search and back,** which is through a worker. It's tested for each opponent and for hints, on a tray where all three differ.
+- **How well the opponent plays.** Its guess at an unsealed pool is proved only to favor the side that leads there. The Master, which also gives the hints, stops after a fixed number of trays, so it can be wrong. That it sees further than the Student is tested on the studies.
+- **That each study has just one winning first move,** by a search of every dish and channel.
+- **The rest of the page:** mouse, touch and keys, setting up a game, the browser's storage, two tabs, its words, the scores that it shows and the count of leaning dishes.
+
+Tests also compare the rules with a model in which the liquid flows from dish to dish, and the search with a plain one of their own.
+
+Nothing tests that the search falls back to the page's own thread when no worker can be loaded.
+
+The search is proved not to panic, short of running out of stack or memory. The other proofs are about calls that return. That a first tray's channels lie among its dishes is checked at run time, and so are the indexes that the views and the painting use. The proofs about the page rest on Stet's experimental model of pages.
 
 ## The code
 
@@ -47,8 +76,9 @@ It's all in site/src.
 | Files | What they hold |
 |-|-|
 | fraction, pool, tray, turn | The rules and their claims |
-| search | The opponent |
+| search, best_play | The opponent, and what its claims mean by a best move |
 | layout, deal, study, game | The trays, and a game as its list of moves |
+| proofs/ | The lemmas behind the claims |
 | session, aim | The page's state |
 | board, paint/ | The canvas |
 | words | What's said about dishes and moves |
