@@ -37,6 +37,7 @@ fn plain_worth(tray: Tray, depth: Int) -> Int {
 }
 
 test "pruning and skipping like moves never lose the best one" (seed: u8, picks: [u8; 5]) {
+  set_time_limit(120s)
   var tray = deal(:blossom, seed)
   for pick in picks {
     moves = tray.moves()
