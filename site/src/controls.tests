@@ -1,4 +1,4 @@
-import test_tabs { BrowserTab }
+import test_tabs { BrowserTab, wait }
 import ./helpers { history, open_game, two_players }
 
 with test_tabs
@@ -13,4 +13,30 @@ test "holding U takes back one move, and not the whole game" {
   tab = open_game(two_players([:pour(0), :pour(1), :pour(2), :pour(3)]))
   hold(tab, "u")
   expect history(tab).size == 3
+}
+
+fn save_after(steps: fn(BrowserTab)) -> Text? {
+  tab = open_game(two_players([:pour(0), :pour(1), :pour(3), :pour(4)]))
+  steps(tab)
+  wait(200ms)
+  save = tab.stored(:local, "game")
+  tab.close()
+  save
+}
+
+test "a key that's held does just what one press does to the game" {
+  set_time_limit(120s)
+  var presses = commands.map(it => ("Hint", "{it.keys}"))
+  for control in ["Grind ink into C", "Open F–G", "Take back", "New game", "Studies"] {
+    presses.push((control, "enter"))
+  }
+
+  for (control, key) in presses {
+    held = save_after(tab => {
+      tab.focus(control)
+      hold(tab, key)
+    })
+
+    expect held == save_after(tab => tab.press_in(control, key))
+  }
 }
