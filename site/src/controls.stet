@@ -20,6 +20,8 @@ var popup: Popup? = none
 var listener = shortcuts.Listener()
 
 pub fn press_key(event: KeyEvent) {
+  // A key that's held counts once, since nothing brings back a move that was taken back.
+  if event.repeat { return }
   match @listener.press(event, commands) {
     some(:hint) => aim.ask_for_hint()
     some(:take_back) => session.take_back()
