@@ -1,3 +1,4 @@
+import json
 import test_tabs { css, open_tab, wait }
 import ./game { Rival }
 import ./helpers { headline, history, open_game, prompt, two_players }
@@ -68,6 +69,14 @@ test "when two tabs think at once, only one reply is made" {
   first.click("Grind ink into C")
   wait(3s)
   expect history(first).size == 2 and history(second) == history(first)
+}
+
+test "a tab that has missed another's moves doesn't take one of them back" {
+  tab = open_game(two_players([:pour(0)]))
+  newer = json.encode(two_players([:pour(0), :pour(1), :pour(2)]))
+  tab.store(:local, "game", newer, is_heard: false)
+  tab.click("Take back")
+  expect tab.stored(:local, "game") == newer
 }
 
 test "a hint shows a move without making it, and lapses when the game moves on" {
