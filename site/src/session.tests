@@ -3,6 +3,7 @@ import test_tabs { css, open_tab, wait }
 import ./game { Rival }
 import ./helpers { headline, history, open_game, prompt, two_players }
 import ./pool { Side }
+import ./saves { whole_game }
 
 with test_tabs
 
@@ -77,6 +78,35 @@ test "a tab that has missed another's moves doesn't take one of them back" {
   tab.store(:local, "game", newer, is_heard: false)
   tab.click("Take back")
   expect tab.stored(:local, "game") == newer
+}
+
+fn first_study(dishes: [Int]) -> Game {
+  rival = Rival { side: :clear, skill: :master }
+  Game { opening: :study(:measure), rival, moves: dishes.map(it => Move.pour(it)) }
+}
+
+test "whatever a stale tab tries, it leaves the newer game alone, and shows it" {
+  set_time_limit(5m)
+  tries: List<(Game, List<Text>)> = [
+    (two_players(), ["Grind ink into G"]),
+    (two_players(), ["Open F–G"]),
+    (two_players([:pour(0)]), ["Take back"]),
+    (two_players(), ["New game", "Begin"]),
+    (two_players(), ["Studies", "A gift"]),
+    (first_study([0, 2, 1, 1]), ["Try again"]),
+    (first_study([2, 0, 1, 1]), ["Next study"]),
+    (json.decode<Game>(whole_game), ["Play again"]),
+    // Here it's the rival that's about to move.
+    (against(:black), []),
+  ]
+
+  (shown, controls) = tries[each(0..tries.size)]
+  tab = open_game(shown)
+  newer = json.encode(two_players([:pour(3), :pour(4)]))
+  tab.store(:local, "game", newer, is_heard: false)
+  for control in controls { tab.click(control) }
+  if controls.is_empty() { wait(2s) }
+  expect tab.stored(:local, "game") == newer and history(tab).size == 2
 }
 
 test "a hint shows a move without making it, and lapses when the game moves on" {
