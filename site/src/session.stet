@@ -30,20 +30,30 @@ pub fn play(move: Move) {
   if can_play(move) { play_in(@game, move) }
 }
 
-// The move is dropped if the game that it was meant for has changed, as it may in another tab.
-fn play_in(take seen: Game, move: Move) {
-  @saved.change(it => if it == seen { it.play(seen.tray().turn, move) })
+// Nothing happens if the game that was seen has changed meanwhile, as it may in another tab.
+fn save_over(take seen: Game, take next: Game) {
+  @saved.change(it => if it == seen { it = copy next })
 }
 
-pub fn take_back() { @saved.change(it => it.take_back()) }
+fn play_in(seen: Game, move: Move) {
+  var next = seen
+  next.play(seen.tray().turn, move)
+  save_over(seen, next)
+}
+
+pub fn take_back() {
+  var earlier = @game
+  earlier.take_back()
+  save_over(@game, earlier)
+}
 
 pub fn deal_afresh(shape: Shape, rival: Rival?) {
-  @saved.set(Game { opening: :dealt(shape, u32(Random.below(1 << 32))), rival })
+  save_over(@game, Game { opening: :dealt(shape, u32(Random.below(1 << 32))), rival })
 }
 
 pub fn begin_study(study: Study) {
   rival = Rival { side: study.side.other(), skill: :master }
-  @saved.set(Game { opening: :study(study), rival })
+  save_over(@game, Game { opening: :study(study), rival })
 }
 
 task answer {
