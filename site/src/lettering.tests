@@ -1,4 +1,5 @@
 // Reads back what's written on the canvas. board.tests checks that it shows, and on the right dish.
+import json
 import test_tabs { BrowserTab, wait }
 import ./game { Game }
 import ./helpers { open_game, open_save, two_players }
@@ -83,4 +84,13 @@ test "the red number is how many dishes the mix would tip" {
   for control in ["Take back", "Add water to B"] { tab.click(control) }
   wait(2s)
   expect lettering() == "A 2/6 +2 B 1/5 Clear C 2/6 +2 D 2/4 even E 4/4 +4 2"
+}
+
+test "the canvas goes on after a damaged save arrives" {
+  tab = open_crossing()
+  damaged = Game { opening: :study(:crossing), rival: none, moves: [:pour(99)] }
+  tab.store(:local, "game", json.encode(damaged))
+  wait(200ms)
+  tab.click("Open C–E")
+  expect lettering() == "A 1/3 +1 B 1/4 +2 C 5/7 +3 D 2/4 even E 5/7 +3"
 }
