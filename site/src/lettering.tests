@@ -94,3 +94,13 @@ test "the canvas goes on after a damaged save arrives" {
   tab.click("Open C–E")
   expect lettering() == "A 1/3 +1 B 1/4 +2 C 5/7 +3 D 2/4 even E 5/7 +3"
 }
+
+test "any save that arrives is painted as it would be after a reload" (game: Game) {
+  set_time_limit(5m)
+  tab = open_crossing()
+  tab.store(:local, "game", json.encode(Game { ..game, rival: none }))
+  wait(1400ms)
+  painted = lettering()
+  tab.reload()
+  expect lettering() == painted
+}
