@@ -37,14 +37,14 @@ fn animate(canvas: HTMLCanvasElement) {
   pen = canvas.get_context("2d") else return
   backdrop = document.create_element("canvas").get_context("2d") else return
   clouds = Clouds()
-  var motion = Motion(session.tray, session.game.moves)
+  var motion = Motion(session.tray, session.turns)
   var last_frame: F64? = none
   loop {
     now = await Window.next_frame()
     if Window.matches_media("(prefers-reduced-motion: reduce)") {
-      motion = Motion(session.tray, session.game.moves)
+      motion = Motion(session.tray, session.turns)
     } else {
-      motion.advance(session.tray, session.game.moves, (now - (last_frame else now)) / 1000.0)
+      motion.advance(session.tray, session.turns, (now - (last_frame else now)) / 1000.0)
     }
 
     last_frame = now

@@ -1,6 +1,7 @@
 // What the picture remembers from one frame to the next.
 import ../pool { Side }
-import ../tray { Move, Tray }
+import ../tray { Tray }
+import ../turn { Turn }
 import ./look { Look }
 
 const seconds_to_pour = 1.3
@@ -10,19 +11,19 @@ const seconds_to_open = 0.5
 pub data Splash { dish: Int, side: Side, progress: F64 = 0.0 }
 
 // `openings` says how far each channel has opened, from 0 to 1.
-pub data Motion { looks: List<Look>, openings: List<F64>, moves_seen: Int, splash: Splash? = none }
+pub data Motion { looks: List<Look>, openings: List<F64>, turns_seen: Int, splash: Splash? = none }
 
 // Everything starts at rest.
-pub fn Motion.new(tray: Tray, moves: [Move]) -> Motion {
+pub fn Motion.new(tray: Tray, turns: [Turn]) -> Motion {
   Motion {
     looks: tray.dishes().map(dish => Look(tray.pool(dish), F64(dish) * 7.3)),
     openings: tray.channels.map(it => if tray.are_joined(it.from, it.to) { 1.0 } else { 0.0 }),
-    moves_seen: moves.size,
+    turns_seen: turns.size,
   }
 }
 
-pub fn Motion.advance(edit self, tray: Tray, moves: [Move], seconds: F64) {
-  rest = Motion(tray, moves)
+pub fn Motion.advance(edit self, tray: Tray, turns: [Turn], seconds: F64) {
+  rest = Motion(tray, turns)
   if (@looks.size, @openings.size) != (rest.looks.size, rest.openings.size) { self = rest }
   for dish in tray.dishes() { @looks[dish].flow_toward(tray.pool(dish), seconds) }
   for channel, goal in rest.openings {
@@ -30,10 +31,10 @@ pub fn Motion.advance(edit self, tray: Tray, moves: [Move], seconds: F64) {
   }
 
   if edit @splash is some(splash) { splash.progress += seconds / seconds_to_pour }
-  if moves.size < @moves_seen or (@splash?.progress else 0.0) >= 1.0 { @splash = none }
-  if moves.size > @moves_seen and moves.last() is some(:pour(dish)) {
+  if turns.size < @turns_seen or (@splash?.progress else 0.0) >= 1.0 { @splash = none }
+  if turns.size > @turns_seen and turns.last()?.move is some(:pour(dish)) {
     @splash = Splash { dish, side: tray.turn.other() }
   }
 
-  @moves_seen = moves.size
+  @turns_seen = turns.size
 }
