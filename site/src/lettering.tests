@@ -1,10 +1,12 @@
 // Reads back what's written on the canvas. board.tests checks that it shows, and on the right dish.
 import json
+import random
 import test_tabs { BrowserTab, wait }
 import ./game { Game }
 import ./helpers { open_game, open_save, two_players }
 import ./paint/brush { Lettering, Pen }
 import ./saves { whole_game }
+import ./study { Study }
 
 with test_tabs
 with Lettering = Reader {}
@@ -95,10 +97,20 @@ test "the canvas goes on after a damaged save arrives" {
   expect lettering() == "A 1/3 +1 B 1/4 +2 C 5/7 +3 D 2/4 even E 5/7 +3"
 }
 
-test "any save that arrives is painted as it would be after a reload" (game: Game) {
+// A browser is slow, so this draws one save for each small tray, and sends it a move at a time.
+test "any save that arrives is painted as it would be after a reload" {
   set_time_limit(5m)
+  study = Study.all[each(0..6)]
+  var chance = random.new(Int(study))
+  var game = Game { opening: :study(study), rival: none }
   tab = open_crossing()
-  tab.store(:local, "game", json.encode(Game { ..game, rival: none }))
+  for _ in 0..5 {
+    place = chance.below(9) - 1
+    game.moves.push(if chance.chance(0.7) { :pour(place) } else { :open(2 * place) })
+    tab.store(:local, "game", json.encode(game))
+    wait(200ms)
+  }
+
   wait(1400ms)
   painted = lettering()
   tab.reload()
