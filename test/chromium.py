@@ -1,0 +1,99 @@
+"""Serves the built site on the loopback address, and drives one tab of Chromium over a pipe."""
+import contextlib
+import http.server
+import json
+import os
+import shutil
+import subprocess
+import tempfile
+import threading
+import time
+
+BROWSERS = ["chrome-headless-shell", "chromium", "chromium-browser", "google-chrome"]
+PATIENCE_SECONDS = 30
+LIFETIME_SECONDS = 300
+
+
+class Tab:
+    def __init__(self, browser, address):
+        self.browser, self.address = browser, address
+        self.calls, self.unread, self.session = 0, b"", {}
+        target = self.call("Target.createTarget", url="about:blank")
+        self.session = self.call("Target.attachToTarget", flatten=True, **target)
+        self.call("Page.enable")
+        # The clouds then keep still, so that two pictures can be compared.
+        still = {"name": "prefers-reduced-motion", "value": "reduce"}
+        self.call("Emulation.setEmulatedMedia", features=[still])
+
+    def call(self, method, **params):
+        self.calls += 1
+        request = {"id": self.calls, "method": method, "params": params, **self.session}
+        self.browser.stdin.write(json.dumps(request).encode() + b"\0")
+        while True:
+            while b"\0" not in self.unread:
+                more = self.browser.stdout.read(1 << 20)
+                assert more, "Chromium has stopped"
+                self.unread += more
+            message, self.unread = self.unread.split(b"\0", 1)
+            reply = json.loads(message)
+            if reply.get("id") == self.calls:
+                assert "result" in reply, reply
+                return reply["result"]
+
+    def run(self, script):
+        reply = self.call("Runtime.evaluate", expression=script, returnByValue=True)
+        assert "exceptionDetails" not in reply, reply
+        return reply["result"].get("value")
+
+    def open_game(self, game, prelude=""):
+        """The prelude is JavaScript that runs before the page's own."""
+        source = f"localStorage.game = {json.dumps(json.dumps(game))}; {prelude}"
+        self.call("Page.addScriptToEvaluateOnNewDocument", source=source)
+        self.call("Page.navigate", url=self.address)
+        self.wait_for("document.querySelector('canvas') != null", "the page didn't open")
+
+    def wait_for(self, condition, complaint):
+        deadline = time.monotonic() + PATIENCE_SECONDS
+        while not self.run(condition):
+            assert time.monotonic() < deadline, complaint
+            time.sleep(0.1)
+
+
+@contextlib.contextmanager
+def open_tab(is_refused=lambda headers: False):
+    class Files(http.server.SimpleHTTPRequestHandler):
+        def __init__(self, *connection):
+            super().__init__(*connection, directory=os.environ["SITE"])
+
+        def do_GET(self):
+            if is_refused(self.headers):
+                self.send_error(404)
+            else:
+                super().do_GET()
+
+        def log_message(self, *_):
+            pass
+
+    names = [os.environ.get("CHROME"), os.environ.get("CHROME_PATH"), *map(shutil.which, BROWSERS)]
+    program = next(filter(None, names), None)
+    assert program, "Chromium wasn't found"
+
+    server = http.server.ThreadingHTTPServer(("127.0.0.1", 0), Files)
+    threading.Thread(target=server.serve_forever, daemon=True).start()
+    profile = tempfile.mkdtemp()
+
+    # Chromium's own sandbox doesn't start for root. It reads from file 3, and answers on file 4.
+    flags = ["--headless", "--remote-debugging-pipe", f"--user-data-dir={profile}"]
+    flags += ["--no-sandbox"] if os.geteuid() == 0 else []
+    command = ["sh", "-c", 'exec "$@" 3<&0 4>&1 >/dev/null 2>&1', "sh", program, *flags]
+    browser = subprocess.Popen(command, stdin=subprocess.PIPE, stdout=subprocess.PIPE, bufsize=0)
+    watchdog = threading.Timer(LIFETIME_SECONDS, browser.kill)
+    watchdog.start()
+    try:
+        yield Tab(browser, f"http://127.0.0.1:{server.server_port}/")
+    finally:
+        browser.terminate()
+        browser.wait()
+        watchdog.cancel()
+        server.shutdown()
+        shutil.rmtree(profile, ignore_errors=True)
