@@ -41,7 +41,7 @@ class Tab:
                 return reply["result"]
 
     def run(self, script):
-        reply = self.call("Runtime.evaluate", expression=script, returnByValue=True)
+        reply = self.call("Runtime.evaluate", expression=script, returnByValue=True, awaitPromise=True)
         assert "exceptionDetails" not in reply, reply
         return reply["result"].get("value")
 
@@ -51,6 +51,9 @@ class Tab:
         self.call("Page.addScriptToEvaluateOnNewDocument", source=source)
         self.call("Page.navigate", url=self.address)
         self.wait_for("document.querySelector('canvas') != null", "the page didn't open")
+
+    def wait_for_frame(self):
+        self.run("new Promise(done => requestAnimationFrame(() => requestAnimationFrame(done)))")
 
     def wait_for(self, condition, complaint):
         deadline = time.monotonic() + PATIENCE_SECONDS

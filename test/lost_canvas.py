@@ -24,6 +24,13 @@ with open_tab() as tab:
     tab.open_game(GAME, PRELUDE)
     tab.wait_for("board().width == board().height", "the tray wasn't painted")
     tab.run("const picture = board().toDataURL()")
+    canvases = tab.run("pens.length")
 
     tab.run("[...pens].forEach(wipe)")
     tab.wait_for("board().toDataURL() == picture", "the picture is wrong after all were wiped")
+
+    # This finds each canvas that the page makes, whether or not it's shown.
+    for back in range(1, canvases + 1):
+        tab.run(f"wipe(pens.at(-{back}))")
+        tab.wait_for_frame()
+        tab.wait_for("board().toDataURL() == picture", f"canvas -{back} wasn't painted again")
