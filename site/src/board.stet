@@ -21,9 +21,13 @@ live scene = Scene {
   preview: aim.preview,
 }
 
+// The browser wipes its canvases if the GPU restarts. The painting then starts over on new ones.
+var wipes = 0
+
 pub view Board() {
   <div class="board">
     <canvas
+      key={@wipes}
       role="img"
       aria-label="A wooden tray of linked dishes"
       on.mount={await animate(element)}
@@ -37,6 +41,10 @@ fn animate(canvas: HTMLCanvasElement) {
   pen = canvas.get_context("2d") else return
   backdrop = document.create_element("canvas").get_context("2d") else return
   clouds = Clouds()
+  for kept in clouds.sheets() + [canvas, backdrop.canvas] {
+    kept.on_contextrestored(_ => @wipes += 1)
+  }
+
   var motion = Motion(session.tray, session.turns)
   var last_frame: F64? = none
   loop {

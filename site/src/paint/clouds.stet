@@ -15,6 +15,8 @@ pub fn Clouds.new() -> Clouds {
   }
 }
 
+pub fn Clouds.sheets(self) -> List<HTMLCanvasElement> { [@ink, @light, @water] }
+
 // Paints over a disc of liquid at the origin. Pure ink has only a sheen, and pure water no ink.
 pub fn Clouds.paint(self, pen: Pen, radius: F64, shade: F64, spin: F64, strength: F64) {
   darkness = min(1.0, shade * 2.4) * strength
