@@ -1,6 +1,7 @@
-import test_tabs { wait }
+import json
+import test_tabs { BrowserTab, css, role, wait }
 import ./game { Game, Rival }
-import ./helpers { history, open_game }
+import ./helpers { history, open_game, two_players }
 
 with test_tabs
 
@@ -14,3 +15,25 @@ test "the arrows go on from a gate that the rival has opened" {
   tab.press("right")
   expect tab.is_focused("Add water to B")
 }
+
+type Removal = by_key | by_click | opened_elsewhere | joined_round | sealed | smaller_tray
+
+test "the arrows still work, however the focused gate goes" {
+  set_time_limit(120s)
+  tab = open_game(two_players())
+  tab.focus("Open K–L")
+  match Removal.all[each(0..Removal.all.size)] {
+    :by_key => tab.press("enter")
+    :by_click => tab.click("Open K–L")
+    :opened_elsewhere => receive(tab, two_players([:open(22)]))
+    :joined_round => receive(tab, two_players([:open(17), :open(18)]))
+    :sealed => receive(tab, two_players([:pour(11)]))
+    :smaller_tray => receive(tab, Game { opening: :study(:measure), rival: none })
+  }
+
+  expect not tab.is_visible(role(:button, "Open K–L"))
+  tab.press("up")
+  expect tab.count(css(".board button:focus")) == 1
+}
+
+fn receive(tab: BrowserTab, game: Game) { tab.store(:local, "game", json.encode(game)) }
