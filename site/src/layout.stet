@@ -79,8 +79,7 @@ pub fn Layout.place(self, move: Move) -> Point {
 }
 
 // The nearest of these moves that lies roughly in the direction of `heading`, a unit vector.
-pub fn Layout.step(self, from: Move, heading: Point, moves: [Move]) -> Move? {
-  start = @place(from)
+pub fn Layout.step(self, start: Point, heading: Point, moves: [Move]) -> Move? {
   var nearest: Move? = none, least_cost = 3.0 * picture_size
   for move in moves {
     (dx, dy) = (@place(move).x - start.x, @place(move).y - start.y)
@@ -114,7 +113,7 @@ test "the arrow keys can reach every dish and gate" {
     if reached.has(move) { continue }
     reached.add(move)
     for (x, y) in [(1.0, 0.0), (-1.0, 0.0), (0.0, 1.0), (0.0, -1.0)] {
-      if layout.step(move, Point { x, y }, moves) is some(next) { waiting.push(next) }
+      if layout.step(layout.place(move), Point { x, y }, moves) is some(next) { waiting.push(next) }
     }
   }
 

@@ -1,3 +1,5 @@
+.targets { position: absolute; inset: 0; outline: none }
+
 button {
   position: absolute;
   aspect-ratio: 1;

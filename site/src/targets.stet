@@ -1,6 +1,6 @@
 // An unseen button lies over each dish and gate, for the pointer, the keyboard and screen readers.
 import ./aim
-import ./layout { Point, picture_size }
+import ./layout { Point, middle, picture_size }
 import ./session
 import ./tray { Move }
 import ./turn { Turn }
@@ -12,8 +12,14 @@ live mixes = List.filled_by(session.tray.channels.size, channel => Move.open(cha
 // A sealed dish keeps its button, so that it can still be asked what it holds.
 live targets = @pours + @mixes.filter(move => session.tray.allows(move))
 
+// The arrow keys go on from here, even if the button that was here has gone.
+var last_focus = middle
+
+// The group gets the focus when a button that has it is removed.
 pub view Targets() {
-  for move in @targets key id_of(move) { <Target move={move}/> }
+  <div class="targets" role="group" aria-label="The tray" tabindex="-1" on.keydown={step(event)}>
+    for move in @targets key id_of(move) { <Target move={move}/> }
+  </div>
 }
 
 view Target(move: Move) {
@@ -33,6 +39,11 @@ view Target(move: Move) {
     }
   }
 
+  fn take_focus() {
+    @last_focus = @center
+    aim.point_at(move)
+  }
+
   <button
     id={id_of(move)}
     class="plain"
@@ -44,11 +55,10 @@ view Target(move: Move) {
     style.width="{percent(@width)}%"
     on.pointerenter={if not event.touch { aim.point_at(move) }}
     on.pointerleave={if not event.touch { aim.leave(move) }}
-    on.focus={aim.point_at(move)}
+    on.focus={take_focus()}
     on.blur={aim.leave(move)}
     on.pointerdown={@is_touched = event.touch}
     on.click={press(event.click_count)}
-    on.keydown={step_from(move, event)}
   ></button>
 }
 
@@ -70,7 +80,7 @@ fn play_by_key(move: Move) {
   }
 }
 
-fn step_from(move: Move, event: KeyEvent) {
+fn step(event: KeyEvent) {
   (x, y) = match event.key {
     "ArrowLeft" => (-1.0, 0.0)
     "ArrowRight" => (1.0, 0.0)
@@ -80,5 +90,7 @@ fn step_from(move: Move, event: KeyEvent) {
   }
 
   event.prevent_default()
-  if session.layout.step(move, Point { x, y }, @targets) is some(next) { Window.focus(id_of(next)) }
+  if session.layout.step(@last_focus, Point { x, y }, @targets) is some(next) {
+    Window.focus(id_of(next))
+  }
 }
