@@ -1,4 +1,4 @@
-import test_tabs { css }
+import test_tabs { css, wait }
 import ./helpers { history, open_game, prompt, two_players }
 
 with test_tabs
@@ -52,4 +52,14 @@ test "the arrow keys walk over dishes and gates, and Enter plays" {
   for key in ["right", "right", "right", "enter"] { tab.press(key) }
   expect history(tab) == ["Open G–H. Makes G and H even, at 3/6 ink."]
   expect tab.is_focused("Add water to G")
+}
+
+test "a hint that comes after the next move leaves the preview alone" {
+  tab = open_game(two_players())
+  tab.press("h")
+  tab.click("Grind ink into C")
+  tab.hover("Open A–D")
+  expect tab.attribute("Hint", "aria-busy") == "true"
+  wait(200ms)
+  expect prompt(tab) == ["Open A–D. Tips D to Clear, at 3/8 ink."]
 }
