@@ -63,3 +63,26 @@ test "a hint that comes after the next move leaves the preview alone" {
   wait(200ms)
   expect prompt(tab) == ["Open A–D. Tips D to Clear, at 3/8 ink."]
 }
+
+test "however the game moves on and the next move is aimed at, a late hint changes nothing" {
+  set_time_limit(120s)
+  tab = open_game(two_players([:pour(1), :pour(3)]))
+  tab.press("h")
+  for control in each("Grind ink into C", "Take back", "Studies,A gift").split(',') {
+    tab.click(control)
+  }
+
+  match each(0..3) {
+    0 => tab.hover("Add water to A")
+    1 => tab.focus("Add water to A")
+    else => {
+      tab.finger_down("Add water to A", 50.0, 50.0)
+      tab.finger_up()
+    }
+  }
+
+  shown = prompt(tab)
+  expect shown[0].starts_with("Add water to A.") and tab.attribute("Hint", "aria-busy") == "true"
+  wait(200ms)
+  expect prompt(tab) == shown
+}
