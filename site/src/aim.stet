@@ -58,6 +58,7 @@ pub action ask_for_hint() {
   if not session.is_persons_turn { return }
   game = session.game
   best = await session.think(game, :master) else return
+  if session.game != game { return }
   @hint = Aim { game, move: best, is_tapped: false }
   @latest = none
 }
