@@ -86,3 +86,10 @@ test "however the game moves on and the next move is aimed at, a late hint chang
   wait(200ms)
   expect prompt(tab) == shown
 }
+
+test "a dish that has just been poured into can be pointed at again" {
+  tab = open_game(two_players())
+  tab.click("Grind ink into G")
+  tab.point_at("Add water to G", 50.0, 50.0)
+  expect prompt(tab)[0] == "Add water to G. Seals G for Clear, at 2/5 ink."
+}
