@@ -93,3 +93,22 @@ test "a dish that has just been poured into can be pointed at again" {
   tab.point_at("Add water to G", 50.0, 50.0)
   expect prompt(tab)[0] == "Add water to G. Seals G for Clear, at 2/5 ink."
 }
+
+test "a mouse that moves within a dish shows what a click would do, whatever came before" {
+  set_time_limit(120s)
+  tab = open_game(two_players([:pour(1), :pour(0)]))
+  dish = css("#dish-2")
+  tab.hover(dish)
+  match each(0..4) {
+    0 => tab.click(dish)
+    1 => tab.focus("Grind ink into K")
+    2 => tab.press_in("Grind ink into K", "enter")
+    else => tab.press("h")
+  }
+
+  wait(200ms)
+  tab.point_at(dish, 50.0, 50.0)
+  shown = prompt(tab)[0].replace("Hint: ", "")
+  tab.click(dish)
+  expect history(tab)[0] == shown
+}
