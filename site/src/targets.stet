@@ -54,6 +54,8 @@ view Target(move: Move) {
     style.top="{percent(@center.y)}%"
     style.width="{percent(@width)}%"
     on.pointerenter={if not event.touch { aim.point_at(move) }}
+    // With on.pointermove, the button would keep a press that slides off it, and play it.
+    on.mousemove={aim.point_at(move)}
     on.pointerleave={if not event.touch { aim.leave(move) }}
     on.focus={take_focus()}
     on.blur={aim.leave(move)}
