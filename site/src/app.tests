@@ -1,7 +1,9 @@
+import json
 import test_tabs { css, open_tab, role, wait }
 import ./game { Game, Rival }
+import ./saves { whole_game }
 import ./tray { Move }
-import ./helpers { headline, history, open_game, prompt, scores, two_players }
+import ./helpers { headline, history, open_game, open_save, prompt, scores, two_players }
 
 with test_tabs
 
@@ -86,6 +88,20 @@ test "the last seal ends the game, and another can be dealt" {
   expect tab.texts(css(".score span")) == ["Black · Novice", "Clear · you"]
 }
 
+test "playing again deals a fresh tray of the same size" {
+  set_time_limit(120s)
+  tab = open_save(whole_game)
+  var seeds = Set<u32>()
+  for _ in 0..3 {
+    tab.click("Play again")
+    game = json.decode<Game>(tab.stored(:local, "game") else panic("nothing was saved"))
+    if game.opening is :dealt(:pond, seed) { seeds.add(seed) }
+    tab.store(:local, "game", whole_game)
+  }
+
+  expect seeds.size == 3
+}
+
 test "the rival's win is called its own" {
   set_time_limit(120s)
   tab = open_game(Game { ..nearly_finished(), rival: Rival { side: :clear, skill: :master } })
@@ -107,6 +123,8 @@ test "a save that can't be read gives way to the first game" {
   tab.store(:local, "game", "[1, 2")
   tab.reload()
   expect headline(tab) == "Your move, as Black" and history(tab).is_empty()
+  for control in ["New game", "A friend", "Begin"] { tab.click(control) }
+  expect headline(tab) == "Black to move"
 }
 
 test "a game goes on when the browser can't save it" {
@@ -114,6 +132,10 @@ test "a game goes on when the browser can't save it" {
   tab.set_storage_full(true)
   for move in ["Grind ink into B", "Add water to A"] { tab.click(move) }
   expect history(tab).size == 2
+  tab.click("Take back")
+  expect history(tab).size == 1
+  for control in ["Studies", "A gift"] { tab.click(control) }
+  expect headline(tab) == "Your move, as Clear"
 }
 
 test "random presses don't break the page" {

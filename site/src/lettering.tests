@@ -2,7 +2,7 @@
 import json
 import random
 import test_tabs { BrowserTab, wait }
-import ./game { Game }
+import ./game { Game, Rival }
 import ./helpers { open_game, open_save, two_players }
 import ./paint/brush { Lettering, Pen }
 import ./saves { whole_game }
@@ -86,6 +86,12 @@ test "the red number is how many dishes the mix would tip" {
   for control in ["Take back", "Add water to B"] { tab.click(control) }
   wait(2s)
   expect lettering() == "A 2/6 +2 B 1/5 Clear C 2/6 +2 D 2/4 even E 4/4 +4 2"
+}
+
+test "no red number is shown for the rival's mixes" {
+  rival = Rival { side: :black, skill: :novice }
+  _ = open_game(Game { opening: :study(:crossing), rival, moves: [:open(1), :open(3)] })
+  expect lettering() == "A 4/10 +2 B 1/4 +2 C 4/10 +2 D 4/10 +2 E 4/4 +4"
 }
 
 test "the canvas goes on after a damaged save arrives" {

@@ -28,3 +28,25 @@ test "a study is marked as solved only once it's won, and stays marked" {
   tab.click("Studies")
   expect tab.texts(css(".choices small"))[..3] == ["Solved", "Black to win", "Clear to win"]
 }
+
+test "each study is played from its own side, and solving one keeps the others' marks" {
+  set_time_limit(5m)
+  tab = open_game(two_players())
+  tab.set_frame_rate(1)
+  for control in ["Studies", "Ink to spare"] { tab.click(control) }
+  for side in ["Black", "Clear"] {
+    while headline(tab) == "Your move, as {side}" {
+      tab.press("h")
+      wait(200ms)
+      tab.click(tab.texts(css(".prompt strong"))[0].cut('.').0)
+      wait(1500ms)
+    }
+
+    expect headline(tab).starts_with("{side} wins")
+    tab.click("Next study")
+  }
+
+  tab.click("Studies")
+  expect tab.texts(css(".choices small"))[..4]
+    == ["Black to win", "Solved", "Solved", "Black to win"]
+}
