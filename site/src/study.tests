@@ -28,3 +28,24 @@ test "just one first move wins each study, and it's the one that a hint gives" {
     expect search.choose(tray, :master, 0) == winning[0]
   }
 }
+
+// Follows every line that a person could take against the Master, who also gives the hints.
+fn explore(tray: Tray, side: Side, made: Int, edit known: Map<Tray, Bool>, edit seen: Set<Tray>) {
+  if seen.has(tray) { return }
+  seen.add(tray)
+  best = search.choose(tray, :master, made) else return
+  expect can_win(tray.after(best), side, edit known) == can_win(tray, side, edit known)
+  for move in allowed_moves(tray) {
+    if tray.turn == side or move == best {
+      explore(tray.after(move), side, made + 1, edit known, edit seen)
+    }
+  }
+}
+
+test "in a study, no hint throws away a win, and the Master forgives no mistake" {
+  set_time_limit(10m)
+  for study in Study.all {
+    var known = Map<Tray, Bool>(), seen = Set<Tray>()
+    explore(study.tray(), study.side, 0, edit known, edit seen)
+  }
+}
