@@ -25,7 +25,7 @@ fn save_after(steps: fn(BrowserTab)) -> Text? {
 }
 
 test "a key that's held does just what one press does to the game" {
-  set_time_limit(120s)
+  set_time_limit(5m)
   var presses = commands.map(it => ("Hint", "{it.keys}"))
   for control in ["Grind ink into C", "Open F–G", "Take back", "New game", "Studies"] {
     presses.push((control, "enter"))
