@@ -4,20 +4,29 @@ A quiet territory game for two, on a tray of linked dishes. Play a friend at one
 
     stet run --watch    # serves it at http://127.0.0.1:8080
     stet test           # needs Node 22.15 or later, and Chromium
+    stet test --scripts # also runs test/, which needs Python 3
     stet prove
+
+## Questions for the owner
+
+- **Should the tray of 7 be dealt more fairly?** Between two Masters, Black won 58 of 60 games on it, against 9 of 20 on 13 dishes and 6 of 20 on 19. Another deal would have to stand beside this one, since saves rely on it.
+- **May Take back undo a seal?** The brief says that a sealed dish never changes. No move changes one, but taking back does, even once the game is over. It could stop at the last seal.
+- **Should a mix itself be able to capture?** Here it only tips dishes, and it always takes a pour to seal them.
+- **Should New game warn that it ends the game under way?** That game can't be brought back, and only the list of studies says so.
+- **Should Enter play a hint?** It plays the dish or gate that has the focus, even while the page previews a hint elsewhere. The hint could take the focus.
 
 ## Playing
 
 Press a dish to pour a measure into it: ink for Black, water for Clear. Or press a brass gate to open its channel, and the two sides mix evenly. A dish is sealed when it holds five measures. It's Black's if it's darker than the reference gray, which is half ink, and Clear's if it's paler. When all are sealed, the side with more dishes wins.
 
-A dish shows its exact shade, such as 5/7 ink, and the measures by which one side leads. Point at a move to see what it would do. With a finger, tap once to see it and again to play it. A red number marks the mix that tips the most dishes your way, if any tips two or more. The arrow keys and Enter work on the tray, H gives a hint, U takes back, and ? shows the rules.
+A dish shows its exact shade, such as 5/7 ink, and the measures by which one side leads. Point at a move to see what it would do. With a finger, tap once to see it and again to play it. A red number marks the mix that tips the most dishes your way, if any tips two or more. The arrow keys and Enter work on the tray, H gives a hint, U takes back, and ? shows the rules. Only the arrows repeat when they're held.
 
 ## Where the brief was silent
 
 - **A channel stays open.** The dishes that it joins become one pool, which shares every pour and is sealed together. That's what lets one mix tip several dishes. Any other gates inside a pool open with it.
 - **Taking back rewinds the game,** so it can go back to before a dish was sealed.
 - **The deal.** Each dark dish has a pale twin, and Black moves first. On 13 and 19 dishes, the odd one leans to Clear to make up for that. On 7 it's even, and in trials that tray favored Black. Only a first visit's deal is fixed.
-- **Saving.** The browser keeps one game, shared by its tabs, and which studies are solved. A new game or a study replaces the game. A save is a seed and its moves, so what a seed deals must never change.
+- **Saving.** The browser keeps one game, shared by its tabs, and which studies are solved. A new game or a study replaces the game. If a tab has missed another's changes, a press that would change the game just brings it up to date. A save is a seed and its moves, so what a seed deals must never change.
 
 ## The rules that it keeps
 
@@ -48,7 +57,7 @@ For the opponent:
 - Its search ends, and gives an allowed move unless the tray is finished. It skips a move only if another leads to the same tray.
 - It counts each sealed dish in full for its true owner, however narrow the lead, and for nobody at the reference. No unfinished tray counts for as much as a win, or as little as a loss.
 - By that count, no allowed move is better than the one it picks. The Novice looks one move ahead, the Student two and the Master at least two. If it seals the last dishes, no other way of sealing them would have left it further ahead. This is for up to 600 dishes and channels, and the largest tray has 61.
-- The page makes a move for the opponent only after asking the one that was chosen, about that very game, and it makes the move that came back.
+- The page starts a move for the opponent only after asking the one that was chosen, about that very game, and it's the move that came back. Adding it to the saved game is only tested.
 
 On the canvas, a label gives its pool's exact shade and lead, and a seal gives its exact shade and true owner.
 
@@ -57,21 +66,19 @@ On the canvas, a label gives its pool's exact shade and lead, and a seal gives i
 These are only tested:
 
 - **The first tray.** The proofs start from whatever was dealt. saves.tests pins two seeds of each size, every study, the channels' numbers and one whole saved game, since a change to any of them would change people's saves.
-- **What reaches the canvas.** Tests check that each dish is handed its own pool, read back the labels, seals, tags and red numbers, and look at the pixels of the rims, labels and seals. The shapes of the letters are checked only by eye.
-- **The way to the search and back,** which is through a worker. It's tested for each opponent and for hints, on a tray where all three differ.
+- **What reaches the canvas.** Tests check that each dish is handed its own pool, read back the labels, seals, tags and red numbers, and look at the pixels of the rims, labels and seals. They also check that the picture comes back after the browser wipes it, and outlasts a damaged save. The shapes of the letters are checked only by eye.
+- **The way to the search and back,** which is through a worker. It's tested for each opponent and for hints, on a tray where all three differ, and for each opponent when no worker can be loaded.
 - **How well the opponent plays.** Its guess at an unsealed pool is proved only to favor the side that leads there. The Master, which also gives the hints, stops after a fixed number of trays, so it can be wrong. That it sees further than the Student is tested on the studies.
-- **That each study has just one winning first move,** by a search of every dish and channel.
+- **That each study has just one winning first move,** by a search of every dish and channel. Along every line of a study, no hint throws away a win, and the Master forgives no mistake.
 - **The rest of the page:** mouse, touch and keys, setting up a game, the browser's storage, two tabs, its words, the scores that it shows and the count of leaning dishes.
 
 Tests also compare the rules with a model in which the liquid flows from dish to dish, and the search with a plain one of their own.
-
-Nothing tests that the search falls back to the page's own thread when no worker can be loaded.
 
 The search is proved not to panic, short of running out of stack or memory. The other proofs are about calls that return. That a first tray's channels lie among its dishes is checked at run time, and so are the indexes that the views and the painting use. The proofs about the page rest on Stet's experimental model of pages.
 
 ## The code
 
-It's all in site/src.
+It's all in site/src, apart from the scripts in test/, which drive the built site in ways that a page test can't.
 
 | Files | What they hold |
 |-|-|
