@@ -9,9 +9,6 @@ A quiet territory game for two, on a tray of linked dishes. Play a friend at one
 
 ## Questions for the owner
 
-- **Should the tray of 7 be dealt more fairly?** Between two Masters, Black won 58 of 60 games on it, against 9 of 20 on 13 dishes and 6 of 20 on 19. Another deal would have to stand beside this one, since saves rely on it.
-- **May Take back undo a seal?** The brief says that a sealed dish never changes. No move changes one, but taking back does, even once the game is over. It could stop at the last seal.
-- **Should a mix itself be able to capture?** Here it only tips dishes, and it always takes a pour to seal them.
 - **Should New game warn that it ends the game under way?** That game can't be brought back, and only the list of studies says so.
 - **Should Enter play a hint?** It plays the dish or gate that has the focus, even while the page previews a hint elsewhere. The hint could take the focus.
 
@@ -24,8 +21,10 @@ A dish shows its exact shade, such as 5/7 ink, and the measures by which one sid
 ## Where the brief was silent
 
 - **A channel stays open.** The dishes that it joins become one pool, which shares every pour and is sealed together. That's what lets one mix tip several dishes. Any other gates inside a pool open with it.
-- **Taking back rewinds the game,** so it can go back to before a dish was sealed.
-- **The deal.** Each dark dish has a pale twin, and Black moves first. On 13 and 19 dishes, the odd one leans to Clear to make up for that. On 7 it's even, and in trials that tray favored Black. Only a first visit's deal is fixed.
+- **Only a pour seals.** A mix tips dishes, and its channel stays open.
+- **Take back may rewind past a seal,** even after the end. No *move* changes a sealed dish.
+- **The deal.** Each dark dish has a pale twin, and Black moves first. On 13 and 19 dishes, the odd one leans to Clear to make up for that. On 7 it's even. Only a first visit's deal is fixed.
+- **A known limit: the Blossom strongly favors Black between good players.** Between two Masters, Black won 58 of 60 games on its 7 dishes, against 9 of 20 on the Star and 6 of 20 on the Pond. Every deal stays as it is.
 - **Saving.** The browser keeps one game, shared by its tabs, and which studies are solved. A new game or a study replaces the game. If a tab has missed another's changes, a press that would change the game just brings it up to date. A save is a seed and its moves, so what a seed deals must never change.
 
 ## The rules that it keeps
