@@ -1,7 +1,7 @@
 import json
 import test_tabs { BrowserTab, css, role, wait }
 import ./game { Game, Rival }
-import ./helpers { history, open_game, two_players }
+import ./helpers { history, open_game, prompt, two_players }
 
 with test_tabs
 
@@ -37,3 +37,26 @@ test "the arrows still work, however the focused gate goes" {
 }
 
 fn receive(tab: BrowserTab, game: Game) { tab.store(:local, "game", json.encode(game)) }
+
+// The hint here is to grind ink into B.
+const blossom = Game { opening: :dealt(:blossom, 3), rival: none }
+
+test "a hint takes the focus on the tray, and Enter plays it" {
+  set_time_limit(120s)
+  tab = open_game(blossom)
+  tab.press_in("Grind ink into G", "h")
+  wait(200ms)
+  expect prompt(tab)[0].starts_with("Hint: Grind ink into B.") and history(tab).is_empty()
+  expect tab.is_focused("Grind ink into B")
+  tab.press("enter")
+  expect history(tab) == ["Grind ink into B. Tips B to Black, at 2/3 ink."]
+}
+
+test "a hint leaves the focus alone when it's off the tray" {
+  set_time_limit(120s)
+  tab = open_game(blossom)
+  tab.press_in("Hint", "enter")
+  wait(200ms)
+  expect prompt(tab)[0].starts_with("Hint: Grind ink into B.") and history(tab).is_empty()
+  expect tab.is_focused("Hint")
+}
