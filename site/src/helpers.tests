@@ -14,6 +14,12 @@ pub fn two_players(moves: List<Move> = []) -> Game {
   Game { opening: :dealt(:star, 1), rival: none, moves }
 }
 
+// A pour into each of these dishes in turn.
+pub fn pours(letters: Str) -> List<Move> { letters.bytes.map(it => Move.pour(Int(it) - Int('A'))) }
+
+// Black is 3 to 6 behind, with J, K, L and M unsealed. Only Open K–L wins.
+pub fn star_ending() -> Game { two_players(pours("ABCICCDEEFFGGHHI")) }
+
 pub fn open_game(game: Game) -> BrowserTab { open_save(json.encode(game)) }
 
 pub fn open_save(save: Str) -> BrowserTab {

@@ -1,7 +1,7 @@
 import json
-import test_tabs { BrowserTab, css, role, wait }
+import test_tabs { BrowserTab, becomes_true, css, role, wait }
 import ./game { Game, Rival }
-import ./helpers { history, open_game, prompt, two_players }
+import ./helpers { history, open_game, prompt, star_ending, two_players }
 
 with test_tabs
 
@@ -59,4 +59,70 @@ test "a hint leaves the focus alone when it's off the tray" {
   wait(200ms)
   expect prompt(tab)[0].starts_with("Hint: Grind ink into B.") and history(tab).is_empty()
   expect tab.is_focused("Hint")
+}
+
+fn ask_for_hint(tab: BrowserTab) {
+  tab.press("h")
+  wait(200ms)
+}
+
+// The focus is then on the tray, but on none of its buttons.
+fn click_the_wood(tab: BrowserTab) {
+  tab.point_at(css(".targets"), 20.0, 20.0)
+  tab.pointer_down()
+  tab.pointer_up()
+}
+
+type Appearance =
+  | asked_on_a_dish
+  | asked_on_a_gate
+  | asked_on_the_wood
+  | asked_on_the_way_in
+  | asked_again
+  | uncovered
+  | pointed_at
+  | taken_back_to
+
+test "however a hint appears, Enter on the tray plays it" {
+  set_time_limit(5m)
+  (game, hinted, dish, gate) = each(
+    (blossom, "Grind ink into B", "Grind ink into G", "Open F–G"),
+    (star_ending(), "Open K–L", "Grind ink into J", "Open K–M"),
+  )
+
+  tab = open_game(game)
+  way = Appearance.all[each(0..Appearance.all.size)]
+  if way is :asked_again | :uncovered | :pointed_at | :taken_back_to { ask_for_hint(tab) }
+  match way {
+    :asked_on_a_dish | :asked_again => tab.press_in(dish, "h")
+    :asked_on_a_gate => tab.press_in(gate, "h")
+    :asked_on_the_wood => {
+      ask_for_hint(tab)
+      click_the_wood(tab)
+      tab.press("h")
+    }
+    :asked_on_the_way_in => {
+      tab.press_in("Hint", "enter")
+      tab.focus(dish)
+    }
+    :uncovered => {
+      tab.focus(dish)
+      tab.hover(gate)
+      tab.hover(css("h1"))
+    }
+    :pointed_at => {
+      tab.focus(dish)
+      tab.hover(hinted)
+    }
+    :taken_back_to => {
+      tab.press_in(dish, "enter")
+      tab.press("u")
+    }
+  }
+
+  expect becomes_true(200ms, () => tab.attribute("Hint", "aria-busy") != "true")
+  shown = prompt(tab)[0]
+  expect shown.starts_with("Hint: {hinted}.") and history(tab).size == game.moves.size
+  tab.press("enter")
+  expect history(tab).first().map(line => "Hint: {line}") == shown
 }
