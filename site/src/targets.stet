@@ -17,6 +17,15 @@ var last_focus = middle
 
 // The group gets the focus when a button that has it is removed.
 pub view Targets() {
+  // Enter plays whatever has the focus, so a hint takes it whenever it arrives or comes back.
+  task focus_hint {
+    run while aim.is_hint
+    restart on aim.ask_for_hint.running
+
+    move = aim.move else return
+    if not Window.find(".targets:focus-within", "id").is_empty() { Window.focus(id_of(move)) }
+  }
+
   <div class="targets" role="group" aria-label="The tray" tabindex="-1" on.keydown={step(event)}>
     for move in @targets key id_of(move) { <Target move={move}/> }
   </div>

@@ -126,3 +126,55 @@ test "however a hint appears, Enter on the tray plays it" {
   tab.press("enter")
   expect history(tab).first().map(line => "Hint: {line}") == shown
 }
+
+test "the arrows and Tab go on from a hint, and it doesn't pull them back" {
+  set_time_limit(120s)
+  tab = open_game(blossom)
+  tab.focus("Grind ink into G")
+  ask_for_hint(tab)
+  for (key, move) in [
+    ("left", "Open A–B"), ("left", "Grind ink into A"), ("tab", "Grind ink into B"),
+    ("tab", "Grind ink into C"),
+  ] {
+    tab.press(key)
+    wait(200ms)
+    expect tab.is_focused(move) and tab.texts(css(".prompt strong")) == ["{move}."]
+  }
+
+  tab.press("?")
+  expect tab.is_focused(role(:heading, "Mix it to your shade"))
+  tab.press("escape")
+  expect tab.is_focused("Grind ink into C")
+}
+
+test "a hint leaves the focus alone if it has left the tray meanwhile" {
+  set_time_limit(120s)
+  tab = open_game(blossom)
+  tab.press_in("Grind ink into G", "h")
+  tab.focus("Studies")
+  expect tab.attribute("Hint", "aria-busy") == "true"
+  wait(200ms)
+  expect prompt(tab)[0].starts_with("Hint: ") and tab.is_focused("Studies")
+}
+
+test "a hint that's dropped as late moves nothing" {
+  set_time_limit(120s)
+  tab = open_game(blossom)
+  tab.press_in("Grind ink into G", "h")
+  tab.press("enter")
+  expect tab.attribute("Hint", "aria-busy") == "true"
+  wait(200ms)
+  expect tab.is_focused("Add water to G") and history(tab).size == 1
+}
+
+test "a finger still taps twice on a hint that has the focus" {
+  set_time_limit(120s)
+  tab = open_game(blossom)
+  tab.tap(each("Grind ink into G", "Grind ink into B"))
+  ask_for_hint(tab)
+  expect tab.is_focused("Grind ink into B")
+  tab.tap("Grind ink into B")
+  expect history(tab).is_empty() and tab.is_visible("Tap it again to play.")
+  tab.tap("Grind ink into B")
+  expect history(tab) == ["Grind ink into B. Tips B to Black, at 2/3 ink."]
+}
