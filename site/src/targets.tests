@@ -178,3 +178,15 @@ test "a finger still taps twice on a hint that has the focus" {
   tab.tap("Grind ink into B")
   expect history(tab) == ["Grind ink into B. Tips B to Black, at 2/3 ink."]
 }
+
+test "Left is the browser's while Alt, Ctrl or Meta is held" {
+  tab = open_game(two_players())
+  tab.focus("Grind ink into G")
+  for chord in ["alt+left", "ctrl+left", "meta+left"] {
+    tab.press(chord)
+    expect tab.is_focused("Grind ink into G")
+  }
+
+  tab.press("left")
+  expect tab.is_focused("Open F–G")
+}
