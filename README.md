@@ -15,7 +15,7 @@ A quiet territory game for two, on a tray of linked dishes. Play a friend at one
 
 Press a dish to pour a measure into it: ink for Black, water for Clear. Or press a brass gate to open its channel, and the two sides mix evenly. A dish is sealed when it holds five measures. It's Black's if it's darker than the reference gray, which is half ink, and Clear's if it's paler. When all are sealed, the side with more dishes wins.
 
-A dish shows its exact shade, such as 5/7 ink, and the measures by which one side leads. Point at a move to see what it would do. With a finger, tap once to see it and again to play it. A red number marks the mix that tips the most dishes your way, if any tips two or more. The arrow keys and Enter work on the tray, H gives a hint, U takes back, and ? shows the rules. Only the arrows repeat when they're held.
+A dish shows its exact shade, such as 5/7 ink, and the measures by which one side leads. Point at a move to see what it would do. With a finger, tap once to see it and again to play it. A red number marks the mix that tips the most dishes your way, if any tips two or more. The arrow keys and Enter work on the tray, H gives a hint, U takes back, and ? shows the rules. Only the arrows repeat when they're held. With Alt, Ctrl or Meta held, an arrow is left to the browser.
 
 A hint that appears while the focus is on the tray takes the focus, so Enter plays it and the arrows go on from it. That includes one that comes back, after the mouse has covered it or a move has been taken back. If the focus is anywhere else, it stays there. Asking for a hint never changes the game.
 

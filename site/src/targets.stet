@@ -92,6 +92,8 @@ fn play_by_key(move: Move) {
 }
 
 fn step(event: KeyEvent) {
+  // These arrows are the browser's, as Alt+Left is for going Back.
+  if event.alt or event.ctrl or event.meta { return }
   (x, y) = match event.key {
     "ArrowLeft" => (-1.0, 0.0)
     "ArrowRight" => (1.0, 0.0)
