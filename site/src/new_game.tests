@@ -1,6 +1,6 @@
 import test_tabs { css, wait }
 import ./game { Game }
-import ./helpers { headline, history, open_game, two_players }
+import ./helpers { headline, history, open_game, pours, two_players }
 
 with test_tabs
 
@@ -41,4 +41,17 @@ test "a reply that was on its way doesn't land in the next game" {
   for control in ["New game", "Blossom", "A friend", "Begin"] { tab.click(control) }
   wait(2s)
   expect history(tab).is_empty() and headline(tab) == "Black to move"
+}
+
+const warning = "Begin ends the game under way. It can't be brought back."
+
+test "New game warns while there's a move to lose, and Cancel keeps it" {
+  set_time_limit(120s)
+  tab = open_game(two_players(pours("C")))
+  tab.click("New game")
+  expect tab.is_visible(warning)
+  tab.click("Cancel")
+  expect history(tab) == ["Grind ink into C. Leaves C pale, at 1/3 ink."]
+  for control in ["Take back", "New game"] { tab.click(control) }
+  expect tab.is_visible("Begin") and not tab.is_visible(warning)
 }
