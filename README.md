@@ -7,10 +7,6 @@ A quiet territory game for two, on a tray of linked dishes. Play a friend at one
     stet test --scripts # also runs test/, which needs Python 3
     stet prove
 
-## Questions for the owner
-
-- **Should New game warn that it ends the game under way?** That game can't be brought back, and only the list of studies says so.
-
 ## Playing
 
 Press a dish to pour a measure into it: ink for Black, water for Clear. Or press a brass gate to open its channel, and the two sides mix evenly. A dish is sealed when it holds five measures. It's Black's if it's darker than the reference gray, which is half ink, and Clear's if it's paler. When all are sealed, the side with more dishes wins.
@@ -26,6 +22,7 @@ A hint that appears while the focus is on the tray takes the focus, so Enter pla
 - **Take back may rewind past a seal,** even after the end. No *move* changes a sealed dish.
 - **The deal.** Each dark dish has a pale twin, and Black moves first. On 13 and 19 dishes, the odd one leans to Clear to make up for that. On 7 it's even. Only a first visit's deal is fixed.
 - **A known limit: the Blossom strongly favors Black between good players.** Between two Masters, Black won 58 of 60 games on its 7 dishes, against 9 of 20 on the Star and 6 of 20 on the Pond. Every deal stays as it is.
+- **New game warns** that Begin ends the game under way, just when that game or study is unfinished and has a move by a person. Opening the dialog changes nothing, and Begin takes one press.
 - **Saving.** The browser keeps one game, shared by its tabs, and which studies are solved. A new game or a study replaces the game. If a tab has missed another's changes, a press that would change the game just brings it up to date. A save is a seed and its moves, so what a seed deals must never change.
 
 ## The rules that it keeps
@@ -50,6 +47,7 @@ For every game, even one from a damaged save:
 - Its tray is what its moves lead to, up to the first that the rules refuse.
 - That tray holds exactly what was dealt and poured, and a dish that was sealed at any point is still as it was.
 - A move that's allowed and in turn is made, and any other changes nothing. Taking back returns to the very tray of a person's last move.
+- It counts as under way just when it's unfinished and a person has moved in it. That New game then shows its warning is only tested.
 - Its save reads back as the same game.
 
 For the opponent:

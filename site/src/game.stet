@@ -136,6 +136,14 @@ pub fn Game.take_back(edit self) {
 
 pub fn Game.can_take_back(self) -> Bool { @last_own_move() is not none }
 
+// Whether a person would lose any play if another game replaced this one.
+pub fn Game.is_under_way(self) -> Bool {
+  spec has_own_move = any turn in @turns() { @rival?.side != turn.tray.turn }
+  claim result == (has_own_move and not @tray().is_finished())
+
+  @can_take_back() and not @tray().is_finished()
+}
+
 fn Game.last_own_move(self) -> Int? {
   @turns().find_last_where(turn => not @is_rival(turn.tray.turn))
 }

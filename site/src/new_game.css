@@ -20,6 +20,8 @@ label:has(:checked) { background: var(--ink); color: var(--porcelain) }
 label:has(:focus-visible) { outline: 2px solid var(--ring); outline-offset: 2px }
 small { color: inherit; pointer-events: none }
 
+.warning { margin-bottom: 0; color: #a5321f; font-weight: 600 }
+
 @media (max-width: 30rem) {
   .opponents { display: grid; grid-template-columns: 1fr 1fr }
 }

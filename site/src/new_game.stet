@@ -62,6 +62,11 @@ pub view NewGame(on.close) {
           />
         }
       </fieldset>
+      if session.game.is_under_way() {
+        <p class="warning" role="alert">
+          "Begin ends the game under way. It can't be brought back."
+        </p>
+      }
       <footer>
         <button type="button" on.click={on.close()}>"Cancel"</button>
         <button class="primary">"Begin"</button>
