@@ -1,7 +1,9 @@
 // What fits on a phone, and how large it is there.
+import json
 import test_tabs { BrowserTab, css, wait }
-import ./game { Game }
-import ./helpers { open_game }
+import ./game { Game, Rival }
+import ./helpers { history, open_game, pours, prompt, two_players }
+import ./saves { whole_game }
 
 with test_tabs
 
@@ -26,5 +28,66 @@ test "sideways, a first tap shows the Pond, both scores and what the tap would d
   expect fits(tab, css(".score"), size) and tab.count(css(".score")) == 2
   for line in ["Grind ink into A. Leaves A dark, at 3/4 ink.", "Tap it again to play."] {
     expect fits(tab, css(".prompt p", text: line), size)
+  }
+}
+
+const sideways = [(568, 320), (667, 375), (740, 360), (844, 390), (932, 430)]
+
+test "sideways, the tray, the scores and the whole of any prompt show together" {
+  set_time_limit(5m)
+  master = Rival { side: :clear, skill: :master }
+  scenes: List<(Game, List<Text>)> = [
+    (pond, []),
+    (pond, ["Open A–B"]),
+    // These are the longest words, on a pool of four dishes.
+    (two_players([:open(12), :open(15), :open(13)]), ["Add water to G"]),
+    (Game { ..pond, rival: Rival { side: :black, skill: :student } }, []),
+    (Game { opening: :study(:shoulder), rival: none }, []),
+    (Game { opening: :study(:measure), rival: master, moves: pours("ACBB") }, []),
+    // The Master has won, and some dishes count for neither.
+    (Game { ..json.decode<Game>(whole_game), rival: Rival { side: :black, skill: :master } }, []),
+  ]
+
+  (game, taps) = scenes[each(0..scenes.size)]
+  tab = open_game(game)
+  for target in taps { tab.tap(target) }
+  for size in sideways {
+    tab.resize(size.0, size.1)
+    expect fits(tab, css("canvas, .score, .score *, .prompt, .prompt *"), size)
+    expect not tab.overflows_horizontally(css("html"))
+    tray = tab.bounding_box(css("canvas"))
+    expect tray.height > 0.9 * F64(size.1) and not tray.overlaps(tab.bounding_box(css(".panel")))
+  }
+}
+
+test "sideways, the tray stays in sight while the page scrolls to the buttons and the moves" {
+  set_time_limit(120s)
+  tab = open_game(json.decode<Game>(whole_game))
+  tab.resize(667, 375)
+  tab.hover(css(".history li:last-child"))
+  tray = tab.bounding_box(css("canvas"))
+  expect tab.bounding_box(css("main")).y < 0.0 and 0.0 <= tray.y <= 375.0 - tray.height
+}
+
+test "turning the phone changes neither the game nor a first tap" {
+  set_time_limit(120s)
+  tab = open_game(pond)
+  tab.resize(375, 667)
+  tab.tap("Grind ink into A")
+  (save, shown) = (tab.stored(:local, "game"), prompt(tab))
+  tab.resize(667, 375)
+  wait(200ms)
+  expect tab.stored(:local, "game") == save and prompt(tab) == shown
+  tab.tap("Grind ink into A")
+  expect history(tab) == ["Grind ink into A. Leaves A dark, at 3/4 ink."]
+}
+
+test "a desktop has a tray as tall as its window, with a column of 23rem beside it" {
+  set_time_limit(120s)
+  tab = open_game(pond)
+  for (width, height, tray) in [(1280, 800, 768.0), (1024, 600, 568.0), (1280, 450, 544.0)] {
+    tab.resize(width, height)
+    expect tab.bounding_box(css("canvas")).width == tray
+    expect tab.bounding_box(css(".panel")).width == 368.0
   }
 }
