@@ -15,6 +15,8 @@ A dish shows its exact shade, such as 5/7 ink, and the measures by which one sid
 
 A hint that appears while the focus is on the tray takes the focus, so Enter plays it and the arrows go on from it. That includes one that comes back, after the mouse has covered it or a move has been taken back. If the focus is anywhere else, it stays there. Asking for a hint never changes the game.
 
+On a phone that's held sideways, the whole tray, the prompt and both scores show together. The buttons and the list of moves may need a scroll, and the tray stays in sight meanwhile. That layout is for any window that's wider than it's tall, up to 1024 by 480. Turning the phone never changes the game.
+
 ## Where the brief was silent
 
 - **A channel stays open.** The dishes that it joins become one pool, which shares every pour and is sealed together. That's what lets one mix tip several dishes. Any other gates inside a pool open with it.

@@ -49,3 +49,19 @@ h1 span { color: var(--deep-water); font-style: italic; font-weight: 400 }
   main > header { padding-top: 0.5rem; text-align: center }
   h1 { font-size: 1.5rem }
 }
+
+/* A phone that's held sideways. The tray stays put, while the column beside it scrolls. */
+@media (orientation: landscape) and (max-height: 30rem) and (max-width: 64rem) {
+  main {
+    grid-template: "board title" auto "board panel" 1fr / var(--board) minmax(0, 26rem);
+    --board: min(100svh - 0.5rem, 100vw - 15.5rem);
+    gap: 0.4rem 0.5rem;
+    height: auto;
+    min-height: 100svh;
+    padding: 0.25rem;
+  }
+
+  main > header { padding-top: 0.25rem; text-align: center }
+  main > .board { position: sticky; top: 0.25rem; align-self: start }
+  h1 { font-size: 1.1rem }
+}

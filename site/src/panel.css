@@ -41,3 +41,12 @@ li::marker { color: var(--faded) }
 @media (max-width: 56rem) {
   .panel { padding: 0 0.75rem }
 }
+
+@media (orientation: landscape) and (max-height: 30rem) and (max-width: 64rem) {
+  .panel { gap: 0.6rem; padding: 0 0.4rem; font-size: 0.9rem }
+  .scores { grid-template-columns: 1fr 3.75rem 1fr; gap: 0.4rem; line-height: 1.15 }
+  .score { padding: 0.25rem 0.1rem }
+  .score strong { font-size: 1.6rem }
+  .swatch { width: 2.25rem; border-width: 2px; font-size: 0.9rem }
+  small { font-size: 0.8rem }
+}
