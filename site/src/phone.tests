@@ -91,3 +91,13 @@ test "a desktop has a tray as tall as its window, with a column of 23rem beside 
     expect tab.bounding_box(css(".panel")).width == 368.0
   }
 }
+
+test "on a small phone, each of the Pond's gates is at least 24 pixels across" {
+  set_time_limit(120s)
+  tab = open_game(pond)
+  for (width, height) in [(360, 740), (844, 390), (667, 375)] {
+    tab.resize(width, height)
+    gates = tab.bounding_boxes(css("[id^='gate-']"))
+    expect gates.size == 42 and gates.all(gate => min(gate.width, gate.height) >= 24.0)
+  }
+}
