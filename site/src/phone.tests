@@ -1,9 +1,13 @@
 // What fits on a phone, and how large it is there.
 import json
-import test_tabs { BrowserTab, css, wait }
-import ./game { Game, Rival }
+import test_tabs { BoundingBox, BrowserTab, css, wait }
+import ./deal { Shape }
+import ./game { Game, Opening, Rival }
 import ./helpers { history, open_game, pours, prompt, two_players }
+import ./layout { Point }
 import ./saves { whole_game }
+import ./study { Study }
+import ./words
 
 with test_tabs
 
@@ -99,5 +103,41 @@ test "on a small phone, each of the Pond's gates is at least 24 pixels across" {
     tab.resize(width, height)
     gates = tab.bounding_boxes(css("[id^='gate-']"))
     expect gates.size == 42 and gates.all(gate => min(gate.width, gate.height) >= 24.0)
+  }
+}
+
+fn center(box: BoundingBox) -> Point {
+  Point { x: box.x + box.width / 2.0, y: box.y + box.height / 2.0 }
+}
+
+test "on every tray and phone, each gate and the middle of each dish has 24 pixels to itself" {
+  set_time_limit(5m)
+  size = each((320, 568), (360, 740), (844, 390), (667, 375))
+  tab = open_game(pond)
+  tab.resize(size.0, size.1)
+  for opening in Shape.all.map(it => Opening.dealt(it, 1))
+      + Study.all.map(it => Opening.study(it)) {
+    game = Game { opening, rival: none }
+    tab.store(:local, "game", json.encode(game))
+    gates = tab.bounding_boxes(css("[id^='gate-']"))
+    targets = gates + tab.bounding_boxes(css("[id^='dish-']"))
+    expect targets.size == game.layout().channels.size + game.layout().centers.size
+    expect targets.all(it => min(it.width, it.height) >= 24.0)
+    for at, gate in gates {
+      for other in targets[..at] + targets[at + 1..] {
+        expect center(gate).distance_to(center(other)) >= gate.width / 2.0 + 12.0
+      }
+    }
+  }
+}
+
+test "on a small phone, a tap in the middle of a dish means that dish" {
+  set_time_limit(5m)
+  tab = open_game(pond)
+  tab.resize(360, 740)
+  for dish in 0..19 {
+    move = "Grind ink into {words.letter(dish)}"
+    tab.tap(move)
+    expect tab.texts(css(".prompt strong")) == ["{move}."] and history(tab).is_empty()
   }
 }
