@@ -17,6 +17,8 @@ A hint that appears while the focus is on the tray takes the focus, so Enter pla
 
 On a phone that's held sideways, the whole tray, the prompt and both scores show together. The buttons and the list of moves may need a scroll, and the tray stays in sight meanwhile. That layout is for any window that's wider than it's tall, up to 1024 by 480. Turning the phone never changes the game.
 
+On a small screen, a dish's letter is still set at 10 pixels, clear of its shade, lead and seal. A gate's target is at least 24 pixels across, and the middle of a dish still means that dish.
+
 ## Where the brief was silent
 
 - **A channel stays open.** The dishes that it joins become one pool, which shares every pour and is sealed together. That's what lets one mix tip several dishes. Any other gates inside a pool open with it.

@@ -4,7 +4,7 @@ button {
   position: absolute;
   aspect-ratio: 1;
   min-height: 0;
-  min-width: 0;
+  min-width: 25px; /* A finger needs 24, and a little more allows for rounding. */
   translate: -50% -50%;
   border-radius: 50%;
   background: none;

@@ -15,16 +15,29 @@ const gauge_radius = 88.0
 const gauge_gap = 0.2
 const measure_angle = (tau - 2.0 * gauge_gap) / F64(capacity)
 
+// A letter of this size fits on the rim.
+const letter_size = 22.0
+
+// No label or seal reaches this high, even when it's enlarged for a small screen.
+const seal_reach = 70.0
+
 pub fn paint_shadow(pen: Pen) {
   brush.blended_disc(pen, Point { x: 3.0, y: 8.0 }, (86.0, "#160a02aa"), (114.0, "#160a0200"))
 }
 
-pub fn paint(pen: Pen, letter: Str, look: Look, clouds: Clouds) {
+pub fn paint(pen: Pen, look: Look, clouds: Clouds) {
   brush.blended_disc(pen, origin, (95.0, brush.porcelain), (100.0, "#cfc5b0"))
   brush.blended_disc(pen, origin, (52.0, "#efe9db"), (well_radius, "#d3cab6"))
   paint_liquid(pen, look, clouds)
   paint_gauge(pen, look)
-  brush.write(pen, letter, Point { x: 0.0, y: -87.5 }, 22.0, "#5a4632")
+}
+
+// A letter that has to be larger than the rim gets a tab to stand on, and grows outward.
+pub fn paint_letter(pen: Pen, letter: Str, least_size: F64) {
+  size = max(letter_size, least_size)
+  center = Point { x: 0.0, y: -max(87.5, seal_reach + size / 2.0) }
+  if size > letter_size { brush.disc(pen, center, 0.58 * size, brush.porcelain) }
+  brush.write(pen, letter, center, size, "#5a4632")
 }
 
 // The label gives way to a seal as the last clouds settle.

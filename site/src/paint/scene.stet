@@ -15,6 +15,9 @@ import ./splash
 // A dish with this radius on the screen has room for its label at the usual size.
 const legible_pixels = 52.0
 
+// However small the screen, a dish's letter is set at this size or more.
+const letter_pixels = 10.0
+
 pub data Scene {
   layout: Layout,
   tray: Tray,
@@ -37,8 +40,13 @@ pub fn Scene.paint(self, pen: Pen, motion: Motion, clouds: Clouds) {
     })
   }
 
+  least_letter = 100.0 * in_units(pen, letter_pixels) / @layout.radius
   for index, look in motion.looks {
-    @at_dish(pen, index, () => dish.paint(pen, words.letter(index), look, clouds))
+    @at_dish(pen, index, () => {
+      dish.paint(pen, look, clouds)
+      dish.paint_letter(pen, words.letter(index), least_letter)
+    })
+
     @at_label(pen, index, () => dish.paint_figures(pen, @tray.pool(index), look))
   }
 
@@ -72,8 +80,7 @@ fn Scene.at_dish(self, pen: Pen, index: Int, paint: fn()) {
 
 // On a small screen, a label takes up more of its dish, so that it can still be read.
 fn Scene.at_label(self, pen: Pen, index: Int, paint: fn()) {
-  legible_radius = legible_pixels * picture_size / F64(max(1, pen.canvas.client_width))
-  radius = legible_radius.clamp(@layout.radius, 1.5 * @layout.radius)
+  radius = in_units(pen, legible_pixels).clamp(@layout.radius, 1.5 * @layout.radius)
   brush.around(pen, @layout.centers[index], radius, paint)
 }
 
@@ -84,4 +91,9 @@ fn Scene.at_gate(self, pen: Pen, index: Int, paint: fn()) {
     pen.rotate(@layout.centers[ends.from].angle_to(@layout.centers[ends.to]))
     paint()
   })
+}
+
+// A length on the screen, in the picture's units.
+fn in_units(pen: Pen, pixels: F64) -> F64 {
+  pixels * picture_size / F64(max(1, pen.canvas.client_width))
 }
