@@ -20,6 +20,11 @@ pub fn pours(letters: Str) -> List<Move> { letters.bytes.map(it => Move.pour(Int
 // Black is 3 to 6 behind, with J, K, L and M unsealed. Only Open K–L wins.
 pub fn star_ending() -> Game { two_players(pours("ABCICCDEEFFGGHHI")) }
 
+// Black is 6 to 9 behind, with A, D, H and I unsealed. Only Open H–I wins.
+pub fn pond_ending() -> Game {
+  Game { opening: :dealt(:pond, 1), rival: none, moves: pours("BCCCEEFFFGGJKKLLMMONNOPQQRRS") }
+}
+
 pub fn open_game(game: Game) -> BrowserTab { open_save(json.encode(game)) }
 
 pub fn open_save(save: Str) -> BrowserTab {

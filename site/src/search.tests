@@ -1,5 +1,9 @@
 import ./deal { Shape, deal }
+import ./helpers { pond_ending, star_ending }
+import ./study { can_win }
 import ./tray { allowed_moves, line }
+import ./turn { Turn }
+import ./words
 
 // This goes dish by dish, and shares no code with `judge`.
 fn plain_judgment(tray: Tray) -> Int {
@@ -79,4 +83,17 @@ test "no game is drawn, and the student usually beats the novice from either sid
   seeds = List.filled_by(20, it => it)
   expect seeds.count(seed => winner_between(:student, :novice, seed) == :black) > 12
   expect seeds.count(seed => winner_between(:novice, :student, seed) == :clear) > 12
+}
+
+test "on the Star and the Pond, the Master finds the only win, which the Student misses" {
+  (game, scores, win) =
+    each((star_ending(), (3, 6), "Open K–L"), (pond_ending(), (6, 9), "Open H–I"))
+  tray = game.tray()
+  expect tray.turn == :black and (tray.score(Side.black), tray.score(Side.clear)) == scores
+
+  var known = Map<Tray, Bool>()
+  winning = allowed_moves(tray).filter(move => can_win(tray.after(move), :black, edit known))
+  expect winning.map(move => words.move_name(Turn { tray, move })) == [win]
+  expect choose(tray, :master, game.moves.size) == winning[0]
+  expect choose(tray, :student, game.moves.size) != winning[0]
 }

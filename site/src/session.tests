@@ -1,7 +1,7 @@
 import json
 import test_tabs { css, open_tab, wait }
 import ./game { Rival }
-import ./helpers { headline, history, open_game, prompt, two_players }
+import ./helpers { headline, history, open_game, pond_ending, prompt, star_ending, two_players }
 import ./pool { Side }
 import ./saves { whole_game }
 
@@ -142,4 +142,20 @@ test "a hint is the Master's move, whoever the opponent is" {
   tab.click("Hint")
   wait(200ms)
   expect tab.texts(css(".prompt strong")) == ["{first_move_of(:master)}."]
+}
+
+test "on the Star and the Pond, the hint and the Master both make the only winning move" {
+  set_time_limit(120s)
+  (ending, dish, win) = each((star_ending(), "J", "Open K–L"), (pond_ending(), "A", "Open H–I"))
+  tab = open_game(ending)
+  tab.press_in("Grind ink into {dish}", "h")
+  wait(200ms)
+  expect prompt(tab)[0].starts_with("Hint: {win}.") and tab.is_focused(win)
+  tab.press("enter")
+  expect history(tab).size == ending.moves.size + 1 and history(tab)[0].starts_with("{win}.")
+
+  rival = Rival { side: :black, skill: :master }
+  tab.store(:local, "game", json.encode(Game { ..ending, rival }))
+  wait(2s)
+  expect history(tab).size == ending.moves.size + 1 and history(tab)[0].starts_with("{win}.")
 }

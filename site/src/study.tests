@@ -3,7 +3,7 @@ import ./tray { allowed_moves }
 
 // Whether this side can force a win. It plays every line to the end, and doesn't use the opponent's
 // search or its list of moves.
-fn can_win(tray: Tray, side: Side, edit known: Map<Tray, Bool>) -> Bool {
+pub fn can_win(tray: Tray, side: Side, edit known: Map<Tray, Bool>) -> Bool {
   if 2 * tray.score(side) > tray.dish_count() { return true }
   if 2 * tray.score(side.other()) >= tray.dish_count() { return false }
   if tray.is_finished() { return tray.winner() == side }
