@@ -58,7 +58,7 @@ For the opponent:
 
 - Its search ends, and gives an allowed move unless the tray is finished. It skips a move only if another leads to the same tray.
 - It counts each sealed dish in full for its true owner, however narrow the lead, and for nobody at the reference. No unfinished tray counts for as much as a win, or as little as a loss.
-- By that count, no allowed move is better than the one it picks. The Novice looks one move ahead, the Student two and the Master at least two. If it seals the last dishes, no other way of sealing them would have left it further ahead. This is for up to 600 dishes and channels, and the largest tray has 61.
+- By that count, no allowed move is better than the one it picks. The Novice looks one move ahead, the Student two and the Master at least two. On any size of tray, the Master goes on two moves deeper at a time, up to 24, until its fixed number of trays runs out. If it seals the last dishes, no other way of sealing them would have left it further ahead. This is for up to 600 dishes and channels, and the largest tray has 61.
 - The page starts a move for the opponent only after asking the one that was chosen, about that very game, and it's the move that came back. Adding it to the saved game is only tested.
 
 On the canvas, a label gives its pool's exact shade and lead, and a seal gives its exact shade and true owner.
@@ -70,7 +70,7 @@ These are only tested:
 - **The first tray.** The proofs start from whatever was dealt. saves.tests pins two seeds of each size, every study, the channels' numbers and one whole saved game, since a change to any of them would change people's saves.
 - **What reaches the canvas.** Tests check that each dish is handed its own pool, read back the labels, seals, tags and red numbers, and look at the pixels of the rims, labels and seals. They also check that the picture comes back after the browser wipes it, and outlasts a damaged save. The shapes of the letters are checked only by eye.
 - **The way to the search and back,** which is through a worker. It's tested for each opponent and for hints, on a tray where all three differ, and for each opponent when no worker can be loaded.
-- **How well the opponent plays.** Its guess at an unsealed pool is proved only to favor the side that leads there. The Master, which also gives the hints, stops after a fixed number of trays, so it can be wrong. That it sees further than the Student is tested on the studies.
+- **How well the opponent plays.** Its guess at an unsealed pool is proved only to favor the side that leads there. The Master, which also gives the hints, stops after a fixed number of trays, so it can be wrong. That the number is enough to see further than the Student is tested on the studies, on an ending each of the Star and the Pond, and on the first moves of every size of tray.
 - **That each study has just one winning first move,** by a search of every dish and channel. Along every line of a study, no hint throws away a win, and the Master forgives no mistake.
 - **The rest of the page:** mouse, touch and keys, setting up a game, the browser's storage, two tabs, its words, the scores that it shows and the count of leaning dishes.
 

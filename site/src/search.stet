@@ -43,6 +43,14 @@ pub fn choose(tray: Tray, skill: Skill, seed: Int) -> Move? {
     }
   }
 
+  // Whatever the tray's size, only running out of trays stops the Master from looking further.
+  claim if skill == :master and result is some(move) and is_searchable(tray) {
+    is_best(tray, move, 24)
+      or any Search.find_best(search, _, _, depth) returned _ {
+        search.trays_left == 0 and is_best(tray, move, depth - 2)
+      }
+  }
+
   var moves = tray.moves()
   if moves.is_empty() { return none }
   var shuffler = random.new(seed)
@@ -59,7 +67,12 @@ pub fn choose(tray: Tray, skill: Skill, seed: Int) -> Move? {
       min(skill.depth, 2) <= reached <= skill.depth and is_best(tray, moves[0], reached)
     }
 
+    invariant if skill == :master and depth > 2 { reached == depth - 2 }
+
     best = search.find_best(tray, moves, depth)
+    prove last Search.find_best(left, _, _, round) returned _
+      and left.trays_left == search.trays_left
+      and round == depth
     if search.trays_left == 0 { break }
     proof best_listed_is_best(tray, moves, moves[best], depth)
     moves.swap(0, best)

@@ -97,3 +97,18 @@ test "on the Star and the Pond, the Master finds the only win, which the Student
   expect choose(tray, :master, game.moves.size) == winning[0]
   expect choose(tray, :student, game.moves.size) != winning[0]
 }
+
+// `choose` claims that the Master deepens until it runs out of trays. A game is widest at its
+// start.
+test "the Master has the patience to look four moves ahead, from the start of every tray" {
+  set_time_limit(120s)
+  seed = each(0..4)
+  var tray = deal(each(Shape.blossom, Shape.star, Shape.pond), seed)
+  for made in 0..3 {
+    var moves = tray.moves(), shuffler = random.new(made), search = Search { trays_left: patience }
+    shuffler.shuffle(edit moves)
+    for depth in [2, 4] { moves.swap(0, search.find_best(tray, moves, depth)) }
+    expect search.trays_left > 0
+    tray = tray.after(moves[0])
+  }
+}
