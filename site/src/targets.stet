@@ -15,20 +15,31 @@ live targets = @pours + @mixes.filter(move => session.tray.allows(move))
 // The arrow keys go on from here, even if the button that was here has gone.
 var last_focus = middle
 
-// The group gets the focus when a button that has it is removed.
+// The group gets the focus when a button that has it is removed, or the bare wood is pressed.
 pub view Targets() {
-  // Enter plays whatever has the focus, so a hint takes it whenever it arrives or comes back.
-  task focus_hint {
+  task follow_hint {
     run while aim.is_hint
-    restart on aim.ask_for_hint.running
 
-    move = aim.move else return
-    if not Window.find(".targets:focus-within", "id").is_empty() { Window.focus(id_of(move)) }
+    focus_hint()
   }
 
-  <div class="targets" role="group" aria-label="The tray" tabindex="-1" on.keydown={step(event)}>
+  <div
+    class="targets"
+    role="group"
+    aria-label="The tray"
+    tabindex="-1"
+    on.focus={focus_hint()}
+    on.keydown={step(event)}
+  >
     for move in @targets key id_of(move) { <Target move={move}/> }
   </div>
+}
+
+// Enter plays whatever has the focus, so a hint that's on show takes it from the rest of the tray.
+// `:focus-within` won't do, since it also holds while Tab is between two buttons.
+fn focus_hint() {
+  is_on_tray = Window.find(".targets, .targets *", "id").any(((_, has_focus)) => has_focus)
+  if is_on_tray and aim.is_hint and aim.move is some(move) { Window.focus(id_of(move)) }
 }
 
 view Target(move: Move) {

@@ -80,6 +80,7 @@ type Appearance =
   | asked_on_the_way_in
   | asked_again
   | uncovered
+  | left_for_the_wood
   | pointed_at
   | taken_back_to
 
@@ -92,12 +93,14 @@ test "however a hint appears, Enter on the tray plays it" {
 
   tab = open_game(game)
   way = Appearance.all[each(0..Appearance.all.size)]
-  if way is :asked_again | :uncovered | :pointed_at | :taken_back_to { ask_for_hint(tab) }
+  if way is :asked_again | :uncovered | :left_for_the_wood | :pointed_at | :taken_back_to {
+    ask_for_hint(tab)
+  }
+
   match way {
     :asked_on_a_dish | :asked_again => tab.press_in(dish, "h")
     :asked_on_a_gate => tab.press_in(gate, "h")
     :asked_on_the_wood => {
-      ask_for_hint(tab)
       click_the_wood(tab)
       tab.press("h")
     }
@@ -109,6 +112,10 @@ test "however a hint appears, Enter on the tray plays it" {
       tab.focus(dish)
       tab.hover(gate)
       tab.hover(css("h1"))
+    }
+    :left_for_the_wood => {
+      tab.focus(dish)
+      click_the_wood(tab)
     }
     :pointed_at => {
       tab.focus(dish)
