@@ -72,7 +72,9 @@ These are only tested:
 - **The way to the search and back,** which is through a worker. It's tested for each opponent and for hints, on a tray where all three differ, and for each opponent when no worker can be loaded.
 - **How well the opponent plays.** Its guess at an unsealed pool is proved only to favor the side that leads there. The Master, which also gives the hints, stops after a fixed number of trays, so it can be wrong. That the number is enough to see further than the Student is tested on the studies, on an ending each of the Star and the Pond, and on the first moves of every size of tray.
 - **That each study has just one winning first move,** by a search of every dish and channel. Along every line of a study, no hint throws away a win, and the Master forgives no mistake.
-- **The rest of the page:** mouse, touch and keys, setting up a game, the browser's storage, two tabs, its words, the scores that it shows and the count of leaning dishes.
+- **A phone's screen.** Tests measure the layout at five sideways sizes, from 568 by 320 to 932 by 430, and the letters and targets on every tray. They use Chromium's fonts, and no real phone.
+- **The keys,** including that Enter plays a hint however it came to be on show. Scripts press real keys, to check that Tab can leave a hint, and that no key is taken from the browser while Alt, Ctrl or Meta is held.
+- **The rest of the page:** mouse and touch, setting up a game, the browser's storage, two tabs, its words, the scores that it shows and the count of leaning dishes.
 
 Tests also compare the rules with a model in which the liquid flows from dish to dish, and the search with a plain one of their own.
 
