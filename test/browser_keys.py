@@ -35,7 +35,8 @@ with open_tab() as tab:
     tab.wait_for("document.readyState == 'complete'", "the page didn't load")
     tab.call("Emulation.setFocusEmulationEnabled", enabled=True)
 
-    # The painting would only slow the presses down.
+    # The first frame sizes the canvas. Any more would only slow the presses down.
+    tab.wait_for("document.querySelector('canvas').hasAttribute('width')", "nothing was painted")
     tab.run("requestAnimationFrame = () => 0")
     for place in ["#dish-6", "#gate-12", ".targets"]:
         for key in ARROWS + SHORTCUTS:

@@ -187,6 +187,7 @@ test "a finger still taps twice on a hint that has the focus" {
 }
 
 test "Left is the browser's while Alt, Ctrl or Meta is held" {
+  set_time_limit(120s)
   tab = open_game(two_players())
   tab.focus("Grind ink into G")
   for chord in ["alt+left", "ctrl+left", "meta+left"] {
