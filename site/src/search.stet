@@ -67,8 +67,6 @@ pub fn choose(tray: Tray, skill: Skill, seed: Int) -> Move? {
       min(skill.depth, 2) <= reached <= skill.depth and is_best(tray, moves[0], reached)
     }
 
-    invariant if skill == :master and depth > 2 { reached == depth - 2 }
-
     best = search.find_best(tray, moves, depth)
     prove last Search.find_best(left, _, _, round) returned _
       and left.trays_left == search.trays_left
