@@ -19,6 +19,18 @@ On a phone that's held sideways, the whole tray, the prompt and both scores show
 
 On a small screen, a dish's letter is still set at 10 pixels, clear of its shade, lead and seal. A gate's target is at least 24 pixels across, and the middle of a dish still means that dish.
 
+## A match
+
+The side that you take decides a lot, so New game also offers a match: two games on one deal, on any tray and against any opponent. "You play" is your side in game 1. Friends are Player 1, who has Black in game 1, and Player 2.
+
+- **The games.** When game 1 ends, nothing starts until you press "Play the return game". Game 2 starts from the very same tray, with the sides changed, and Black still moves first. The tray, the two scores and the list of moves show only the game on the table.
+- **The totals.** A player's total is the dishes sealed for their side in game 1, plus those in game 2. Leaning dishes, and those sealed at the reference, count for nobody. A line shows both totals throughout, even on a sideways phone. While game 2 is unfinished, it also says when a player leads by more than the dishes that are unsealed, and so can't be caught. Play goes on.
+- **The end.** Only the totals decide, so a match can be drawn. "New match" deals afresh, with the tray size, opponent and sides of game 1.
+- **The opponent and the hint play for dishes,** and give no extra weight to winning the game on the table. Each opponent looks as far ahead as it does in one game.
+- **Take back** works within the game on the table, even after its end, and the totals follow. It never goes from game 2 back into game 1.
+- **Replacing it.** New game warns from a person's first move until game 2 ends, including between the games. A study replaces the whole match.
+- **Saving.** A match is kept and shared as a game is. If a damaged save leaves game 1 unfinished, the match opens there, and game 2 is dropped. A save from before there were matches is one game.
+
 ## Where the brief was silent
 
 - **A channel stays open.** The dishes that it joins become one pool, which shares every pour and is sealed together. That's what lets one mix tip several dishes. Any other gates inside a pool open with it.
@@ -26,8 +38,8 @@ On a small screen, a dish's letter is still set at 10 pixels, clear of its shade
 - **Take back may rewind past a seal,** even after the end. No *move* changes a sealed dish.
 - **The deal.** Each dark dish has a pale twin, and Black moves first. On 13 and 19 dishes, the odd one leans to Clear to make up for that. On 7 it's even. Only a first visit's deal is fixed.
 - **A known limit: the Blossom strongly favors Black between good players.** Between two Masters, Black won 58 of 60 games on its 7 dishes, against 9 of 20 on the Star and 6 of 20 on the Pond. Every deal stays as it is.
-- **New game warns** that Begin ends the game under way, just when that game or study is unfinished and has a move by a person. Opening the dialog changes nothing, and Begin takes one press.
-- **Saving.** The browser keeps one game, shared by its tabs, and which studies are solved. A new game or a study replaces the game. If a tab has missed another's changes, a press that would change the game just brings it up to date. A save is a seed and its moves, so what a seed deals must never change.
+- **New game warns** that Begin ends the game under way, just when that game or study is unfinished and has a move by a person. Opening the dialog changes nothing, and Begin takes one press. It opens on what's on the table, with the focus on the chosen tray, and a study counts as one game there. If it scrolls, Begin and its warning stay in sight.
+- **Saving.** The browser keeps one game or match, shared by its tabs, and which studies are solved. A new game, a new match or a study replaces it. If a tab has missed another's changes, a press that would change the game just brings it up to date. A save is a seed and its moves, so what a seed deals must never change.
 
 ## The rules that it keeps
 
