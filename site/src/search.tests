@@ -112,3 +112,31 @@ test "the Master has the patience to look four moves ahead, from the start of ev
     tray = tray.after(moves[0])
   }
 }
+
+// Each move of a game between two opponents, who are seeded as the page seeds them.
+fn game_between(black: Skill, clear: Skill, shape: Shape, seed: Int) -> Text {
+  var tray = deal(shape, seed), moves = List<Text>()
+  while choose(tray, if tray.turn == :black { black } else { clear }, moves.size) is some(move) {
+    moves.push(words.move_name(Turn { tray, move }).cut_last(' ').1 else panic("no dish"))
+    tray = tray.after(move)
+  }
+
+  moves.join(" ")
+}
+
+// These were recorded before there were matches.
+test "in one game, each opponent makes the moves that it always has" {
+  set_time_limit(120s)
+  expect game_between(:student, :student, :blossom, 42)
+    == "E–G D–F D E B–E B B B B A–D A–C A B A A A A–B A A"
+  expect game_between(:novice, :master, :blossom, 42)
+    == "E–G D–F B D E E D E E A–D A E A A–C A–B A A A"
+  expect game_between(:master, :student, :blossom, 42)
+    == "G F D E D A C–F C F–G C E–G C B–E B B B B"
+  expect game_between(:master, :master, :blossom, 7) == "A C D–F D A–D E–G A–B A A A E A A E E A C"
+  expect game_between(:novice, :student, :star, 1)
+    == "B–C A–C A–D D–E F–J F G–K B–F A A A A A A A A A A K–M A I I G–H G G G G G G G G G L"
+  expect game_between(:student, :novice, :pond, 1)
+    == "O I–J H–M G–L N–Q A–E O R R N M–N G–K F A C B–C G G G G A E–I B E–F H–I F–G A–D K–P P–S "
+      + "A–B A A A A A A A A A A A A A A A A A A A A"
+}
