@@ -3,35 +3,37 @@
 part of search
 
 // No allowed move leaves the other side worse off, looking `depth` moves ahead in all.
-spec fn is_best(tray: Tray, move: Move, depth: Int) -> Bool {
+spec fn is_best(tray: Tray, move: Move, depth: Int, goal: Goal) -> Bool {
   every other: Move {
-    if tray.allows(other) { gain(tray, other, depth) <= gain(tray, move, depth) }
+    if tray.allows(other) {
+      gain(tray, other, depth, goal) <= gain(tray, move, depth, goal)
+    }
   }
 }
 
 // What a move is worth to the side that makes it, if both sides then play their best.
-spec fn gain(tray: Tray, move: Move, depth: Int) -> Int {
+spec fn gain(tray: Tray, move: Move, depth: Int, goal: Goal) -> Int {
   decreases (max(depth, 1), 0, 0)
 
-  -outlook(tray.after(move), depth - 1)
+  -outlook(tray.after(move), depth - 1, goal)
 }
 
 // What a tray is worth to the side that's to move, if both sides play their best for `depth` moves.
-spec fn outlook(tray: Tray, depth: Int) -> Int {
+spec fn outlook(tray: Tray, depth: Int, goal: Goal) -> Int {
   decreases (max(depth, 0), 2, 0)
 
-  if depth <= 0 or tray.is_finished() { return true_worth(tray) }
-  greatest_gain(tray, move_count(tray), depth)
+  if depth <= 0 or tray.is_finished() { return true_worth(tray, goal) }
+  greatest_gain(tray, move_count(tray), depth, goal)
 }
 
 // The most that any allowed move gains, among the first `count`.
-spec fn greatest_gain(tray: Tray, count: Int, depth: Int) -> Int {
+spec fn greatest_gain(tray: Tray, count: Int, depth: Int, goal: Goal) -> Int {
   require depth >= 1, 0 <= count <= move_count(tray)
   decreases (depth, 1, count)
 
   if count == 0 { return -beyond_any_worth }
-  (earlier, last) = (greatest_gain(tray, count - 1, depth), move_at(tray, count - 1))
-  if tray.allows(last) { max(earlier, gain(tray, last, depth)) } else { earlier }
+  (earlier, last) = (greatest_gain(tray, count - 1, depth, goal), move_at(tray, count - 1))
+  if tray.allows(last) { max(earlier, gain(tray, last, depth, goal)) } else { earlier }
 }
 
 // The moves are numbered, allowed or not: first every dish, and then every channel.
@@ -49,10 +51,11 @@ spec fn margin(tray: Tray, side: Side) -> Int {
 }
 
 // Each sealed dish counts alike for its true owner. Only the unsealed pools are guessed at.
-spec fn true_worth(tray: Tray) -> Int {
+spec fn true_worth(tray: Tray, goal: Goal) -> Int {
   lead = margin(tray, tray.turn)
   if tray.is_finished() {
-    return lead * sealed_worth + max(-1, min(lead, 1)) * victory_worth
+    prize = if goal == :victory { victory_worth } else { 0 }
+    return lead * sealed_worth + max(-1, min(lead, 1)) * prize
   }
 
   lead * sealed_worth + tray.all_pools().sum(pool => prospect(tray.turn, pool))

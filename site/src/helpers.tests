@@ -1,7 +1,8 @@
 import json
 import test_tabs { BrowserTab, css, open_blank_tab }
+import ./deal { Shape }
 import ./game { Game }
-import ./tray { Move }
+import ./tray { Channel, Move }
 
 // Most page tests play on this tray. Each dish has its ink, and then its water.
 //
@@ -16,6 +17,18 @@ pub fn two_players(moves: List<Move> = []) -> Game {
 
 // A pour into each of these dishes in turn.
 pub fn pours(letters: Str) -> List<Move> { letters.bytes.map(it => Move.pour(Int(it) - Int('A'))) }
+
+// Moves on the Blossom, as in "C–D A", where a pair is a mix and a letter is a pour.
+pub fn written(moves: Str) -> List<Move> {
+  moves.words().list().map(word => {
+    (from, to) = (Int(word[0]) - Int('A'), Int(word[word.size - 1]) - Int('A'))
+    channel = Shape.blossom.layout().channels.find(Channel { from, to })
+    if from == to { Move.pour(from) } else { Move.open(channel else panic("no such channel")) }
+  })
+}
+
+// On the Blossom's seed 42, Black can now lose by 3 to 4, or put that off and lose every dish.
+pub const close_ending = "E–G D–F D E B–E B B B B A–D A–C A B A A A"
 
 // Black is 3 to 6 behind, with J, K, L and M unsealed. Only Open K–L wins.
 pub fn star_ending() -> Game { two_players(pours("ABCICCDEEFFGGHHI")) }

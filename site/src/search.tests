@@ -1,12 +1,13 @@
 import ./deal { Shape, deal }
-import ./helpers { pond_ending, star_ending }
+import ./helpers { close_ending, pond_ending, star_ending, written }
+import ./game { Game }
 import ./study { can_win }
 import ./tray { allowed_moves, line }
 import ./turn { Turn }
 import ./words
 
 // This goes dish by dish, and shares no code with `judge`.
-fn plain_judgment(tray: Tray) -> Int {
+fn plain_judgment(tray: Tray, goal: Goal) -> Int {
   var for_black = 0, is_over = true
   for dish in 0..tray.dish_count() {
     Pool { ink, water, dishes } = tray.pool(dish)
@@ -21,7 +22,7 @@ fn plain_judgment(tray: Tray) -> Int {
     if tray.dishes_with(dish)[0] == dish { for_black += sign * lead * 10 }
   }
 
-  if is_over { for_black += for_black.clamp(-1, 1) * 10_000 }
+  if is_over and goal == :victory { for_black += for_black.clamp(-1, 1) * 10_000 }
   if tray.turn == :black { for_black } else { -for_black }
 }
 
@@ -29,14 +30,14 @@ test "every tray of a game is judged as it would be dish by dish" (shape: Shape,
   var tray = deal(shape, seed), chance = random.new(seed)
   while chance.choice(allowed_moves(tray)) is some(move) {
     tray = tray.after(move)
-    expect judge(tray) == plain_judgment(tray)
+    for goal in Goal.all { expect judge(tray, goal) == plain_judgment(tray, goal) }
   }
 }
 
 // This tries every dish and every channel, and prunes nothing.
-fn plain_worth(tray: Tray, depth: Int) -> Int {
-  if depth == 0 or tray.is_finished() { return plain_judgment(tray) }
-  allowed_moves(tray).map(move => -plain_worth(tray.after(move), depth - 1)).max()
+fn plain_worth(tray: Tray, depth: Int, goal: Goal) -> Int {
+  if depth == 0 or tray.is_finished() { return plain_judgment(tray, goal) }
+  allowed_moves(tray).map(move => -plain_worth(tray.after(move), depth - 1, goal)).max()
     else panic("no move")
 }
 
@@ -48,9 +49,11 @@ test "pruning and skipping like moves never lose the best one" (seed: u8, picks:
     tray = tray.after(moves[Int(pick) % moves.size])
   }
 
-  var search = Search { trays_left: patience }
-  best = tray.moves()[search.find_best(tray, tray.moves(), 3)]
-  expect -plain_worth(tray.after(best), 2) == plain_worth(tray, 3)
+  for goal in Goal.all {
+    var search = Search { trays_left: patience }
+    best = tray.moves()[search.find_best(tray, tray.moves(), 3, goal)]
+    expect -plain_worth(tray.after(best), 2, goal) == plain_worth(tray, 3, goal)
+  }
 }
 
 test "it seals the dish that hangs in the balance, and not one that's lost or safe" {
@@ -102,12 +105,12 @@ test "on the Star and the Pond, the Master finds the only win, which the Student
 // start.
 test "the Master has the patience to look four moves ahead, from the start of every tray" {
   set_time_limit(120s)
-  seed = each(0..4)
+  (seed, goal) = (each(0..4), each(Goal.victory, Goal.dishes))
   var tray = deal(each(Shape.blossom, Shape.star, Shape.pond), seed)
   for made in 0..3 {
     var moves = tray.moves(), shuffler = random.new(made), search = Search { trays_left: patience }
     shuffler.shuffle(edit moves)
-    for depth in [2, 4] { moves.swap(0, search.find_best(tray, moves, depth)) }
+    for depth in [2, 4] { moves.swap(0, search.find_best(tray, moves, depth, goal)) }
     expect search.trays_left > 0
     tray = tray.after(moves[0])
   }
@@ -139,4 +142,33 @@ test "in one game, each opponent makes the moves that it always has" {
   expect game_between(:student, :novice, :pond, 1)
     == "O I–J H–M G–L N–Q A–E O R R N M–N G–K F A C B–C G G G G A E–I B E–F H–I F–G A–D K–P P–S "
       + "A–B A A A A A A A A A A A A A A A A A A A A"
+}
+
+test "the Student gives away three dishes to put off a loss, but not when it plays for dishes" {
+  tray = Game { opening: :dealt(:blossom, 42), rival: none, moves: written(close_ending) }.tray()
+  expect choose(tray, :student, 16, :victory) == Move.open(0)
+  expect choose(tray, :student, 16, :dishes) is some(:pour(_))
+}
+
+// The lead in dishes that the side to move ends with, if both sides play every line to its end.
+fn final_lead(tray: Tray, edit known: Map<Tray, Int>) -> Int {
+  if tray.is_finished() { return tray.score(tray.turn) - tray.score(tray.turn.other()) }
+  if known.get(tray) is some(lead) { return lead }
+  lead = allowed_moves(tray).map(move => -final_lead(tray.after(move), edit known)).max()
+    else panic("no move")
+  known[tray] = lead
+  lead
+}
+
+test "playing for dishes, the Master gets as many from an ending as can be had" (seed: u32) {
+  set_time_limit(120s)
+  var tray = deal(:blossom, seed), chance = random.new(seed), known = Map<Tray, Int>()
+  while tray.total(pool => pool.room()) > 6 {
+    tray = tray.after(chance.choice(allowed_moves(tray)) else panic("no move"))
+  }
+
+  while choose(tray, :master, seed, :dishes) is some(move) {
+    expect -final_lead(tray.after(move), edit known) == final_lead(tray, edit known)
+    tray = tray.after(move)
+  }
 }

@@ -28,63 +28,68 @@ proof fn pool_worths_add_up(pools: [Pool], side: Side) {
   if pools.size > 0 { pool_worths_add_up(pools[..pools.size - 1], side) }
 }
 
-proof fn greatest_gain_is_a_gain(tray: Tray, count: Int, depth: Int) {
+proof fn greatest_gain_is_a_gain(tray: Tray, count: Int, depth: Int, goal: Goal) {
   require depth >= 1, 0 <= count <= move_count(tray)
 
-  spec greatest = greatest_gain(tray, count, depth)
+  spec greatest = greatest_gain(tray, count, depth, goal)
   claim every at in 0..count {
-    if tray.allows(move_at(tray, at)) { gain(tray, move_at(tray, at), depth) <= greatest }
+    if tray.allows(move_at(tray, at)) { gain(tray, move_at(tray, at), depth, goal) <= greatest }
   }
 
-  claim greatest == -beyond_any_worth
-    or any move: Move { tray.allows(move) and gain(tray, move, depth) == greatest }
+  claim greatest == -beyond_any_worth or any move: Move {
+    tray.allows(move) and gain(tray, move, depth, goal) == greatest
+  }
 
-  if count > 0 { greatest_gain_is_a_gain(tray, count - 1, depth) }
+  if count > 0 { greatest_gain_is_a_gain(tray, count - 1, depth, goal) }
 }
 
-proof fn no_move_gains_more(tray: Tray, move: Move, depth: Int) {
+proof fn no_move_gains_more(tray: Tray, move: Move, depth: Int, goal: Goal) {
   require depth >= 1, tray.allows(move)
-  claim gain(tray, move, depth) <= outlook(tray, depth)
+  claim gain(tray, move, depth, goal) <= outlook(tray, depth, goal)
 
-  greatest_gain_is_a_gain(tray, move_count(tray), depth)
+  greatest_gain_is_a_gain(tray, move_count(tray), depth, goal)
   match move {
     :pour(dish) => { prove move_at(tray, dish) == move }
     :open(channel) => { prove move_at(tray, tray.dish_count() + channel) == move }
   }
 }
 
-proof fn outlook_is_bounded(tray: Tray, depth: Int) {
+proof fn outlook_is_bounded(tray: Tray, depth: Int, goal: Goal) {
   decreases max(depth, 0)
-  claim -beyond_any_worth < outlook(tray, depth) < beyond_any_worth
+  claim -beyond_any_worth < outlook(tray, depth, goal) < beyond_any_worth
 
   worths_add_up(tray)
   if depth > 0 and not tray.is_finished() {
-    greatest_gain_is_a_gain(tray, move_count(tray), depth)
+    greatest_gain_is_a_gain(tray, move_count(tray), depth, goal)
     prove every move: Move {
       if tray.allows(move) {
-        -beyond_any_worth < outlook(tray, depth) and gain(tray, move, depth) < beyond_any_worth
+        -beyond_any_worth < outlook(tray, depth, goal)
+          and gain(tray, move, depth, goal) < beyond_any_worth
       }
     } by {
-      outlook_is_bounded(tray.after(move), depth - 1)
-      no_move_gains_more(tray, move, depth)
+      outlook_is_bounded(tray.after(move), depth - 1, goal)
+      no_move_gains_more(tray, move, depth, goal)
     }
   }
 }
 
-proof fn listed_moves_are_enough(tray: Tray, moves: [Move], depth: Int) {
+proof fn listed_moves_are_enough(tray: Tray, moves: [Move], depth: Int, goal: Goal) {
   require depth >= 1, not tray.is_finished(), covers(tray, moves)
-  claim every move in moves { gain(tray, move, depth) <= outlook(tray, depth) }
-  claim any move in moves { gain(tray, move, depth) == outlook(tray, depth) }
+  claim every move in moves { gain(tray, move, depth, goal) <= outlook(tray, depth, goal) }
+  claim any move in moves { gain(tray, move, depth, goal) == outlook(tray, depth, goal) }
 
-  greatest_gain_is_a_gain(tray, move_count(tray), depth)
-  outlook_is_bounded(tray, depth)
-  prove every move in moves { gain(tray, move, depth) <= outlook(tray, depth) } by {
-    no_move_gains_more(tray, move, depth)
+  greatest_gain_is_a_gain(tray, move_count(tray), depth, goal)
+  outlook_is_bounded(tray, depth, goal)
+  prove every move in moves { gain(tray, move, depth, goal) <= outlook(tray, depth, goal) } by {
+    no_move_gains_more(tray, move, depth, goal)
   }
 }
 
-proof fn best_listed_is_best(tray: Tray, moves: [Move], best: Move, depth: Int) {
+proof fn best_listed_is_best(tray: Tray, moves: [Move], best: Move, depth: Int, goal: Goal) {
   require covers(tray, moves)
-  require every move in moves { gain(tray, move, depth) <= gain(tray, best, depth) }
-  claim is_best(tray, best, depth)
+  require every move in moves {
+    gain(tray, move, depth, goal) <= gain(tray, best, depth, goal)
+  }
+
+  claim is_best(tray, best, depth, goal)
 }
