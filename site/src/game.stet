@@ -15,8 +15,13 @@ pub type Opening = dealt(shape: Shape, seed: u32) | study(Study)
 // The page plays this side.
 pub data Rival { side: Side, skill: Skill }
 
-// With no rival, two people take turns at one screen.
-pub data Game { opening: Opening, rival: Rival?, moves: List<Move> = [] }
+fn Rival.on_other_side(self) -> Rival { Rival { ..self, side: @side.other() } }
+
+// Which game of a match this is. The second keeps the moves of the first, which share its opening.
+pub type Leg = first | second(first_moves: List<Move>)
+
+// With no rival, two people take turns at one screen. With no leg, it isn't part of a match.
+pub data Game { opening: Opening, rival: Rival?, moves: List<Move> = [], leg: Leg? = none }
 Game is Json
 
 // So the rules below hold across a reload too.
@@ -106,7 +111,8 @@ pub fn Game.is_rival(self, side: Side) -> Bool { @rival?.side == side }
 pub fn Game.play(edit self, side: Side, move: Move) {
   spec before = (old self).tray()
   spec is_fair = before.turn == side and before.allows(move)
-  claim @opening == old @opening and @rival == old @rival
+  claim identical(self, Game { ..old self, moves: @moves })
+  claim if old @is_return_game() { @first_game() == (old self).first_game() }
   claim if not is_fair { identical(self, old self) }
   claim if is_fair and @tray() returns now {
     now == before.after(move) and now.keeps_seals_of(before)
@@ -123,7 +129,8 @@ pub fn Game.play(edit self, side: Side, move: Move) {
 // Takes back a person's last move, and the rival's reply if there was one.
 pub fn Game.take_back(edit self) {
   spec own_turn = (old self).turns().last_where(turn => old @rival?.side != turn.tray.turn)
-  claim @opening == old @opening and @rival == old @rival
+  claim identical(self, Game { ..old self, moves: @moves })
+  claim if old @is_return_game() { @first_game() == (old self).first_game() }
   claim if own_turn is none { identical(self, old self) }
   claim if own_turn is some(turn) and @opening.tray() returns _ and @tray() returns now {
     now == turn.tray
@@ -139,11 +146,57 @@ pub fn Game.can_take_back(self) -> Bool { @last_own_move() is not none }
 // Whether a person would lose any play if another game replaced this one.
 pub fn Game.is_under_way(self) -> Bool {
   spec has_own_move = any turn in @turns() { @rival?.side != turn.tray.turn }
-  claim result == (has_own_move and not @tray().is_finished())
+  claim if @leg is none { result == (has_own_move and not @tray().is_finished()) }
 
-  @can_take_back() and not @tray().is_finished()
+  // A match is at stake from a person's first move until the end of its second game.
+  claim if @leg is some(:first) { result == has_own_move }
+  claim if @is_return_game() { result == not @tray().is_finished() }
+
+  match @leg {
+    none => @can_take_back() and not @tray().is_finished()
+    some(:first) => @can_take_back()
+    some(:second(_)) => not @tray().is_finished()
+  }
 }
 
 fn Game.last_own_move(self) -> Int? {
   @turns().find_last_where(turn => not @is_rival(turn.tray.turn))
+}
+
+pub fn Game.is_return_game(self) -> Bool { @leg is some(:second(_)) }
+
+// Game 1 of this match, as it was left. Any game but a return game is its own first.
+pub fn Game.first_game(self) -> Game {
+  some(:second(moves)) = @leg else return self
+  Game { ..self, rival: @rival.map(it => it.on_other_side()), moves, leg: Leg.first }
+}
+
+// Nothing happens unless this is game 1 of a match, and it's finished.
+pub fn Game.begin_return_game(edit self) {
+  spec is_due = old @leg == Leg.first and (old self).tray().is_finished()
+  claim if not is_due { identical(self, old self) }
+  claim if is_due { @is_return_game() and @first_game() == old self }
+
+  // It starts from exactly the tray that game 1 did, against the same opponent on the other side.
+  claim if is_due and @tray() returns now { @moves.is_empty() and now == (old @opening).tray() }
+  claim if is_due {
+    @rival?.skill == old @rival?.skill and @rival?.side == old @rival?.side.other()
+  }
+
+  if @leg != Leg.first or not @tray().is_finished() { return }
+  @leg = Leg.second(replace(edit @moves, []))
+  @rival = @rival.map(it => it.on_other_side())
+}
+
+// The game that a save opens as. Only damage can put a study in a match, or leave game 1 unfinished
+// behind game 2.
+pub fn Game.mended(self) -> Game {
+  claim if @leg is none { result == self }
+  claim if @study() is not none { result == Game { ..self, leg: none } }
+  claim if @study() is none and @first_game().tray() returns first {
+    result == (if first.is_finished() { self } else { @first_game() })
+  }
+
+  if @study() is not none { return Game { ..self, leg: none } }
+  if @is_return_game() and not @first_game().tray().is_finished() { @first_game() } else { self }
 }

@@ -1,3 +1,5 @@
+import ./helpers { first_leg, game_x, game_y, second_leg, written }
+
 fn against(side: Side?) -> Game {
   Game { opening: :dealt(:star, 1), rival: side.map(it => Rival { side: it, skill: :novice }) }
 }
@@ -52,4 +54,55 @@ test "a game follows a plain stack of trays, through saves and take backs" (
 
     expect game.tray() == tray and game.turns().map(turn => turn.tray) == earlier
   }
+}
+
+test "the return game has the same deal and opponent, with the sides changed" (
+  side: Side,
+  skill: Skill,
+) {
+  first = Game { ..first_leg(game_x), rival: Rival { side, skill } }
+  var game = copy first
+  game.begin_return_game()
+  expect game.tray() == deal(:blossom, 0) and game.tray().turn == :black
+  expect game.rival == Rival { side: side.other(), skill } and game.first_game() == first
+  game.take_back()
+  expect game.is_return_game() and not game.can_take_back()
+}
+
+test "only a finished game 1 has a return game" {
+  before = each(
+    first_leg(""),
+    first_leg("C–D C C C C F A G G B B E E"),
+    second_leg(game_x, game_y),
+    Game { ..first_leg(game_x), leg: none },
+  )
+
+  var game = copy before
+  game.begin_return_game()
+  expect game == before
+}
+
+test "a match is under way from a person's first move until game 2 ends" {
+  opener = Rival { side: :black, skill: :novice }
+  expect not first_leg("").is_under_way()
+  expect not Game { ..first_leg("A"), rival: opener }.is_under_way()
+  expect first_leg("A").is_under_way() and first_leg(game_x).is_under_way()
+  expect second_leg(game_x, "").is_under_way()
+  expect Game { ..second_leg(game_x, "A"), rival: opener }.is_under_way()
+  expect not second_leg(game_x, game_y).is_under_way()
+}
+
+test "a save whose game 1 is unfinished opens there, with its own sides" {
+  // The first has lost its last move, and the second has a move that the rules refuse.
+  moves = each("C–D C C C C F A G G B B E E", "C–D C–D C C C C F A G G B B E E E")
+  damaged = Game { ..second_leg(moves, "A"), rival: Rival { side: :black, skill: :master } }
+  expect damaged.mended()
+    == Game { ..first_leg(moves), rival: Rival { side: :clear, skill: :master } }
+}
+
+expect second_leg(game_x, "A").mended() == second_leg(game_x, "A")
+
+test "a study is never part of a match" (leg: Leg) {
+  study = Game { opening: :study(:gift), rival: none, moves: written("A") }
+  expect Game { ..study, leg }.mended() == study
 }

@@ -1,7 +1,7 @@
 import json
 import test_tabs { BrowserTab, css, open_blank_tab }
 import ./deal { Shape }
-import ./game { Game }
+import ./game { Game, Leg }
 import ./tray { Channel, Move }
 
 // Most page tests play on this tray. Each dish has its ink, and then its water.
@@ -25,6 +25,20 @@ pub fn written(moves: Str) -> List<Move> {
     channel = Shape.blossom.layout().channels.find(Channel { from, to })
     if from == to { Move.pour(from) } else { Move.open(channel else panic("no such channel")) }
   })
+}
+
+// Two whole games on the Blossom's seed 0. In X, Black has 2 dishes and Clear 3, and C and D are
+// sealed for neither. In Y, Black has 2 and Clear 5.
+pub const game_x = "C–D C C C C F A G G B B E E E"
+pub const game_y = "A D B D B E G E G C C E F"
+
+// A match between friends on that deal, in its first game or its second.
+pub fn first_leg(moves: Str) -> Game {
+  Game { opening: :dealt(:blossom, 0), rival: none, moves: written(moves), leg: Leg.first }
+}
+
+pub fn second_leg(first_moves: Str, moves: Str) -> Game {
+  Game { ..first_leg(moves), leg: Leg.second(written(first_moves)) }
 }
 
 // On the Blossom's seed 42, Black can now lose by 3 to 4, or put that off and lose every dish.

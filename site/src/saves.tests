@@ -4,8 +4,8 @@
 import json
 import test_tabs
 import ./deal { Shape }
-import ./game { Game }
-import ./helpers { headline, open_save, scores }
+import ./game { Game, Rival }
+import ./helpers { first_leg, headline, open_save, scores, second_leg }
 import ./study { Study }
 import ./tray { Tray }
 import ./words { letter }
@@ -87,4 +87,18 @@ test "the page opens that game with the same result" with test_tabs {
   tab = open_save(whole_game)
   expect headline(tab) == "Black wins, 8 to 7" and tab.is_visible("You have beaten the Student.")
   expect scores(tab) == ["8", "0 leaning", "7", "0 leaning"] and tab.is_visible("4 for neither")
+}
+
+test "that game is no part of a match, and is saved just as it was" {
+  game = json.decode<Game>(whole_game)
+  expect game.leg is none and json.encode(game) == whole_game
+}
+
+test "a saved match has the moves and the rival of the game on the table" {
+  start = `{"opening":{"dealt":["blossom",0]},"rival":{"side":"black","skill":"novice"},`
+  rival = Rival { side: :black, skill: :novice }
+  expect json.decode<Game>(start + `"moves":[{"pour":0}],"leg":"first"}`)
+    == Game { ..first_leg("A"), rival }
+  expect json.decode<Game>(start + `"moves":[{"pour":0}],"leg":{"second":[{"open":5}]}}`)
+    == Game { ..second_leg("C–D", "A"), rival }
 }
