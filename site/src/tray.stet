@@ -79,6 +79,13 @@ pub fn Tray.leaning(self, side: Side) -> Int {
   @pools.sum(it => if not it.is_sealed() and it.leader() == side { it.dishes } else { 0 })
 }
 
+// How many dishes can still change, whoever they favor.
+pub fn Tray.unsealed(self) -> Int {
+  claim result == range_list(0, @dish_count()).count(dish => has_room(self, dish))
+
+  @dishes().count(dish => not @pool(dish).is_sealed())
+}
+
 pub fn Tray.is_finished(self) -> Bool {
   claim result == every dish in 0..@dish_count() { @pool(dish).is_sealed() }
 
