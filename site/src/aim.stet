@@ -9,7 +9,12 @@ import ./turn { Turn }
 type Aim { game: Game, move: Move, is_tapped: Bool }
 
 var latest: Aim? = none
-live current = if @latest?.game.opening == session.game.opening { @latest } else { none }
+live current = if @latest is some(latest) and is_on_table(latest.game) { @latest } else { none }
+
+// The two games of a match share their opening.
+fn is_on_table(game: Game) -> Bool {
+  game.opening == session.game.opening and game.leg == session.game.leg
+}
 
 var hint: Aim? = none
 live hinted = if @hint?.game == session.game { @hint?.move } else { none }

@@ -66,3 +66,5 @@ pub fn headline(tab: BrowserTab) -> Text { tab.texts(css(".prompt h2")).join("")
 pub fn prompt(tab: BrowserTab) -> List<Text> { tab.texts(css(".prompt p")) }
 pub fn history(tab: BrowserTab) -> List<Text> { tab.texts(css(".history li")) }
 pub fn scores(tab: BrowserTab) -> List<Text> { tab.texts(css(".score strong, .score small")) }
+pub fn standing(tab: BrowserTab) -> List<Text> { tab.texts(css(".standing p")) }
+pub fn names(tab: BrowserTab) -> List<Text> { tab.texts(css(".score span")) }

@@ -1,5 +1,9 @@
 .panel { grid-area: panel; display: flex; flex-direction: column; gap: 1rem; min-height: 0 }
 
+.standing { text-align: center; font-weight: 600; line-height: 1.2 }
+.standing p { margin: 0 }
+.decided { color: #a5321f }
+
 .scores { display: grid; grid-template-columns: 1fr 4.5rem 1fr; gap: 0.5rem; text-align: center }
 .score { display: grid; padding: 0.6rem 0.25rem; border-radius: 0.6rem; transition: box-shadow 0.3s }
 .score strong { font-size: 2.6rem; line-height: 1.05 }

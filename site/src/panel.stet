@@ -1,12 +1,15 @@
 // The column beside the tray, with the score, whose turn it is and the moves so far.
 import ./controls { Controls }
+import ./match_words
 import ./pool { Side }
 import ./prompt { Prompt }
 import ./session
+import ./standings { Player }
 import ./words
 
 pub view Panel() {
   <aside class="panel">
+    if session.game.leg is not none { <Standing/> }
     <div class="scores">
       <Score side={:black}/>
       <Reference/>
@@ -16,6 +19,13 @@ pub view Panel() {
     <Controls/>
     <History/>
   </aside>
+}
+
+view Standing() {
+  <div class="standing" aria-live="polite">
+    <p>{match_words.totals(session.game)}</p>
+    if match_words.out_of_reach(session.game) is some(news) { <p class="decided">{news}</p> }
+  </div>
 }
 
 view Score(side: Side) {
@@ -29,8 +39,14 @@ view Score(side: Side) {
 }
 
 fn player_name(side: Side) -> Text {
-  rival = session.game.rival else return side.title
-  "{side.title} · {if rival.side == side { rival.skill.title } else { "you" }}"
+  game = session.game
+  if game.rival is some(rival) {
+    return "{side.title} · {if rival.side == side { rival.skill.title } else { "you" }}"
+  }
+
+  if game.leg is none { return side.title }
+  player = if standings.side_of(game, :one) == side { Player.one } else { Player.two }
+  "{side.title} · {match_words.name(game, player)}"
 }
 
 view Reference() {

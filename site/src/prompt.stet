@@ -1,12 +1,16 @@
 // Says whose turn it is, and what the move that they're considering would do.
 import ./aim
 import ./deal { Shape }
+import ./match_words
 import ./session
+import ./standings
 import ./study { Study }
 import ./turn { Turn, tipped_by }
 import ./words
 
-live headline = if session.tray.is_finished() {
+live headline = if standings.is_over(session.game) {
+  match_words.verdict(session.game)
+} else if session.tray.is_finished() {
   words.verdict(session.tray)
 } else if session.is_rivals_turn {
   "{session.tray.turn.title} is thinking…"
@@ -21,6 +25,7 @@ pub view Prompt() {
     <h2 role="status">{@headline}</h2>
     if session.tray.is_finished() {
       match session.game.opening {
+        :dealt(shape, _) if session.game.is_return_game() => <MatchEnding shape={shape}/>
         :dealt(shape, _) => <GameEnding shape={shape}/>
         :study(study) => <StudyEnding study={study}/>
       }
@@ -76,7 +81,20 @@ view GameEnding(shape: Shape) {
     (some(rival), some(_)) => <p>"You have beaten the {rival.skill.title}."</p>
     else => <p>"Every dish is sealed."</p>
   }
-  <button class="primary" on.click={session.deal_afresh(shape, @game.rival)}>"Play again"</button>
+  if @game.leg is none {
+    <button class="primary" on.click={session.deal_afresh(shape, @game.rival)}>"Play again"</button>
+  } else {
+    <button class="primary" on.click={session.begin_return_game()}>"Play the return game"</button>
+  }
+}
+
+view MatchEnding(shape: Shape) {
+  live first_rival = session.game.first_game().rival
+
+  <p>{match_words.both_games(session.game)}</p>
+  <button class="primary" on.click={session.deal_afresh(shape, @first_rival, is_match: true)}>
+    "New match"
+  </button>
 }
 
 view StudyEnding(study: Study) {

@@ -2,7 +2,7 @@
 import storage
 import worker
 import ./deal { Shape }
-import ./game { Game, Rival }
+import ./game { Game, Leg, Rival }
 import ./search { Skill }
 import ./study { Study }
 import ./tray { Move }
@@ -16,7 +16,7 @@ const pause = 1200ms
 
 live saved = storage.slot("game", first_game)
 
-pub live game = @saved.value
+pub live game = @saved.value.mended()
 pub live tray = @game.tray()
 pub live turns = @game.turns()
 pub live layout = @game.layout()
@@ -32,7 +32,7 @@ pub fn play(move: Move) {
 
 // Nothing happens if the game that was seen has changed meanwhile, as it may in another tab.
 fn save_over(take seen: Game, take next: Game) {
-  @saved.change(it => if it == seen { it = copy next })
+  @saved.change(it => if it.mended() == seen { it = copy next })
 }
 
 fn play_in(seen: Game, move: Move) {
@@ -47,8 +47,15 @@ pub fn take_back() {
   save_over(@game, earlier)
 }
 
-pub fn deal_afresh(shape: Shape, rival: Rival?) {
-  save_over(@game, Game { opening: :dealt(shape, u32(Random.below(1 << 32))), rival })
+pub fn deal_afresh(shape: Shape, rival: Rival?, is_match: Bool = false) {
+  leg = if is_match { some(Leg.first) } else { none }
+  save_over(@game, Game { opening: :dealt(shape, u32(Random.below(1 << 32))), rival, leg })
+}
+
+pub fn begin_return_game() {
+  var next = @game
+  next.begin_return_game()
+  save_over(@game, next)
 }
 
 pub fn begin_study(study: Study) {

@@ -1,0 +1,178 @@
+// A match, as the page plays it.
+import json
+import test_tabs { BrowserTab, css, open_tab, wait }
+import ./deal { deal }
+import ./game { Game, Leg, Rival }
+import ./helpers {
+  first_leg, game_x, game_y, headline, history, names, open_game, open_save, prompt, scores,
+  second_leg, standing, written,
+}
+import ./pool { Side }
+import ./saves { whole_game }
+
+with test_tabs
+
+fn play(tab: BrowserTab, moves: Str) {
+  for move in written(moves) {
+    match move {
+      :pour(dish) => tab.click(css("#dish-{dish}"))
+      :open(channel) => tab.click(css("#gate-{channel}"))
+    }
+  }
+}
+
+fn saved_game(tab: BrowserTab) -> Game {
+  json.decode<Game>(tab.stored(:local, "game") else panic("nothing was saved"))
+}
+
+test "game 1 ends with its own verdict, and the return game starts from the same tray" {
+  set_time_limit(120s)
+  tab = open_game(first_leg(""))
+  expect names(tab) == ["Black · Player 1", "Clear · Player 2"]
+  play(tab, game_x)
+  wait(2s)
+  expect headline(tab) == "Clear wins, 3 to 2" and not tab.is_visible("Play again")
+  expect standing(tab) == ["Game 1 of 2 · Player 1 2, Player 2 3"]
+
+  tab.click("Play the return game")
+  for dish, (ink, water) in [(3, 1), (3, 0), (1, 2), (2, 1), (1, 1), (1, 3), (0, 3)] {
+    told = tab.attribute(css("#dish-{dish}"), "aria-description") else ""
+    expect told.contains(" holds {ink} ink and {water} water. It has room")
+  }
+
+  expect tab.count(css("[id^='gate-']")) == 12
+  expect headline(tab) == "Black to move" and names(tab) == ["Black · Player 2", "Clear · Player 1"]
+  expect scores(tab) == ["0", "3 leaning", "0", "3 leaning"] and history(tab).is_empty()
+  expect standing(tab) == ["Game 2 of 2 · Player 1 2, Player 2 3"] and tab.is_disabled("Take back")
+  tab.press("u")
+  expect saved_game(tab) == second_leg(game_x, "")
+}
+
+test "the totals decide the match, and follow a take back after its end" {
+  set_time_limit(120s)
+  tab = open_game(second_leg(game_x, ""))
+  play(tab, game_y)
+  expect headline(tab) == "Player 1 wins the match, 7 to 5"
+  expect prompt(tab) == ["Game 1: Player 1 2, Player 2 3. Game 2: Player 1 5, Player 2 2."]
+  expect standing(tab) == ["Game 2 of 2 · Player 1 7, Player 2 5"]
+  tab.click("Take back")
+  expect standing(tab) == ["Game 2 of 2 · Player 1 6, Player 2 5"]
+  expect tab.attribute("Grind ink into F", "aria-disabled") == "false"
+}
+
+test "game 1 can be taken back after its end, and then has no return game" {
+  set_time_limit(120s)
+  tab = open_game(first_leg(game_x))
+  expect tab.is_visible("Play the return game")
+  tab.click("Take back")
+  expect standing(tab) == ["Game 1 of 2 · Player 1 2, Player 2 2"]
+  expect not tab.is_visible("Play the return game")
+}
+
+test "a match can be drawn, and a new one deals afresh" {
+  set_time_limit(120s)
+  tab = open_game(second_leg(game_x, game_x))
+  expect headline(tab) == "The match is drawn, 5 to 5"
+  tab.click("New match")
+  expect standing(tab) == ["Game 1 of 2 · Player 1 0, Player 2 0"] and history(tab).is_empty()
+  game = saved_game(tab)
+  expect game.opening is :dealt(:blossom, seed) and seed != 0
+  expect game == Game { ..first_leg(""), opening: game.opening }
+}
+
+test "the page says when a player can't be caught, and play goes on" {
+  set_time_limit(120s)
+  tab = open_game(second_leg(game_y, "A F B B"))
+  expect standing(tab) == ["Game 2 of 2 · Player 1 3, Player 2 7"]
+  play(tab, "D D")
+  expect standing(tab) == ["Game 2 of 2 · Player 1 3, Player 2 8", "Player 2 can't be caught."]
+  play(tab, "C")
+  expect history(tab).size == 7
+  for _ in 0..2 { tab.click("Take back") }
+  expect standing(tab) == ["Game 2 of 2 · Player 1 3, Player 2 7"]
+}
+
+test "against an opponent, I come first, and a new match has the sides of game 1" {
+  set_time_limit(120s)
+
+  // The side is the opponent's in game 2, and so mine in game 1.
+  (side, totals, ahead, verdict, games) = each(
+    (
+      Side.black,
+      "You 3, Master 8",
+      "The Master",
+      "The Master wins",
+      "You 2, Master 5. Game 2: You 3, Master 2",
+    ),
+    (Side.clear, "You 8, Master 3", "You", "You win", "You 5, Master 2. Game 2: You 2, Master 3"),
+  )
+
+  rival = Rival { side, skill: :master }
+  tab = open_game(Game { ..second_leg(game_y, "A F B B D D"), rival })
+  expect standing(tab) == ["Game 2 of 2 · {totals}", "{ahead} can't be caught."]
+  tab.store(:local, "game", json.encode(Game { ..second_leg(game_y, game_x), rival }))
+  expect headline(tab) == "{verdict} the match, 7 to 5" and prompt(tab) == ["Game 1: {games}."]
+  tab.click("New match")
+  expect saved_game(tab).rival == Rival { side: side.other(), skill: :master }
+  expect standing(tab) == ["Game 1 of 2 · You 0, Master 0"]
+}
+
+test "an opponent who had Clear opens the return game, but not before it's asked for" {
+  set_time_limit(120s)
+  tab = open_game(Game { ..first_leg(game_x), rival: Rival { side: :clear, skill: :novice } })
+  wait(2s)
+  expect headline(tab) == "Clear wins, 3 to 2" and prompt(tab)[0].starts_with("The Novice takes")
+  tab.click("Play the return game")
+  wait(2s)
+  expect headline(tab) == "Your move, as Clear" and names(tab) == ["Black · Novice", "Clear · you"]
+  expect history(tab).size == 1 and tab.is_disabled("Take back")
+}
+
+test "a tab that missed the start of game 2 doesn't start it again" {
+  set_time_limit(120s)
+  first = open_game(first_leg(game_x))
+  second = open_tab("/")
+  second.set_frame_rate(5)
+  first.click("Play the return game")
+  play(first, "A")
+  expect history(second) == history(first)
+
+  // This puts the second tab back where it was, with the newer save that it hasn't heard of.
+  newer = json.encode(saved_game(first))
+  second.store(:local, "game", json.encode(first_leg(game_x)))
+  second.store(:local, "game", newer, is_heard: false)
+  second.click("Play the return game")
+  for tab in [second, first] {
+    for _ in 0..2 {
+      expect history(tab) == ["Grind ink into A. Seals A for Black, at 4/5 ink."]
+      expect standing(tab) == ["Game 2 of 2 · Player 1 2, Player 2 4"]
+      tab.reload()
+    }
+  }
+}
+
+test "a save that has lost the end of game 1 opens there, and game 2 doesn't come back" {
+  set_time_limit(120s)
+  tab = open_game(second_leg("C–D C C C C F A G G B B E E", "A"))
+  expect headline(tab) == "Clear to move" and history(tab).size == 13
+  expect standing(tab) == ["Game 1 of 2 · Player 1 2, Player 2 2"]
+  for control in ["Add water to E", "Play the return game"] { tab.click(control) }
+  expect history(tab).is_empty() and standing(tab) == ["Game 2 of 2 · Player 1 2, Player 2 3"]
+}
+
+test "a game that was saved before there were matches is one game" {
+  set_time_limit(120s)
+  tab = open_save(whole_game)
+  expect standing(tab).is_empty() and not tab.is_visible("Play the return game")
+  tab.click("Play again")
+  expect standing(tab).is_empty()
+}
+
+test "a dish that was tapped at the end of game 1 isn't aimed at in game 2" {
+  set_time_limit(120s)
+  tab = open_game(first_leg(game_x))
+  tab.finger_down(css("#dish-0"), 50.0, 50.0)
+  tab.finger_up()
+  tab.store(:local, "game", json.encode(second_leg(game_x, "")))
+  expect prompt(tab)[0].starts_with("Grind ink into a dish")
+}
