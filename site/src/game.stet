@@ -3,7 +3,7 @@ import json { Json }
 import ./deal { Shape, deal }
 import ./layout { Layout }
 import ./pool { Side }
-import ./search { Skill }
+import ./search { Goal, Skill }
 import ./study { Study }
 import ./tray { Move, Tray }
 import ./turn { Turn }
@@ -161,6 +161,11 @@ pub fn Game.is_under_way(self) -> Bool {
 
 fn Game.last_own_move(self) -> Int? {
   @turns().find_last_where(turn => not @is_rival(turn.tray.turn))
+}
+
+// What the opponent and the hint play for.
+pub fn Game.goal(self) -> Goal {
+  if @leg is none { :victory } else { :dishes }
 }
 
 pub fn Game.is_return_game(self) -> Bool { @leg is some(:second(_)) }

@@ -1,11 +1,10 @@
 // A match, as the page plays it.
 import json
 import test_tabs { BrowserTab, css, open_tab, wait }
-import ./deal { deal }
 import ./game { Game, Leg, Rival }
 import ./helpers {
-  first_leg, game_x, game_y, headline, history, names, open_game, open_save, prompt, scores,
-  second_leg, standing, written,
+  close_ending, first_leg, game_x, game_y, headline, history, names, open_game, open_save, prompt,
+  scores, second_leg, standing, written,
 }
 import ./pool { Side }
 import ./saves { whole_game }
@@ -175,4 +174,44 @@ test "a dish that was tapped at the end of game 1 isn't aimed at in game 2" {
   tab.finger_up()
   tab.store(:local, "game", json.encode(second_leg(game_x, "")))
   expect prompt(tab)[0].starts_with("Grind ink into a dish")
+}
+
+const student_as_black = Rival { side: :black, skill: :student }
+
+fn close_game(leg: Leg?) -> Game {
+  Game { opening: :dealt(:blossom, 42), rival: student_as_black, moves: written(close_ending), leg }
+}
+
+test "the Student takes a narrow loss that wins it the match" {
+  set_time_limit(120s)
+  tab = open_game(close_game(Leg.second(written("E B C B D E A F D G F G G"))))
+  wait(2s)
+  expect history(tab).size == 17 and history(tab)[0].starts_with("Grind ink into")
+  play(tab, if tab.attribute("Add water to B", "aria-disabled") == "false" { "B" } else { "A" })
+  expect scores(tab) == ["3", "0 leaning", "4", "0 leaning"]
+  expect headline(tab) == "The Student wins the match, 8 to 6"
+  expect prompt(tab) == ["Game 1: You 2, Student 5. Game 2: You 4, Student 3."]
+}
+
+test "the Student plays for dishes in game 1 too, but still puts off a loss in one game" {
+  set_time_limit(120s)
+  (leg, move) = each((some(Leg.first), "Grind ink into"), (none, "Open A–B"))
+  tab = open_game(close_game(leg))
+  wait(2s)
+  expect history(tab).size == 17 and history(tab)[0].starts_with(move)
+}
+
+test "the hint plays for dishes in either game of a match, and not in one game" {
+  set_time_limit(120s)
+  moves = "B–E C B–D B B B B B B B G"
+  (game, hint) = each(
+    (first_leg(moves), "Add water to G."),
+    (second_leg(game_x, moves), "Add water to G."),
+    (Game { ..first_leg(moves), leg: none }, "Open C–F."),
+  )
+
+  tab = open_game(game)
+  tab.click("Hint")
+  wait(200ms)
+  expect tab.texts(css(".prompt strong")) == [hint]
 }

@@ -77,7 +77,7 @@ task answer {
 
 // The search runs in a worker, so that the clouds keep moving, unless no worker can be loaded.
 pub fn think(seen: Game, skill: Skill) -> Move? {
-  (position, seed) = (seen.tray(), seen.moves.size)
-  found = await worker.run(() => search.choose(position, skill, seed))
-  found else search.choose(position, skill, seed)
+  (position, seed, goal) = (seen.tray(), seen.moves.size, seen.goal())
+  found = await worker.run(() => search.choose(position, skill, seed, goal))
+  found else search.choose(position, skill, seed, goal)
 }
