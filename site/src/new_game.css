@@ -1,3 +1,9 @@
+/* Only the settings scroll, so that Begin and its warning stay in sight. */
+.setup[open], form { display: flex; flex-direction: column; min-height: 0 }
+
+/* The padding leaves room for a tile's focus ring. */
+.settings { display: grid; gap: inherit; margin: -4px; padding: 4px; overflow-y: auto; scroll-padding: 4px }
+
 fieldset { display: flex; flex-direction: row; gap: 0.4rem; padding: 0; border: 0 }
 fieldset:disabled { opacity: 0.45 }
 
@@ -24,4 +30,14 @@ small { color: inherit; pointer-events: none }
 
 @media (max-width: 30rem) {
   .opponents { display: grid; grid-template-columns: 1fr 1fr }
+}
+
+/* Sideways, each legend stands beside its tiles, so that every choice shows or nearly does. */
+@media (orientation: landscape) and (max-height: 30rem) and (max-width: 64rem) {
+  .setup { padding: 0.75rem 1rem }
+  form { gap: 0.4rem }
+  h2 { margin: 0 }
+  legend { float: left; align-self: center; width: 4rem; margin: 0; padding: 0 }
+  label { padding: 0.2rem 0.1rem; line-height: 1.15 }
+  footer { margin: 0; padding-top: 0.4rem }
 }

@@ -1,7 +1,9 @@
 import json
 import test_tabs { css, wait }
 import ./game { Game }
-import ./helpers { headline, history, open_game, pours, two_players }
+import ./helpers {
+  first_leg, game_x, headline, history, names, open_game, pours, second_leg, standing, two_players,
+}
 import ./saves { whole_game }
 
 with test_tabs
@@ -110,4 +112,75 @@ test "the warning is just above the buttons, and Begin still takes one press" {
   expect 0.0 <= begin.y - (words.y + words.height) < 50.0
   tab.click("Begin")
   expect history(tab).is_empty() and not tab.is_visible(warning)
+}
+
+test "a match can be chosen on every tray and against every opponent, and left again" {
+  set_time_limit(5m)
+  tab = open_game(two_players())
+  for (tray, dishes, opponent, line) in [
+    ("Blossom", 7, "Novice", "You 0, Novice 0"),
+    ("Star", 13, "Student", "You 0, Student 0"),
+    ("Pond", 19, "Master", "You 0, Master 0"),
+    ("Blossom", 7, "A friend", "Player 1 0, Player 2 0"),
+  ] {
+    for control in ["New game", "A match", tray, opponent, "Begin"] { tab.click(control) }
+    expect standing(tab) == ["Game 1 of 2 · {line}"] and tab.count(css("[id^='dish-']")) == dishes
+  }
+
+  for control in ["New game", "One game", "Begin"] { tab.click(control) }
+  expect standing(tab).is_empty() and names(tab) == ["Black", "Clear"]
+}
+
+test "New game opens on what's on the table, with the focus on the chosen tray" {
+  set_time_limit(120s)
+  (game, contest, tray) = each(
+    (json.decode<Game>(whole_game), "One game", "Pond"),
+    (first_study(""), "One game", "Star"),
+    (first_leg(""), "A match", "Blossom"),
+    (second_leg(game_x, ""), "A match", "Blossom"),
+  )
+
+  tab = open_game(game)
+  tab.click("New game")
+  expect tab.is_checked(contest) and tab.is_checked(tray) and tab.is_focused(tray)
+}
+
+test "in game 2, You play is still my side in game 1" {
+  set_time_limit(120s)
+  tab = open_game(Game { ..second_leg(game_x, "A"), rival: Rival { side: :black, skill: :novice } })
+  expect names(tab) == ["Black · Novice", "Clear · you"]
+  tab.click("New game")
+  expect tab.is_checked("Black")
+  tab.click("Begin")
+  expect names(tab) == ["Black · you", "Clear · Novice"]
+  expect standing(tab) == ["Game 1 of 2 · You 0, Novice 0"]
+}
+
+pub const match_warning = "Begin ends the match under way. It can't be brought back."
+
+test "New game warns of a match from a person's first move until game 2 ends" {
+  set_time_limit(5m)
+  opener = Rival { side: :black, skill: :novice }
+  tables: List<(Game, Bool)> = [
+    (first_leg(""), false),
+    (Game { ..first_leg("A"), rival: opener }, false),
+    (first_leg("A"), true),
+    (first_leg(game_x), true),
+    (second_leg(game_x, ""), true),
+    (second_leg(game_x, game_x), false),
+  ]
+
+  tab = open_game(two_players())
+  for (game, is_at_stake) in tables {
+    save = json.encode(game)
+    tab.store(:local, "game", save)
+    tab.click("New game")
+    expect tab.is_checked("A match")
+
+    // The warning is about what would be lost, whatever is chosen in its place.
+    tab.click("One game")
+    expect tab.texts(css("dialog p")).join("") == (if is_at_stake { match_warning } else { "" })
+    tab.click("Cancel")
+    expect tab.stored(:local, "game") == save
+  }
 }

@@ -3,8 +3,9 @@ import json
 import test_tabs { BoundingBox, BrowserTab, css, wait }
 import ./deal { Shape }
 import ./game { Game, Opening, Rival }
-import ./helpers { history, open_game, pours, prompt, two_players }
+import ./helpers { first_leg, game_x, history, open_game, pours, prompt, two_players }
 import ./layout { Point }
+import ./new_game { match_warning }
 import ./saves { whole_game }
 import ./study { Study }
 import ./words
@@ -139,5 +140,21 @@ test "on a small phone, a tap in the middle of a dish means that dish" {
     move = "Grind ink into {words.letter(dish)}"
     tab.tap(move)
     expect tab.texts(css(".prompt strong")) == ["{move}."] and history(tab).is_empty()
+  }
+}
+
+test "on any phone, Begin and its warning are in sight, however New game is scrolled" {
+  set_time_limit(5m)
+  size = each((667, 375), (568, 320), (844, 390), (320, 568))
+  tab = open_game(first_leg(game_x))
+  tab.resize(size.0, size.1)
+  tab.click("New game")
+  for choice in ["Blossom", "A friend", "One game"] {
+    tab.focus(choice)
+    (dialog, tile) = (tab.bounding_box(css("dialog")), tab.bounding_box(choice))
+    (words, begin) = (tab.bounding_box(css("p", text: match_warning)), tab.bounding_box("Begin"))
+    expect 0.0 <= dialog.y <= tile.y <= words.y - tile.height
+    expect words.y + words.height <= begin.y
+    expect begin.y + begin.height <= dialog.y + dialog.height <= F64(size.1)
   }
 }
