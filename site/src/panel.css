@@ -1,7 +1,8 @@
 .panel { grid-area: panel; display: flex; flex-direction: column; gap: 1rem; min-height: 0 }
 
-.standing { text-align: center; font-weight: 600; line-height: 1.2 }
-.standing p { margin: 0 }
+/* It has room for both its lines, so that what's below it stays put. */
+.standing { display: grid; flex: none; place-content: center; min-height: 2.4em; line-height: 1.2 }
+.standing p { margin: 0; font-weight: 600; text-align: center }
 .decided { color: #a5321f }
 
 .scores { display: grid; grid-template-columns: 1fr 4.5rem 1fr; gap: 0.5rem; text-align: center }
@@ -44,10 +45,12 @@ li::marker { color: var(--faded) }
 
 @media (max-width: 56rem) {
   .panel { padding: 0 0.75rem }
+  .standing { order: -1; margin-bottom: -0.5rem }
 }
 
 @media (orientation: landscape) and (max-height: 30rem) and (max-width: 64rem) {
   .panel { gap: 0.6rem; padding: 0 0.4rem; font-size: 0.9rem }
+  .standing { margin-bottom: 0; font-size: 0.85rem }
   .scores { grid-template-columns: 1fr 3.75rem 1fr; gap: 0.4rem; line-height: 1.15 }
   .score { padding: 0.25rem 0.1rem }
   .score strong { font-size: 1.6rem }

@@ -2,8 +2,11 @@
 import json
 import test_tabs { BoundingBox, BrowserTab, css, wait }
 import ./deal { Shape }
-import ./game { Game, Opening, Rival }
-import ./helpers { first_leg, game_x, history, open_game, pours, prompt, two_players }
+import ./game { Game, Leg, Opening, Rival }
+import ./helpers {
+  first_leg, game_x, game_y, history, open_game, pours, prompt, second_leg, standing, two_players,
+  written,
+}
 import ./layout { Point }
 import ./new_game { match_warning }
 import ./saves { whole_game }
@@ -157,4 +160,55 @@ test "on any phone, Begin and its warning are in sight, however New game is scro
     expect words.y + words.height <= begin.y
     expect begin.y + begin.height <= dialog.y + dialog.height <= F64(size.1)
   }
+}
+
+test "sideways, a first tap in a match shows its totals too" {
+  set_time_limit(120s)
+  size = each((844, 390), (667, 375))
+  tab = open_game(Game { ..pond, rival: Rival { side: :clear, skill: :master }, leg: Leg.first })
+  tab.resize(size.0, size.1)
+  tab.tap("Grind ink into A")
+  expect standing(tab) == ["Game 1 of 2 · You 0, Master 0"]
+    and tab.is_visible("Tap it again to play.")
+  expect fits(tab, css("canvas, .score, .standing p, .prompt, .prompt *"), size)
+}
+
+// On the Blossom's seed 42, Clear wins every dish.
+const sweep = "E–G D–F D E B–E B B B B A–D A–C A B A A A A–B A A"
+
+test "sideways, a match's totals show with the tray, the scores and the whole of any prompt" {
+  set_time_limit(5m)
+  student = Rival { side: :black, skill: :student }
+  swept = Game { opening: :dealt(:blossom, 42), rival: none, leg: Leg.second(written(sweep)) }
+  pond_game = json.decode<Game>(whole_game)
+  scenes: List<(Game, List<Text>, Int)> = [
+    (first_leg(""), [], 1),
+    (Game { ..first_leg(game_x), rival: Rival { side: :clear, skill: :student } }, [], 1),
+    // A player can't be caught, beside the advice and then beside the longest words.
+    (second_leg(game_y, "A F B B D D"), [], 2),
+    (Game { ..swept, moves: written("C A–B B–E D–E B B B B B B") }, ["Grind ink into B"], 2),
+    (Game { ..second_leg(game_y, game_x), rival: student }, [], 1),
+    (Game { ..pond_game, rival: none, leg: Leg.second(pond_game.moves) }, [], 1),
+  ]
+
+  (game, taps, lines) = scenes[each(0..scenes.size)]
+  tab = open_game(game)
+  for target in taps { tab.tap(target) }
+  expect standing(tab).size == lines
+  for size in sideways {
+    tab.resize(size.0, size.1)
+    expect fits(tab, css("canvas, .standing p, .score, .score *, .prompt, .prompt *"), size)
+    expect not tab.overflows_horizontally(css("html"))
+  }
+}
+
+test "upright and on a desktop, a match's totals show without scrolling, and the buttons stay put" {
+  set_time_limit(120s)
+  size = each((320, 568), (360, 640), (1280, 800))
+  tab = open_game(second_leg(game_y, "A F B B D D"))
+  tab.resize(size.0, size.1)
+  expect standing(tab).size == 2 and fits(tab, css("canvas, .standing p"), size)
+  before = tab.bounding_box("Take back").y
+  tab.press("u")
+  expect standing(tab).size == 1 and (tab.bounding_box("Take back").y - before).abs() < 1.0
 }
