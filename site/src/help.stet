@@ -38,6 +38,16 @@ pub view Help(children: view(), on.close) {
         " marks the mix that tips the most dishes your way, if one tips several."
       </li>
     </ul>
+    <h3>"A match"</h3>
+    <p>
+      "A match, under New game, is two games on one deal. In the return game the sides change, "
+      "and Black still moves first. Your total is the dishes sealed for you in both games, "
+      "and the higher total takes the match, whoever won each game."
+    </p>
+    <p>
+      "So every dish counts, and the opponent and the hints play for dishes. "
+      "You can take moves back within a game, but not from game 2 into game 1."
+    </p>
     <div class="wide-only">
       <h3>"Keys"</h3>
       <p>"Tab to the tray, move with the arrows, and play with Enter."</p>

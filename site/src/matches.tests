@@ -215,3 +215,18 @@ test "the hint plays for dishes in either game of a match, and not in one game" 
   wait(200ms)
   expect tab.texts(css(".prompt strong")) == [hint]
 }
+
+test "the advice and How to play say what decides a match" {
+  set_time_limit(120s)
+  tab = open_game(Game { ..first_leg(""), leg: none })
+  expect prompt(tab)[1].ends_with("paler. The side with more dishes wins.")
+  tab.store(:local, "game", json.encode(first_leg("")))
+  expect prompt(tab)[1].ends_with("paler. The higher total takes the match.")
+  tab.click("How to play")
+  expect tab.is_visible("A match") and tab.has_text(css("dialog"), "two games on one deal")
+}
+
+test "random presses don't break a match" {
+  set_time_limit(5m)
+  open_game(first_leg(game_x)).run_random_steps(40)
+}

@@ -64,7 +64,8 @@ view Advice() {
   } else {
     <p class="faded">
       "Five measures seal a dish. It's Black's if it's darker than the reference, "
-      "and Clear's if it's paler. The side with more dishes wins."
+      "and Clear's if it's paler. "
+      if session.game.leg is none { "The side with more dishes wins." } else { "The higher total takes the match." }
     </p>
   }
 }

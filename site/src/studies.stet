@@ -19,6 +19,8 @@ task note_solution {
 }
 
 pub view Studies(on.close) {
+  live at_stake = if session.game.leg is none { "game" } else { "whole match" }
+
   fn begin(study: Study) {
     session.begin_study(study)
     on.close()
@@ -26,7 +28,9 @@ pub view Studies(on.close) {
 
   <dialog.Dialog aria-label="Choose a study" on.close={on.close()}>
     <h2>"Six studies"</h2>
-    <p>"In each, just one first move wins. A study replaces the game that's on the table."</p>
+    <p>
+      "In each, just one first move wins. A study replaces the {@at_stake} that's on the table."
+    </p>
     <div class="choices">
       for study in Study.all {
         <button aria-label={study.title} on.click={begin(study)}>

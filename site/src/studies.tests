@@ -1,5 +1,5 @@
 import test_tabs { css, wait }
-import ./helpers { headline, history, open_game, prompt, two_players }
+import ./helpers { game_x, headline, history, open_game, prompt, second_leg, standing, two_players }
 
 with test_tabs
 
@@ -49,4 +49,15 @@ test "each study is played from its own side, and solving one keeps the others' 
   tab.click("Studies")
   expect tab.texts(css(".choices small"))[..4]
     == ["Black to win", "Solved", "Solved", "Black to win"]
+}
+
+test "a study replaces a whole match, and the list says so" {
+  set_time_limit(120s)
+  (game, replaced) = each((two_players(), "game"), (second_leg(game_x, "A"), "whole match"))
+  tab = open_game(game)
+  tab.click("Studies")
+  expect tab.texts(css("dialog p"))[0].ends_with("replaces the {replaced} that's on the table.")
+  tab.click("A gift")
+  expect headline(tab) == "Your move, as Clear" and standing(tab).is_empty()
+  expect not (tab.stored(:local, "game") else panic("nothing was saved")).contains("leg")
 }
