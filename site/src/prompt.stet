@@ -65,7 +65,11 @@ view Advice() {
     <p class="faded">
       "Five measures seal a dish. It's Black's if it's darker than the reference, "
       "and Clear's if it's paler. "
-      if session.game.leg is none { "The side with more dishes wins." } else { "The higher total takes the match." }
+      if session.game.leg is none {
+        "The side with more dishes wins."
+      } else {
+        "The higher total takes the match."
+      }
     </p>
   }
 }

@@ -1,6 +1,7 @@
 // How a match stands. It's all worked out from the moves of its two games, and none of it is saved.
 import ./game { Game }
 import ./pool { Side }
+import ./tray { only_unsealed_dishes_are_left }
 
 // Against a rival, the person is player one. Between friends, it's whoever has Black in game 1.
 pub type Player = one | two
@@ -64,6 +65,9 @@ pub fn out_of_reach(game: Game) -> Player? {
 // Nobody who's told that they can't be caught goes on to lose or draw, whatever is played.
 pub proof fn out_of_reach_wins(game: Game, later: Game) {
   require game.is_return_game(), later == Game { ..game, moves: later.moves }
-  require later.tray().is_finished(), later.tray().keeps_seals_of(game.tray())
+  require later.tray().is_finished(), any turn in later.turns() { turn.tray == game.tray() }
   claim if out_of_reach(game) returns some(ahead) and winner(later) returns won { won == ahead }
+
+  only_unsealed_dishes_are_left(game.tray(), later.tray(), :black)
+  only_unsealed_dishes_are_left(game.tray(), later.tray(), :clear)
 }
