@@ -1,6 +1,6 @@
 # Black Water, Clear Water
 
-A quiet territory game for two, on a tray of linked dishes. Play a friend at one screen or one of three opponents, on 7, 13 or 19 dishes, or solve six small studies. It's a web page with a 2D canvas, written in Stet. Stet's pages are experimental, and this one has been tried only in Chromium.
+A quiet territory game for two, on a tray of linked dishes. Play a friend at one screen or one of three opponents, on 7, 13 or 19 dishes, in one game or a match of two, or solve six small studies. It's a web page with a 2D canvas, written in Stet. Stet's pages are experimental, and this one has been tried only in Chromium.
 
     stet run --watch    # serves it at http://127.0.0.1:8080
     stet test           # needs Node 22.15 or later, and Chromium
@@ -24,7 +24,7 @@ On a small screen, a dish's letter is still set at 10 pixels, clear of its shade
 The side that you take decides a lot, so New game also offers a match: two games on one deal, on any tray and against any opponent. "You play" is your side in game 1. Friends are Player 1, who has Black in game 1, and Player 2.
 
 - **The games.** When game 1 ends, nothing starts until you press "Play the return game". Game 2 starts from the very same tray, with the sides changed, and Black still moves first. The tray, the two scores and the list of moves show only the game on the table.
-- **The totals.** A player's total is the dishes sealed for their side in game 1, plus those in game 2. Leaning dishes, and those sealed at the reference, count for nobody. A line shows both totals throughout, even on a sideways phone. While game 2 is unfinished, it also says when a player leads by more than the dishes that are unsealed, and so can't be caught. Play goes on.
+- **The totals.** A player's total is the dishes sealed for their side in game 1, plus those in game 2. Leaning dishes, and those sealed at the reference, count for nobody. A line shows both totals throughout, and on a sideways phone it takes the title's place. While game 2 is unfinished, it also says when a player leads by more than the dishes that are unsealed, and so can't be caught. Play goes on.
 - **The end.** Only the totals decide, so a match can be drawn. "New match" deals afresh, with the tray size, opponent and sides of game 1.
 - **The opponent and the hint play for dishes,** and give no extra weight to winning the game on the table. Each opponent looks as far ahead as it does in one game.
 - **Take back** works within the game on the table, even after its end, and the totals follow. It never goes from game 2 back into game 1.
@@ -37,7 +37,7 @@ The side that you take decides a lot, so New game also offers a match: two games
 - **Only a pour seals.** A mix tips dishes, and its channel stays open.
 - **Take back may rewind past a seal,** even after the end. No *move* changes a sealed dish.
 - **The deal.** Each dark dish has a pale twin, and Black moves first. On 13 and 19 dishes, the odd one leans to Clear to make up for that. On 7 it's even. Only a first visit's deal is fixed.
-- **A known limit: the Blossom strongly favors Black between good players.** Between two Masters, Black won 58 of 60 games on its 7 dishes, against 9 of 20 on the Star and 6 of 20 on the Pond. Every deal stays as it is.
+- **A known limit: the Blossom strongly favors Black between good players.** Between two Masters, Black won 58 of 60 games on its 7 dishes, against 9 of 20 on the Star and 6 of 20 on the Pond. Every deal stays as it is, and a match evens it out.
 - **New game warns** that Begin ends the game under way, just when that game or study is unfinished and has a move by a person. Opening the dialog changes nothing, and Begin takes one press. It opens on what's on the table, with the focus on the chosen tray, and a study counts as one game there. If it scrolls, Begin and its warning stay in sight.
 - **Saving.** The browser keeps one game or match, shared by its tabs, and which studies are solved. A new game, a new match or a study replaces it. If a tab has missed another's changes, a press that would change the game just brings it up to date. A save is a seed and its moves, so what a seed deals must never change.
 
@@ -63,13 +63,24 @@ For every game, even one from a damaged save:
 - Its tray is what its moves lead to, up to the first that the rules refuse.
 - That tray holds exactly what was dealt and poured, and a dish that was sealed at any point is still as it was.
 - A move that's allowed and in turn is made, and any other changes nothing. Taking back returns to the very tray of a person's last move.
-- It counts as under way just when it's unfinished and a person has moved in it. That New game then shows its warning is only tested.
+- One game or a study counts as under way just when it's unfinished and a person has moved in it. That New game then shows its warning is only tested.
 - Its save reads back as the same game.
 
-For the opponent:
+For every match:
+
+- Only a finished game 1 has a return game. That starts from exactly the tray that game 1 did, with no moves, and with the same opponent and the sides changed.
+- No move or take back in game 2 alters game 1, or returns to it.
+- A player's total is exactly the dishes sealed for their side in game 1, plus those sealed for the other side in game 2. They take the match just when game 2 is finished and their total is the higher.
+- A player can't be caught just when game 2 is unfinished and they lead by more than its unsealed dishes. However that game is then played out, they win the match.
+- It counts as under way from a person's first move in game 1 until game 2 is finished.
+- Mending a save drops game 2 just when game 1 is unfinished, and leaves one game as it was.
+
+That the page opens the mended save, and puts these figures beside the right names, is only tested.
+
+For the opponent, whether it plays for a win or for dishes:
 
 - Its search ends, and gives an allowed move unless the tray is finished. It skips a move only if another leads to the same tray.
-- It counts each sealed dish in full for its true owner, however narrow the lead, and for nobody at the reference. No unfinished tray counts for as much as a win, or as little as a loss.
+- It counts each sealed dish in full for its true owner, however narrow the lead, and for nobody at the reference. When it plays for a win, no unfinished tray counts for as much as a win, or as little as a loss. When it plays for dishes, a finished tray counts for its dishes and nothing more.
 - By that count, no allowed move is better than the one it picks. The Novice looks one move ahead, the Student two and the Master at least two. On any size of tray, the Master goes on two moves deeper at a time, up to 24, until its fixed number of trays runs out. If it seals the last dishes, no other way of sealing them would have left it further ahead. This is for up to 600 dishes and channels, and the largest tray has 61.
 - The page starts a move for the opponent only after asking the one that was chosen, about that very game, and it's the move that came back. Adding it to the saved game is only tested.
 
@@ -79,16 +90,16 @@ On the canvas, a label gives its pool's exact shade and lead, and a seal gives i
 
 These are only tested:
 
-- **The first tray.** The proofs start from whatever was dealt. saves.tests pins two seeds of each size, every study, the channels' numbers and one whole saved game, since a change to any of them would change people's saves.
+- **The first tray.** The proofs start from whatever was dealt. saves.tests pins two seeds of each size, every study, the channels' numbers, one whole saved game and the form of a saved match, since a change to any of them would change people's saves.
 - **What reaches the canvas.** Tests check that each dish is handed its own pool, read back the labels, seals, tags and red numbers, and look at the pixels of the rims, labels and seals. They also check that the picture comes back after the browser wipes it, and outlasts a damaged save. The shapes of the letters are checked only by eye.
-- **The way to the search and back,** which is through a worker. It's tested for each opponent and for hints, on a tray where all three differ, and for each opponent when no worker can be loaded.
-- **How well the opponent plays.** Its guess at an unsealed pool is proved only to favor the side that leads there. The Master, which also gives the hints, stops after a fixed number of trays, so it can be wrong. That the number is enough to see further than the Student is tested on the studies, on an ending each of the Star and the Pond, and on the first moves of every size of tray.
+- **The way to the search and back,** which is through a worker. It's tested for each opponent and for hints, on a tray where all three differ, and for each opponent when no worker can be loaded. So is that it plays for dishes in both games of a match, and only there. Six whole games pin the opponents' moves in one game to what they were before matches.
+- **How well the opponent plays.** Its guess at an unsealed pool is proved only to favor the side that leads there. The Master, which also gives the hints, stops after a fixed number of trays, so it can be wrong. That the number is enough to see further than the Student is tested on the studies, on an ending each of the Star and the Pond, and on the first moves of every size of tray. Playing for dishes, it's tested to get as many from the Blossom's endings as can be had.
 - **That each study has just one winning first move,** by a search of every dish and channel. Along every line of a study, no hint throws away a win, and the Master forgives no mistake.
-- **A phone's screen.** Tests measure the layout at five sideways sizes, from 568 by 320 to 932 by 430, and the letters and targets on every tray. They use Chromium's fonts, and no real phone.
+- **A phone's screen.** Tests measure the layout at five sideways sizes, from 568 by 320 to 932 by 430, for one game and for a match. They also measure New game, and the letters and targets on every tray. They use Chromium's fonts, and no real phone.
 - **The keys,** including that Enter plays a hint however it came to be on show. Scripts press real keys, to check that Tab can leave a hint, and that no key is taken from the browser while Alt, Ctrl or Meta is held.
 - **The rest of the page:** mouse and touch, setting up a game, the browser's storage, two tabs, its words, the scores that it shows and the count of leaning dishes.
 
-Tests also compare the rules with a model in which the liquid flows from dish to dish, and the search with a plain one of their own.
+Tests also compare the rules with a model in which the liquid flows from dish to dish, whole matches with a plain tally, and the search with a plain one of their own.
 
 The search is proved not to panic, short of running out of stack or memory. The other proofs are about calls that return. That a first tray's channels lie among its dishes is checked at run time, and so are the indexes that the views and the painting use. The proofs about the page rest on Stet's experimental model of pages.
 
@@ -101,10 +112,11 @@ It's all in site/src, apart from the scripts in test/, which drive the built sit
 | fraction, pool, tray, turn | The rules and their claims |
 | search, best_play | The opponent, and what its claims mean by a best move |
 | layout, deal, study, game | The trays, and a game as its list of moves |
+| standings | A match's totals and its winner |
 | proofs/ | The lemmas behind the claims |
 | session, aim | The page's state |
 | board, paint/ | The canvas |
-| words | What's said about dishes and moves |
+| words, match_words | What's said about dishes, moves and matches |
 | app, targets, panel, prompt, controls, new_game, studies, help | The views |
 
 It uses Stet's look, icons, dialog and shortcuts, and extra/perlin for the clouds. It leaves out extra/undo, since the saved list of moves is already the history, and outlasts a reload.
