@@ -63,7 +63,7 @@ For every game, even one from a damaged save:
 - Its tray is what its moves lead to, up to the first that the rules refuse.
 - That tray holds exactly what was dealt and poured, and a dish that was sealed at any point is still as it was.
 - A move that's allowed and in turn is made, and any other changes nothing. Taking back returns to the very tray of a person's last move.
-- One game or a study counts as under way just when it's unfinished and a person has moved in it. That New game then shows its warning is only tested.
+- Outside a match, it counts as under way just when it's unfinished and a person has moved in it. That New game then shows its warning is only tested.
 - Its save reads back as the same game.
 
 For every match:

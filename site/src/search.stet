@@ -64,6 +64,8 @@ pub fn choose(tray: Tray, skill: Skill, seed: Int, goal: Goal = :victory) -> Mov
   spec var reached = 0
   for depth in min(skill.depth, 2)..=skill.depth by 2 {
     invariant covers(tray, moves) and 1 <= moves.size <= move_count(tray)
+
+    // After each whole round, the first move is the best at that depth.
     invariant if depth == min(skill.depth, 2) {
       search.trays_left == patience
     } else {

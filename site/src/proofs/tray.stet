@@ -79,21 +79,4 @@ pub proof fn pool_size_is_true(tray: Tray, dish: Int) {
 pub proof fn only_unsealed_dishes_are_left(tray: Tray, later: Tray, side: Side) {
   require later.keeps_seals_of(tray)
   claim 0 <= later.dishes_owned(side) - tray.dishes_owned(side) <= tray.unsealed()
-
-  first_dishes_are_left(tray, later, side, tray.dish_count())
-}
-
-proof fn first_dishes_are_left(tray: Tray, later: Tray, side: Side, end: Int) {
-  require later.keeps_seals_of(tray), 0 <= end <= tray.dish_count()
-
-  spec gained = owned_among(later, side, end) - owned_among(tray, side, end)
-  claim 0 <= gained <= range_list(0, end).count(dish => has_room(tray, dish))
-
-  if end > 0 { first_dishes_are_left(tray, later, side, end - 1) }
-}
-
-spec fn owned_among(tray: Tray, side: Side, end: Int) -> Int {
-  require 0 <= end <= tray.dish_count()
-
-  tray.pool_of[..end].count(place => tray.pools.get(place) is some(pool) and pool.belongs_to(side))
 }
