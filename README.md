@@ -24,7 +24,7 @@ On a small screen, a dish's letter is still set at 10 pixels, clear of its shade
 The side that you take decides a lot, so New game also offers a match: two games on one deal, on any tray and against any opponent. "You play" is your side in game 1. Friends are Player 1, who has Black in game 1, and Player 2.
 
 - **The games.** When game 1 ends, nothing starts until you press "Play the return game". Game 2 starts from the very same tray, with the sides changed, and Black still moves first. The tray, the two scores and the list of moves show only the game on the table.
-- **The totals.** A player's total is the dishes sealed for their side in game 1, plus those in game 2. Leaning dishes, and those sealed at the reference, count for nobody. A line shows both totals throughout, and on a sideways phone it takes the title's place. While game 2 is unfinished, it also says when a player leads by more than the dishes that are unsealed, and so can't be caught. Play goes on.
+- **The totals.** A player's total is the dishes sealed for their side in game 1, plus those in game 2. Leaning dishes, and those sealed at the reference, count for nobody. A line shows both totals throughout, and in a short window, as on a sideways phone, it takes the title's place. While game 2 is unfinished, it also says when a player leads by more than the dishes that are unsealed, and so can't be caught. Play goes on.
 - **The end.** Only the totals decide, so a match can be drawn. "New match" deals afresh, with the tray size, opponent and sides of game 1.
 - **The opponent and the hint play for dishes,** and give no extra weight to winning the game on the table. Each opponent looks as far ahead as it does in one game.
 - **Take back** works within the game on the table, even after its end, and the totals follow. It never goes from game 2 back into game 1.
@@ -73,7 +73,7 @@ For every match:
 - A player's total is exactly the dishes sealed for their side in game 1, plus those sealed for the other side in game 2. They take the match just when game 2 is finished and their total is the higher.
 - A player can't be caught just when game 2 is unfinished and they lead by more than its unsealed dishes. However that game is then played out, they win the match.
 - It counts as under way from a person's first move in game 1 until game 2 is finished.
-- Mending a save drops game 2 just when game 1 is unfinished, and leaves one game as it was.
+- Mending a saved match drops game 2 just when game 1 is unfinished. One game is left as it was, and a study is never part of a match.
 
 That the page opens the mended save, and puts these figures beside the right names, is only tested.
 

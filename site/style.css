@@ -64,8 +64,10 @@ h1 span { color: var(--deep-water); font-style: italic; font-weight: 400 }
   main > header { padding-top: 0.25rem; text-align: center }
   main > .board { position: sticky; top: 0.25rem; align-self: start }
   h1 { font-size: 1.1rem }
+}
 
-  /* A match's totals take the title's place, which is then left only for screen readers. */
+/* In a short window, a match's totals take the title's place, which is left for screen readers. */
+@media (orientation: landscape) and (max-height: 45rem) {
   main:has(.standing) { row-gap: 0 }
   main:has(.standing) > header { height: 0; padding: 0; overflow: hidden }
 }

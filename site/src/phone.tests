@@ -212,3 +212,15 @@ test "upright and on a desktop, a match's totals show without scrolling, and the
   tab.press("u")
   expect standing(tab).size == 1 and (tab.bounding_box("Take back").y - before).abs() < 1.0
 }
+
+test "in a short desktop window, a match has as much room for its moves as one game" {
+  set_time_limit(120s)
+  tab = open_game(pond)
+  tab.resize(1024, each(600, 720))
+  room = [none, some(Leg.first)].map(leg => {
+    tab.store(:local, "game", json.encode(Game { ..first_leg(game_x), leg }))
+    tab.bounding_box(css(".history ol")).height
+  })
+
+  expect 20.0 < room[0] <= room[1]
+}
