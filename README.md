@@ -11,7 +11,7 @@ A quiet territory game for two, on a tray of linked dishes. Play a friend at one
 
 Press a dish to pour a measure into it: ink for Black, water for Clear. Or press a brass gate to open its channel, and the two sides mix evenly. A dish is sealed when it holds five measures. It's Black's if it's darker than the reference gray, which is half ink, and Clear's if it's paler. When all are sealed, the side with more dishes wins.
 
-A dish shows its exact shade, such as 5/7 ink, and the measures by which one side leads. Point at a move to see what it would do. With a finger, tap once to see it and again to play it. A red number marks the mix that tips the most dishes your way, if any tips two or more. The arrow keys and Enter work on the tray, H gives a hint, U takes back, and ? shows the rules. Only the arrows repeat when they're held. With Alt, Ctrl or Meta held, an arrow is left to the browser.
+A dish shows its exact shade, such as 5/7 ink, and the measures by which one side leads. Point at a move to see what it would do. With a finger, tap once to see it and again to play it. A red number marks the mix that tips the most dishes your way, if any tips two or more. The arrow keys and Enter work on the tray, H gives a hint, U takes back, S swaps sides, and ? shows the rules. Only the arrows repeat when they're held. With Alt, Ctrl or Meta held, an arrow is left to the browser.
 
 A hint that appears while the focus is on the tray takes the focus, so Enter plays it and the arrows go on from it. That includes one that comes back, after the mouse has covered it or a move has been taken back. If the focus is anywhere else, it stays there. Asking for a hint never changes the game.
 
@@ -19,9 +19,20 @@ On a phone that's held sideways, the whole tray, the prompt and both scores show
 
 On a small screen, a dish's letter is still set at 10 pixels, clear of its shade, lead and seal. A gate's target is at least 24 pixels across, and the middle of a dish still means that dish.
 
+## Swapping sides
+
+On your turn against an opponent, "Swap sides" gives you its side, and gives it yours. So you can take over a lost position, or watch the Master get out of your trouble.
+
+- **A swap isn't a move,** and isn't listed. No dish changes, and the same side is still to move. So the opponent plays next, after its usual pause, as if that side had always been its own. A hint or a first tap lapses.
+- **The side that you hold is yours, with all its moves and dishes.** Take back goes to the last of those moves, and New game's warning counts them as yours. The ending, "Play again" and New game go by that side too.
+- **Take back doesn't undo a swap.** To get your side back, swap again on your turn.
+- **You can't swap** while the opponent is thinking, after the end, between friends, in a study or in game 2 of a match. The button is then disabled, and S does nothing.
+- **In a match, you can swap in game 1 only.** The totals follow the side that you hold, and game 2 gives you the other side from the one that you finished on. A swap in game 2 would either hand game 1's dishes to the other player, or count the same side twice for you, and a player who "can't be caught" could then lose.
+- **It's saved,** and shared by tabs, as a move is.
+
 ## A match
 
-The side that you take decides a lot, so New game also offers a match: two games on one deal, on any tray and against any opponent. "You play" is your side in game 1. Friends are Player 1, who has Black in game 1, and Player 2.
+The side that you take decides a lot, so New game also offers a match: two games on one deal, on any tray and against any opponent. "You play" is your side in game 1, unless you swap. Friends are the Host, who has Black in game 1, and the Guest.
 
 - **The games.** When game 1 ends, nothing starts until you press "Play the return game". Game 2 starts from the very same tray, with the sides changed, and Black still moves first. The tray, the two scores and the list of moves show only the game on the table.
 - **The totals.** A player's total is the dishes sealed for their side in game 1, plus those in game 2. Leaning dishes, and those sealed at the reference, count for nobody. A line shows both totals throughout, and in a short window, as on a sideways phone, it takes the title's place. While game 2 is unfinished, it also says when a player leads by more than the dishes that are unsealed, and so can't be caught. Play goes on.
