@@ -4,16 +4,18 @@ import ./standings { Player, dishes_of, total }
 
 pub fn name(game: Game, player: Player) -> Str {
   match (game.rival, player) {
-    (none, :one) => "Player 1"
-    (none, :two) => "Player 2"
+    (none, :one) => "Host"
+    (none, :two) => "Guest"
     (some(_), :one) => "You"
     (some(rival), :two) => rival.skill.title
   }
 }
 
+fn is_you(game: Game, player: Player) -> Bool { game.rival is not none and player == :one }
+
 // The name as it begins a sentence.
 fn subject(game: Game, player: Player) -> Text {
-  article = if game.rival is not none and player == :two { "The " } else { "" }
+  article = if is_you(game, player) { "" } else { "The " }
   "{article}{name(game, player)}"
 }
 
@@ -34,7 +36,7 @@ pub fn out_of_reach(game: Game) -> Text? {
 pub fn verdict(game: Game) -> Text {
   winner = standings.winner(game)
     else return "The match is drawn, {total(game, :one)} to {total(game, :two)}"
-  wins = if game.rival is not none and winner == :one { "win" } else { "wins" }
+  wins = if is_you(game, winner) { "win" } else { "wins" }
   score = "{total(game, winner)} to {total(game, winner.other())}"
   "{subject(game, winner)} {wins} the match, {score}"
 }

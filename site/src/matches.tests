@@ -27,11 +27,11 @@ fn saved_game(tab: BrowserTab) -> Game {
 test "game 1 ends with its own verdict, and the return game starts from the same tray" {
   set_time_limit(120s)
   tab = open_game(first_leg(""))
-  expect names(tab) == ["Black · Player 1", "Clear · Player 2"]
+  expect names(tab) == ["Black · Host", "Clear · Guest"]
   play(tab, game_x)
   wait(2s)
   expect headline(tab) == "Clear wins, 3 to 2" and not tab.is_visible("Play again")
-  expect standing(tab) == ["Game 1 of 2 · Player 1 2, Player 2 3"]
+  expect standing(tab) == ["Game 1 of 2 · Host 2, Guest 3"]
 
   tab.click("Play the return game")
   for dish, (ink, water) in [(3, 1), (3, 0), (1, 2), (2, 1), (1, 1), (1, 3), (0, 3)] {
@@ -40,9 +40,9 @@ test "game 1 ends with its own verdict, and the return game starts from the same
   }
 
   expect tab.count(css("[id^='gate-']")) == 12
-  expect headline(tab) == "Black to move" and names(tab) == ["Black · Player 2", "Clear · Player 1"]
+  expect headline(tab) == "Black to move" and names(tab) == ["Black · Guest", "Clear · Host"]
   expect scores(tab) == ["0", "3 leaning", "0", "3 leaning"] and history(tab).is_empty()
-  expect standing(tab) == ["Game 2 of 2 · Player 1 2, Player 2 3"] and tab.is_disabled("Take back")
+  expect standing(tab) == ["Game 2 of 2 · Host 2, Guest 3"] and tab.is_disabled("Take back")
   tab.press("u")
   expect saved_game(tab) == second_leg(game_x, "")
 }
@@ -51,11 +51,11 @@ test "the totals decide the match, and follow a take back after its end" {
   set_time_limit(120s)
   tab = open_game(second_leg(game_x, ""))
   play(tab, game_y)
-  expect headline(tab) == "Player 1 wins the match, 7 to 5"
-  expect prompt(tab) == ["Game 1: Player 1 2, Player 2 3. Game 2: Player 1 5, Player 2 2."]
-  expect standing(tab) == ["Game 2 of 2 · Player 1 7, Player 2 5"]
+  expect headline(tab) == "The Host wins the match, 7 to 5"
+  expect prompt(tab) == ["Game 1: Host 2, Guest 3. Game 2: Host 5, Guest 2."]
+  expect standing(tab) == ["Game 2 of 2 · Host 7, Guest 5"]
   tab.click("Take back")
-  expect standing(tab) == ["Game 2 of 2 · Player 1 6, Player 2 5"]
+  expect standing(tab) == ["Game 2 of 2 · Host 6, Guest 5"]
   expect tab.attribute("Grind ink into F", "aria-disabled") == "false"
 }
 
@@ -64,7 +64,7 @@ test "game 1 can be taken back after its end, and then has no return game" {
   tab = open_game(first_leg(game_x))
   expect tab.is_visible("Play the return game")
   tab.click("Take back")
-  expect standing(tab) == ["Game 1 of 2 · Player 1 2, Player 2 2"]
+  expect standing(tab) == ["Game 1 of 2 · Host 2, Guest 2"]
   expect not tab.is_visible("Play the return game")
 }
 
@@ -73,7 +73,7 @@ test "a match can be drawn, and a new one deals afresh" {
   tab = open_game(second_leg(game_x, game_x))
   expect headline(tab) == "The match is drawn, 5 to 5"
   tab.click("New match")
-  expect standing(tab) == ["Game 1 of 2 · Player 1 0, Player 2 0"] and history(tab).is_empty()
+  expect standing(tab) == ["Game 1 of 2 · Host 0, Guest 0"] and history(tab).is_empty()
   game = saved_game(tab)
   expect game.opening is :dealt(:blossom, seed) and seed != 0
   expect game == Game { ..first_leg(""), opening: game.opening }
@@ -82,13 +82,25 @@ test "a match can be drawn, and a new one deals afresh" {
 test "the page says when a player can't be caught, and play goes on" {
   set_time_limit(120s)
   tab = open_game(second_leg(game_y, "A F B B"))
-  expect standing(tab) == ["Game 2 of 2 · Player 1 3, Player 2 7"]
+  expect standing(tab) == ["Game 2 of 2 · Host 3, Guest 7"]
   play(tab, "D D")
-  expect standing(tab) == ["Game 2 of 2 · Player 1 3, Player 2 8", "Player 2 can't be caught."]
+  expect standing(tab) == ["Game 2 of 2 · Host 3, Guest 8", "The Guest can't be caught."]
   play(tab, "C")
   expect history(tab).size == 7
   for _ in 0..2 { tab.click("Take back") }
-  expect standing(tab) == ["Game 2 of 2 · Player 1 3, Player 2 7"]
+  expect standing(tab) == ["Game 2 of 2 · Host 3, Guest 7"]
+}
+
+test "friends are the Host and the Guest, with The in front in a sentence" {
+  set_time_limit(120s)
+  tab = open_game(first_leg(game_y))
+  tab.click("Play the return game")
+  play(tab, "A F B B D D")
+  expect standing(tab) == ["Game 2 of 2 · Host 3, Guest 8", "The Guest can't be caught."]
+  expect names(tab) == ["Black · Guest", "Clear · Host"]
+  play(tab, "C C E E E G G")
+  expect headline(tab) == "The Guest wins the match, 9 to 5"
+  expect prompt(tab) == ["Game 1: Host 2, Guest 5. Game 2: Host 3, Guest 4."]
 }
 
 test "against an opponent, I come first, and a new match has the sides of game 1" {
@@ -144,7 +156,7 @@ test "a tab that missed the start of game 2 doesn't start it again" {
   for tab in [second, first] {
     for _ in 0..2 {
       expect history(tab) == ["Grind ink into A. Seals A for Black, at 4/5 ink."]
-      expect standing(tab) == ["Game 2 of 2 · Player 1 2, Player 2 4"]
+      expect standing(tab) == ["Game 2 of 2 · Host 2, Guest 4"]
       tab.reload()
     }
   }
@@ -154,9 +166,9 @@ test "a save that has lost the end of game 1 opens there, and game 2 doesn't com
   set_time_limit(120s)
   tab = open_game(second_leg("C–D C C C C F A G G B B E E", "A"))
   expect headline(tab) == "Clear to move" and history(tab).size == 13
-  expect standing(tab) == ["Game 1 of 2 · Player 1 2, Player 2 2"]
+  expect standing(tab) == ["Game 1 of 2 · Host 2, Guest 2"]
   for control in ["Add water to E", "Play the return game"] { tab.click(control) }
-  expect history(tab).is_empty() and standing(tab) == ["Game 2 of 2 · Player 1 2, Player 2 3"]
+  expect history(tab).is_empty() and standing(tab) == ["Game 2 of 2 · Host 2, Guest 3"]
 }
 
 test "a game that was saved before there were matches is one game" {

@@ -121,7 +121,7 @@ test "a match can be chosen on every tray and against every opponent, and left a
     ("Blossom", 7, "Novice", "You 0, Novice 0"),
     ("Star", 13, "Student", "You 0, Student 0"),
     ("Pond", 19, "Master", "You 0, Master 0"),
-    ("Blossom", 7, "A friend", "Player 1 0, Player 2 0"),
+    ("Blossom", 7, "A friend", "Host 0, Guest 0"),
   ] {
     for control in ["New game", "A match", tray, opponent, "Begin"] { tab.click(control) }
     expect standing(tab) == ["Game 1 of 2 · {line}"] and tab.count(css("[id^='dish-']")) == dishes
