@@ -56,6 +56,33 @@ test "a game follows a plain stack of trays, through saves and take backs" (
   }
 }
 
+test "a swap changes the rival's side alone, and take back then goes by the new sides" {
+  before = Game { ..against(Side.clear), moves: [:pour(0), :pour(1)] }
+  var game = copy before
+  game.swap_sides()
+  expect game == Game { ..before, rival: Rival { side: :black, skill: :novice } }
+  game.take_back()
+  expect game == Game { ..against(Side.black), moves: [:pour(0)] }
+}
+
+test "a swap is refused out of turn, after the end, between friends, in a study and in game 2" {
+  rival = Rival { side: :clear, skill: :master }
+  before = each(
+    against(Side.black),
+    Game { ..first_leg(game_x), rival, leg: none },
+    Game { ..first_leg(game_y), rival: rival.on_other_side(), leg: none },
+    Game { ..first_leg(game_y), rival: rival.on_other_side() },
+    against(none),
+    Game { opening: :study(:measure), rival },
+    Game { ..second_leg(game_y, ""), rival },
+    Game { ..second_leg(game_y, "A F B B D D"), rival },
+  )
+
+  var game = copy before
+  game.swap_sides()
+  expect not before.can_swap_sides() and game == before
+}
+
 test "the return game has the same deal and opponent, with the sides changed" (
   side: Side,
   skill: Skill,

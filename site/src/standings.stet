@@ -11,7 +11,7 @@ pub fn Player.other(self) -> Player {
 }
 
 pub fn side_of(game: Game, player: Player) -> Side {
-  // It's the side that the player began the match on, changed for game 2.
+  // It's the side that the player holds in game 1, changed for game 2.
   claim (result == first_side(game, player)) == not game.is_return_game()
   claim if game.rival is some(rival) { (result == rival.side) == (player == :two) }
 

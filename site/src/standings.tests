@@ -35,7 +35,7 @@ fn sealed_for(tray: Tray, side: Side) -> Int {
   })
 }
 
-test "a whole match follows a plain tally, through take backs and reloads" (
+test "a whole match follows a plain tally, through take backs, swaps and reloads" (
   shape: Shape,
   seed: u32,
   rival: Rival?,
@@ -45,7 +45,7 @@ test "a whole match follows a plain tally, through take backs and reloads" (
   var side = if rival?.side == Side.black { Side.clear } else { Side.black }
   var banked = (0, 0), promised: Player? = none
   for number in 1..=2 {
-    var tray = deal(shape, seed), own_turns = List<Tray>()
+    var tray = deal(shape, seed), earlier = List<Tray>()
     loop {
       (one, two) = (banked.0 + sealed_for(tray, side), banked.1 + sealed_for(tray, side.other()))
       open = tray.dishes().count(dish => tray.allows(:pour(dish)))
@@ -59,10 +59,19 @@ test "a whole match follows a plain tally, through take backs and reloads" (
 
       if chance.below(12) == 0 {
         game.take_back()
-        if own_turns.pop() is some(earlier) { tray = earlier }
+        if earlier.find_last_where(it => rival is none or it.turn == side) is some(own) {
+          tray = earlier[own]
+          earlier.truncate(own)
+        }
+
         promised = none
+      } else if chance.below(8) == 0 {
+        game.swap_sides()
+        if rival is not none and number == 1 and open > 0 and tray.turn == side {
+          side = side.other()
+        }
       } else if chance.choice(allowed_moves(tray)) is some(move) {
-        if rival is none or tray.turn == side { own_turns.push(tray) }
+        earlier.push(tray)
         game.play(tray.turn, move)
         tray = tray.after(move)
       } else {
