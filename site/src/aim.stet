@@ -57,6 +57,14 @@ pub fn play(target: Move) {
   session.play(target)
 }
 
+// A hint or a first tap is dropped for good, since swaps can lead back to the game that it was for.
+pub fn swap_sides() {
+  if not session.game.can_swap_sides() { return }
+  @hint = none
+  if @is_tapped { @latest = none }
+  session.swap_sides()
+}
+
 pub action ask_for_hint() {
   restart if running
 

@@ -1,4 +1,5 @@
 .controls { display: flex; flex-wrap: wrap; gap: 0.4rem }
-button { flex: 1 1 30%; border: 1px solid var(--rule) }
-button:nth-child(-n + 2) { flex-basis: 45% }
+
+/* Three go in a row if their names fit, and the gaps keep out a fourth. */
+button { flex: 1 1 25%; gap: 0.25rem; padding-inline: 0.25rem; border: 1px solid var(--rule) }
 button:not(.primary, :hover) { background: var(--porcelain) }

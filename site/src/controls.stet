@@ -8,11 +8,12 @@ import ./session
 import ./studies { Studies }
 
 type Popup = new_game | studies | help
-type Action = hint | take_back | help
+type Action = hint | take_back | swap_sides | help
 
 const commands: List<Command<Action>> = [
   Command { id: Action.hint, label: "Hint", keys: "h" },
   Command { id: Action.take_back, label: "Take back", keys: "u" },
+  Command { id: Action.swap_sides, label: "Swap sides", keys: "s" },
   Command { id: Action.help, label: "The rules", keys: "?" },
 ]
 
@@ -25,6 +26,7 @@ pub fn press_key(event: KeyEvent) {
   match @listener.press(event, commands) {
     some(:hint) => aim.ask_for_hint()
     some(:take_back) => session.take_back()
+    some(:swap_sides) => aim.swap_sides()
     some(:help) => @popup = Popup.help
     none => return
   }
@@ -41,6 +43,9 @@ pub view Controls() {
     </button>
     <button disabled={not session.game.can_take_back()} on.click={session.take_back()}>
       <Icon name={icons.undo_2}/>"Take back"
+    </button>
+    <button disabled={not session.game.can_swap_sides()} on.click={aim.swap_sides()}>
+      <Icon name={icons.arrow_left_right}/>"Swap sides"
     </button>
     <button on.click={@popup = Popup.new_game}>"New game"</button>
     <button on.click={@popup = Popup.studies}>"Studies"</button>

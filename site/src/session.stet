@@ -47,6 +47,12 @@ pub fn take_back() {
   save_over(@game, earlier)
 }
 
+pub fn swap_sides() {
+  var next = @game
+  next.swap_sides()
+  save_over(@game, next)
+}
+
 pub fn deal_afresh(shape: Shape, rival: Rival?, is_match: Bool = false) {
   leg = if is_match { some(Leg.first) } else { none }
   save_over(@game, Game { opening: :dealt(shape, u32(Random.below(1 << 32))), rival, leg })
