@@ -2,9 +2,11 @@
 """With Alt, Ctrl or Meta held, the page neither acts on any of its keys nor cancels one."""
 from chromium import open_tab
 
-GAME = {"opening": {"dealt": ["star", 1]}, "moves": [{"pour": 2}]}
+# It's Black's turn against an opponent, so each shortcut has something to do.
+RIVAL = {"side": "clear", "skill": "novice"}
+GAME = {"opening": {"dealt": ["star", 1]}, "rival": RIVAL, "moves": [{"pour": 2}, {"pour": 3}]}
 ARROWS = ["ArrowLeft", "ArrowRight", "ArrowUp", "ArrowDown"]
-SHORTCUTS = ["h", "u", "?"]
+SHORTCUTS = ["h", "u", "s", "?"]
 
 # Each mix of Alt (1), Ctrl (2) and Meta (4), with and without Shift (8).
 CHORDS = [held for held in range(1, 16) if held != 8]
@@ -44,5 +46,5 @@ with open_tab() as tab:
                 outcome = press(tab, place, key, held)
                 assert outcome == (False, False), f"{key} with {held} held, on {place}: {outcome}"
 
-    for key in ARROWS + ["u"]:
+    for key in ARROWS + ["u", "s"]:
         assert press(tab, "#dish-6", key, 0) == (True, True), f"a plain {key} wasn't taken"

@@ -224,3 +224,35 @@ test "in a short desktop window, a match has as much room for its moves as one g
 
   expect 20.0 < room[0] <= room[1]
 }
+
+test "on a phone, Swap sides drops a first tap, and the six buttons fit in two rows" {
+  set_time_limit(120s)
+  tab = open_game(Game { ..pond, rival: Rival { side: :clear, skill: :master } })
+  tab.resize(667, 375)
+  tab.tap("Grind ink into A")
+  expect tab.is_visible("Tap it again to play.")
+  expect fits(tab, css("canvas, .score, .score *, .prompt, .prompt *"), (667, 375))
+  tab.tap("Swap sides")
+  expect prompt(tab) == ["It's weighing every pour and every mix."]
+  for (width, height) in [(667, 375), (360, 740)] {
+    tab.resize(width, height)
+    buttons = tab.bounding_boxes(css(".controls button"))
+
+    // "Hint" is one word, so a name on two lines would make its button taller than that one.
+    line = buttons[0].height
+    expect buttons.size == 6 and line < 45.0 and buttons.all(it => it.height == line)
+    expect tab.bounding_box(css(".controls")).height < 3.0 * line
+    for at in 1..=6 {
+      expect not tab.overflows_horizontally(css(".controls button:nth-child({at})"))
+    }
+
+    expect not tab.overflows_horizontally(css("html"))
+  }
+}
+
+test "sideways at 667 by 375, every button shows without scrolling" {
+  set_time_limit(120s)
+  tab = open_game(pond)
+  tab.resize(667, 375)
+  expect fits(tab, css(".controls button"), (667, 375))
+}
