@@ -38,6 +38,13 @@ pub view Help(children: view(), on.close) {
         " marks the mix that tips the most dishes your way, if one tips several."
       </li>
     </ul>
+    <h3>"Swapping sides"</h3>
+    <p>
+      "On your turn against an opponent, " <strong>"Swap sides"</strong>
+      " gives you its side, with all that side's moves and dishes, and gives it yours. "
+      "A swap isn't a move, so the opponent plays next. Take back doesn't undo it, "
+      "but you can swap again on your turn. You can't swap in a study, or in game 2 of a match."
+    </p>
     <h3>"A match"</h3>
     <p>
       "A match, under New game, is two games on one deal. In the return game the sides change, "

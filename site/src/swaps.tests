@@ -214,3 +214,11 @@ test "S swaps nothing with Ctrl held, or behind a dialog" {
   tab.click("Cancel")
   expect headline(tab) == "Your move, as Black"
 }
+
+test "How to play explains a swap, and lists its key" {
+  set_time_limit(120s)
+  tab = open_game(midgame(:student))
+  tab.click("How to play")
+  expect tab.is_visible("Swapping sides") and tab.has_text(css("dialog"), "A swap isn't a move")
+  expect tab.has_text(css("dialog dl"), "Swap sides") and tab.texts(css("dialog kbd")).has("S")
+}
