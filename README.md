@@ -69,19 +69,20 @@ For every tray and move:
 - No game can go on forever.
 - The mixes that are picked for marking are just those that tip the most dishes, if that's two or more, and their count of dishes is right.
 
-For every game, even one from a damaged save:
+For every game, even one from a damaged save, where a person's moves are those of the side that they now hold:
 
 - Its tray is what its moves lead to, up to the first that the rules refuse.
 - That tray holds exactly what was dealt and poured, and a dish that was sealed at any point is still as it was.
 - A move that's allowed and in turn is made, and any other changes nothing. Taking back returns to the very tray of a person's last move.
 - Outside a match, it counts as under way just when it's unfinished and a person has moved in it. That New game then shows its warning is only tested.
+- A swap is made just on a person's turn against an opponent, in an unfinished game that's neither a study nor game 2 of a match. It gives the same opponent the side that's to move, and changes nothing else: no dish, no move that was made, and not which side is to move. A game or match that was under way still is.
 - Its save reads back as the same game.
 
 For every match:
 
 - Only a finished game 1 has a return game. That starts from exactly the tray that game 1 did, with no moves, and with the same opponent and the sides changed.
-- No move or take back in game 2 alters game 1, or returns to it.
-- A player's total is exactly the dishes sealed for their side in game 1, plus those sealed for the other side in game 2. They take the match just when game 2 is finished and their total is the higher.
+- No move, take back or swap in game 2 alters game 1, or returns to it.
+- A player's total is exactly the dishes sealed for the side that they last held in game 1, plus those sealed for the other side in game 2. They take the match just when game 2 is finished and their total is the higher.
 - A player can't be caught just when game 2 is unfinished and they lead by more than its unsealed dishes. However that game is then played out, they win the match.
 - It counts as under way from a person's first move in game 1 until game 2 is finished.
 - Mending a saved match drops game 2 just when game 1 is unfinished. One game is left as it was, and a study is never part of a match.
@@ -106,11 +107,12 @@ These are only tested:
 - **The way to the search and back,** which is through a worker. It's tested for each opponent and for hints, on a tray where all three differ, and for each opponent when no worker can be loaded. So is that it plays for dishes in both games of a match, and only there. Six whole games pin the opponents' moves in one game to what they were before matches.
 - **How well the opponent plays.** Its guess at an unsealed pool is proved only to favor the side that leads there. The Master, which also gives the hints, stops after a fixed number of trays, so it can be wrong. That the number is enough to see further than the Student is tested on the studies, on an ending each of the Star and the Pond, and on the first moves of every size of tray. Playing for dishes, it's tested to get as many from the Blossom's endings as can be had.
 - **That each study has just one winning first move,** by a search of every dish and channel. Along every line of a study, no hint throws away a win, and the Master forgives no mistake.
-- **A phone's screen.** Tests measure the layout at five sideways sizes, from 568 by 320 to 932 by 430, for one game and for a match. They also measure New game, and the letters and targets on every tray. They use Chromium's fonts, and no real phone.
-- **The keys,** including that Enter plays a hint however it came to be on show. Scripts press real keys, to check that Tab can leave a hint, and that no key is taken from the browser while Alt, Ctrl or Meta is held.
+- **A phone's screen.** Tests measure the layout at five sideways sizes, from 568 by 320 to 932 by 430, for one game and for a match. They also measure New game, the six buttons at 667 by 375 and 360 by 740, and the letters and targets on every tray. They use Chromium's fonts, and no real phone.
+- **The keys,** including that Enter plays a hint however it came to be on show. Scripts press real keys, to check that Tab can leave a hint, that a held key swaps once, and that no key is taken from the browser while Alt, Ctrl or Meta is held.
+- **A swap on the page:** its button and key, the names, the opponent's reply, the ending, and that a hint or a first tap lapses.
 - **The rest of the page:** mouse and touch, setting up a game, the browser's storage, two tabs, its words, the scores that it shows and the count of leaning dishes.
 
-Tests also compare the rules with a model in which the liquid flows from dish to dish, whole matches with a plain tally, and the search with a plain one of their own.
+Tests also compare the rules with a model in which the liquid flows from dish to dish, whole matches, swaps included, with a plain tally, and the search with a plain one of their own.
 
 The search is proved not to panic, short of running out of stack or memory. The other proofs are about calls that return. That a first tray's channels lie among its dishes is checked at run time, and so are the indexes that the views and the painting use. The proofs about the page rest on Stet's experimental model of pages.
 
