@@ -58,6 +58,8 @@ A pool counts whole measures, and each dish's share is that count over the numbe
 
 ### Proved
 
+These proofs are about the rules and the opponent. That a press on the page reaches the right rule, and that the answer is saved and shown in the right place, is only tested.
+
 For every tray and move:
 
 - Mixing conserves ink and water exactly, and a pour adds one measure of the player's own.
@@ -67,15 +69,16 @@ For every tray and move:
 - A dish favors Black just when it has more ink than water, Clear just when it has less, and neither side when it equals the reference.
 - A side's score is the number of full dishes on its side of the reference. It wins just when all are sealed and it has more. An odd number of dishes can't end in a draw.
 - No game can go on forever.
-- The mixes that are picked for marking are just those that tip the most dishes, if that's two or more, and their count of dishes is right.
+- The mixes that are picked for a red number are just those that tip the most dishes, if that's two or more. The number is how many they tip.
 
-For every game, even one from a damaged save, where a person's moves are those of the side that they now hold:
+For every game, even one from a damaged save. After a swap, a person's moves are those of the side that they now hold.
 
 - Its tray is what its moves lead to, up to the first that the rules refuse.
 - That tray holds exactly what was dealt and poured, and a dish that was sealed at any point is still as it was.
 - A move that's allowed and in turn is made, and any other changes nothing. Taking back returns to the very tray of a person's last move.
-- Outside a match, it counts as under way just when it's unfinished and a person has moved in it. That New game then shows its warning is only tested.
-- A swap is made just on a person's turn against an opponent, in an unfinished game that's neither a study nor game 2 of a match. It gives the same opponent the side that's to move, and changes nothing else: no dish, no move that was made, and not which side is to move. A game or match that was under way still is.
+- Outside a match, it counts as under way just when it's unfinished and a person has moved in it. That's when New game is to warn.
+- A swap is allowed just on a person's turn against an opponent, in an unfinished game that's neither a study nor game 2 of a match.
+- A swap gives the same opponent the side that's to move. It changes no dish, no move that was made, and not which side is to move. A game or match that was under way still is.
 - Its save reads back as the same game.
 
 For every match:
@@ -85,18 +88,18 @@ For every match:
 - A player's total is exactly the dishes sealed for the side that they last held in game 1, plus those sealed for the other side in game 2. They take the match just when game 2 is finished and their total is the higher.
 - A player can't be caught just when game 2 is unfinished and they lead by more than its unsealed dishes. However that game is then played out, they win the match.
 - It counts as under way from a person's first move in game 1 until game 2 is finished.
-- Mending a saved match drops game 2 just when game 1 is unfinished. One game is left as it was, and a study is never part of a match.
-
-That the page opens the mended save, and puts these figures beside the right names, is only tested.
+- If its save can be read, game 2 is dropped just when damage has left game 1 unfinished. That repair leaves a single game as it was, and never makes a study part of a match.
 
 For the opponent, whether it plays for a win or for dishes:
 
-- Its search ends, and gives an allowed move unless the tray is finished. It skips a move only if another leads to the same tray.
-- It counts each sealed dish in full for its true owner, however narrow the lead, and for nobody at the reference. When it plays for a win, no unfinished tray counts for as much as a win, or as little as a loss. When it plays for dishes, a finished tray counts for its dishes and nothing more.
-- By that count, no allowed move is better than the one it picks. The Novice looks one move ahead, the Student two and the Master at least two. On any size of tray, the Master goes on two moves deeper at a time, up to 24, until its fixed number of trays runs out. If it seals the last dishes, no other way of sealing them would have left it further ahead. This is for up to 600 dishes and channels, and the largest tray has 61.
-- The page starts a move for the opponent only after asking the one that was chosen, about that very game, and it's the move that came back. Adding it to the saved game is only tested.
+- Its search ends, and gives an allowed move unless the tray is finished.
+- It counts each sealed dish in full for its true owner, however narrow the lead, and for nobody at the reference. It guesses at the unsealed ones.
+- When it plays for a win, it rates a win above any unfinished tray, and a loss below. When it plays for dishes, a finished tray counts for its dishes and nothing more.
+- By that count, no allowed move is better than the one it picks, as far as it looks. The Novice looks one move ahead, the Student two and the Master at least two. This holds for up to 600 dishes and channels, and the largest tray has 61.
+- The Master looks two moves further at a time, up to 24, and stops sooner only when its allowance of trays to try runs out. How far that allowance takes it is only tested.
+- The page plays a move for the opponent only if it came back from asking the chosen opponent about that very game. That the question reaches the search unchanged is only tested.
 
-On the canvas, a label gives its pool's exact shade and lead, and a seal gives its exact shade and true owner.
+For the canvas, a label is written with the exact shade of the pool that it's given, and the size of the lead. A seal is written with the exact shade and the true owner. A label's color, which shows whose lead it is, is only tested.
 
 ### Where the proofs stop
 
@@ -107,10 +110,10 @@ These are only tested:
 - **The way to the search and back,** which is through a worker. It's tested for each opponent and for hints, on a tray where all three differ, and for each opponent when no worker can be loaded. So is that it plays for dishes in both games of a match, and only there. Six whole games pin the opponents' moves in one game to what they were before matches.
 - **How well the opponent plays.** Its guess at an unsealed pool is proved only to favor the side that leads there. The Master, which also gives the hints, stops after a fixed number of trays, so it can be wrong. That the number is enough to see further than the Student is tested on the studies, on an ending each of the Star and the Pond, and on the first moves of every size of tray. Playing for dishes, it's tested to get as many from the Blossom's endings as can be had.
 - **That each study has just one winning first move,** by a search of every dish and channel. Along every line of a study, no hint throws away a win, and the Master forgives no mistake.
-- **A phone's screen.** Tests measure the layout at five sideways sizes, from 568 by 320 to 932 by 430, for one game and for a match. They also measure New game, the six buttons at 667 by 375 and 360 by 740, and the letters and targets on every tray. They use Chromium's fonts, and no real phone.
+- **A phone's screen.** Tests measure the layout at five sideways sizes, from 568 by 320 to 932 by 430, for one game and for a match. They also measure New game, the six buttons at 667 by 375 and 360 by 740, and the letters and targets on every tray. They use Chromium's fonts, and no real phone. On a touch screen the buttons are taller, and may need a scroll where a test finds that they fit.
 - **The keys,** including that Enter plays a hint however it came to be on show. Scripts press real keys, to check that Tab can leave a hint, that a held key swaps once, and that no key is taken from the browser while Alt, Ctrl or Meta is held.
 - **A swap on the page:** its button and key, the names, the opponent's reply, the ending, and that a hint or a first tap lapses.
-- **The rest of the page:** mouse and touch, setting up a game, the browser's storage, two tabs, its words, the scores that it shows and the count of leaning dishes.
+- **The rest of the page:** mouse and touch, setting up a game and its warning, the browser's storage, opening a damaged save, two tabs, its words, the scores and totals beside each name, and the count of leaning dishes.
 
 Tests also compare the rules with a model in which the liquid flows from dish to dish, whole matches, swaps included, with a plain tally, and the search with a plain one of their own.
 
