@@ -1,6 +1,6 @@
 // What fits on a phone, and how large it is there.
 import json
-import test_tabs { BoundingBox, BrowserTab, css, wait }
+import test_tabs { BoundingBox, BrowserTab, css, open_tab, wait }
 import ./deal { Shape }
 import ./game { Game, Leg, Opening, Rival }
 import ./helpers {
@@ -144,6 +144,28 @@ test "on a small phone, a tap in the middle of a dish means that dish" {
     tab.tap(move)
     expect tab.texts(css(".prompt strong")) == ["{move}."] and history(tab).is_empty()
   }
+}
+
+test "in a split screen, two taps in the middle of J pour into J" {
+  set_time_limit(120s)
+  (width, height) = each((360, 330), (393, 360), (844, 140))
+  tab = open_game(pond)
+  tab.resize(width, height)
+  move = "Grind ink into J. Seals J for Black, at 4/5 ink."
+  tab.tap("Grind ink into J")
+  expect prompt(tab)[0] == move and history(tab).is_empty()
+  tab.tap("Grind ink into J")
+  expect history(tab) == [move] and tab.bounding_box(css("canvas")).width >= 240.0
+}
+
+test "zoomed to 320 by 180, a click in the middle of G pours into G" {
+  set_time_limit(120s)
+  tab = open_tab("/")
+  tab.set_frame_rate(5)
+  tab.resize(320, 180)
+  tab.click("Grind ink into G")
+  expect history(tab) == ["Grind ink into G. Makes G even, at 2/4 ink."]
+  expect not tab.overflows_horizontally(css("html"))
 }
 
 test "on any phone, Begin and its warning are in sight, however New game is scrolled" {
