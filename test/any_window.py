@@ -1,0 +1,46 @@
+#!/usr/bin/env python3
+"""In any window from 320 pixels wide, the tray is large enough, and each move can be pressed."""
+import itertools
+
+from chromium import open_tab
+
+# These lie on both sides of each size at which the layout changes.
+WIDTHS = [320, 360, 393, 487, 488, 568, 844, 896, 897, 1024, 1025]
+HEIGHTS = [60, 140, 180, 247, 248, 320, 330, 360, 480, 481, 740]
+
+# The Pond is the most crowded tray. A long list of moves lets the page scroll far past it.
+POND = {"opening": {"dealt": ["pond", 1]}, "moves": []}
+POURS = [{"pour": ord(letter) - ord("A")} for letter in "BCCCEEFFFGGJKKLLMMONNOPQQRRS"]
+LONG_MATCH = {**POND, "moves": POURS, "leg": "first"}
+
+PRELUDE = """
+  function faults() {
+    const found = [], page = document.documentElement
+    const tray = document.querySelector('canvas').getBoundingClientRect().width
+    if (tray < 240) found.push(`the tray is ${tray} across`)
+    if (page.scrollWidth > page.clientWidth) found.push('the page scrolls sideways')
+    for (const target of document.querySelectorAll('.targets button')) {
+      scrollTo(0, page.scrollHeight)
+      target.scrollIntoView({ block: 'center' })
+      const { x, y, width, height } = target.getBoundingClientRect()
+      const hit = document.elementFromPoint(x + width / 2, y + height / 2)
+      if (hit != target) found.push(`${target.ariaLabel} means ${hit?.ariaLabel}`)
+      if (y < 0 || y + height > innerHeight) found.push(`${target.ariaLabel} is out of sight`)
+    }
+    return found
+  }
+"""
+
+failures = []
+for game in [POND, LONG_MATCH]:
+    with open_tab() as tab:
+        # Only the layout matters, and painting at each size would be slow.
+        tab.open_game(game, PRELUDE + "requestAnimationFrame = () => 0")
+        for width, height in itertools.product(WIDTHS, HEIGHTS):
+            window = {"width": width, "height": height, "deviceScaleFactor": 1, "mobile": False}
+            tab.call("Emulation.setDeviceMetricsOverride", **window)
+            tab.wait_for(f"innerWidth == {width} && innerHeight == {height}", "it wasn't resized")
+            if found := tab.run("faults()"):
+                failures.append(f"at {width} by {height}: {found[:2]}")
+
+assert not failures, f"{len(failures)} windows fail, such as {failures[:3]}"
