@@ -15,9 +15,11 @@ A dish shows its exact shade, such as 5/7 ink, and the measures by which one sid
 
 A hint that appears while the focus is on the tray takes the focus, so Enter plays it and the arrows go on from it. That includes one that comes back, after the mouse has covered it or a move has been taken back. If the focus is anywhere else, it stays there. Asking for a hint never changes the game.
 
-On a phone that's held sideways, the whole tray, the prompt and both scores show together. The buttons and the list of moves may need a scroll, and the tray stays in sight meanwhile. That layout is for any window that's wider than it's tall, up to 1024 by 480. Turning the phone never changes the game.
+On a phone that's held sideways, the whole tray, the prompt and both scores show together. The buttons and the list of moves may need a scroll, and the tray stays in sight meanwhile. That layout is for any window that's wider than it's tall, from 488 to 1024 pixels wide and up to 480 tall. A narrower one, such as a split screen, has the prompt below the tray. Turning the phone never changes the game.
 
-On a small screen, a dish's letter is still set at 10 pixels, clear of its shade, lead and seal. A gate's target is at least 24 pixels across, and the middle of a dish still means that dish.
+In any window that's at least 320 pixels wide, however short, the tray is at least 240 across. If it doesn't fit, it scrolls with the page, which never scrolls sideways.
+
+On a small screen, a dish's letter is still set at 10 pixels, clear of its shade, lead and seal. A gate's target is at least 24 pixels across, and the middle of a dish or gate still means that dish or gate.
 
 ## Swapping sides
 
@@ -110,7 +112,7 @@ These are only tested:
 - **The way to the search and back,** which is through a worker. It's tested for each opponent and for hints, on a tray where all three differ, and for each opponent when no worker can be loaded. So is that it plays for dishes in both games of a match, and only there. Six whole games pin the opponents' moves in one game to what they were before matches.
 - **How well the opponent plays.** Its guess at an unsealed pool is proved only to favor the side that leads there. The Master, which also gives the hints, stops after a fixed number of trays, so it can be wrong. That the number is enough to see further than the Student is tested on the studies, on an ending each of the Star and the Pond, and on the first moves of every size of tray. Playing for dishes, it's tested to get as many from the Blossom's endings as can be had.
 - **That each study has just one winning first move,** by a search of every dish and channel. Along every line of a study, no hint throws away a win, and the Master forgives no mistake.
-- **A phone's screen.** Tests measure the layout at five sideways sizes, from 568 by 320 to 932 by 430, for one game and for a match. They also measure New game, the six buttons at 667 by 375 and 360 by 740, and the letters and targets on every tray. They use Chromium's fonts, and no real phone. On a touch screen the buttons are taller, and may need a scroll where a test finds that they fit.
+- **A phone's screen.** Tests measure the layout at five sideways sizes, from 568 by 320 to 932 by 430, for one game and for a match. They also measure New game, the six buttons at 667 by 375 and 360 by 740, and the letters and targets on every tray. A script checks the tray's size, and that each of the Pond's moves can be scrolled to and pressed, in 121 windows from 320 by 60 up. They use Chromium's fonts, and no real phone. On a touch screen the buttons are taller, and may need a scroll where a test finds that they fit.
 - **The keys,** including that Enter plays a hint however it came to be on show. Scripts press real keys, to check that Tab can leave a hint, that a held key swaps once, and that no key is taken from the browser while Alt, Ctrl or Meta is held.
 - **A swap on the page:** its button and key, the names, the opponent's reply, the ending, and that a hint or a first tap lapses.
 - **The rest of the page:** mouse and touch, setting up a game and its warning, the browser's storage, opening a damaged save, two tabs, its words, the scores and totals beside each name, and the count of leaning dishes.

@@ -14,6 +14,7 @@
   --deep-water: #14506b;
   --faded: #675c4b;
   --rule: #d3c8b0;
+  --least-board: 240px; /* On a much smaller Pond, the gates would cover the dishes. */
 }
 
 /* The tray is as large as the window allows, with a column beside it. */
@@ -50,11 +51,16 @@ h1 span { color: var(--deep-water); font-style: italic; font-weight: 400 }
   h1 { font-size: 1.5rem }
 }
 
+/* A split screen has no room for the column, so that goes below a tray that's as tall as will fit. */
+@media (orientation: landscape) and (width < 30.5rem) {
+  main > .board { justify-self: center; width: clamp(var(--least-board), 100svh - 0.5rem, 100%) }
+}
+
 /* A phone that's held sideways. The tray stays put, while the column beside it scrolls. */
-@media (orientation: landscape) and (max-height: 30rem) and (max-width: 64rem) {
+@media (orientation: landscape) and (max-height: 30rem) and (min-width: 30.5rem) and (max-width: 64rem) {
   main {
     grid-template: "board title" auto "board panel" 1fr / var(--board) minmax(0, 26rem);
-    --board: min(100svh - 0.5rem, 100vw - 15.5rem);
+    --board: max(var(--least-board), min(100svh - 0.5rem, 100vw - 15.5rem));
     gap: 0.4rem 0.5rem;
     height: auto;
     min-height: 100svh;
@@ -64,6 +70,11 @@ h1 span { color: var(--deep-water); font-style: italic; font-weight: 400 }
   main > header { padding-top: 0.25rem; text-align: center }
   main > .board { position: sticky; top: 0.25rem; align-self: start }
   h1 { font-size: 1.1rem }
+}
+
+/* A tray that's taller than the window scrolls with the page, so that all of it can be seen. */
+@media (height < 248px) {
+  main > .board { position: relative; top: 0 }
 }
 
 /* In a short window, a match's totals take the title's place, which is left for screen readers. */

@@ -25,7 +25,8 @@ PRELUDE = """
       const { x, y, width, height } = target.getBoundingClientRect()
       const hit = document.elementFromPoint(x + width / 2, y + height / 2)
       if (hit != target) found.push(`${target.ariaLabel} means ${hit?.ariaLabel}`)
-      if (y < 0 || y + height > innerHeight) found.push(`${target.ariaLabel} is out of sight`)
+      const seen = Math.min(y + height, innerHeight) - Math.max(y, 0)
+      if (seen < Math.min(height, innerHeight) - 0.01) found.push(`${target.ariaLabel} is cut off`)
     }
     return found
   }

@@ -5,7 +5,7 @@ import string
 
 from chromium import open_tab
 
-SCREENS = [(360, 740), (844, 390), (667, 375), (320, 568), (1280, 600)]
+SCREENS = [(360, 740), (844, 390), (667, 375), (320, 568), (1280, 600), (320, 180)]
 DISHES = {"blossom": 7, "star": 13, "pond": 19}
 STUDIES = {"measure": 3, "spare": 3, "gift": 4, "crossing": 5, "shoulder": 5, "grays": 7}
 TRAYS = [({"dealt": [shape, 1]}, dishes) for shape, dishes in DISHES.items()]

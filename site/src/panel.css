@@ -48,7 +48,7 @@ li::marker { color: var(--faded) }
   .standing { order: -1; margin-bottom: -0.5rem }
 }
 
-@media (orientation: landscape) and (max-height: 30rem) and (max-width: 64rem) {
+@media (orientation: landscape) and (max-height: 30rem) and (min-width: 30.5rem) and (max-width: 64rem) {
   .panel { gap: 0.6rem; padding: 0 0.4rem; font-size: 0.9rem }
   .standing { margin-bottom: 0; font-size: 0.85rem }
   .scores { grid-template-columns: 1fr 3.75rem 1fr; gap: 0.4rem; line-height: 1.15 }

@@ -10,7 +10,7 @@ button { justify-self: start; margin-top: 0.5rem }
   .prompt { order: -1; min-height: 9.75rem }
 }
 
-@media (orientation: landscape) and (max-height: 30rem) and (max-width: 64rem) {
+@media (orientation: landscape) and (max-height: 30rem) and (min-width: 30.5rem) and (max-width: 64rem) {
   .prompt { order: 0; gap: 0.2rem; min-height: 10rem }
   h2 { font-size: 1.15rem }
 }
