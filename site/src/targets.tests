@@ -1,7 +1,7 @@
 import json
 import test_tabs { BrowserTab, becomes_true, css, role, wait }
 import ./game { Game, Rival }
-import ./helpers { history, open_game, prompt, star_ending, two_players }
+import ./helpers { history, midgame, open_game, prompt, scores, star_ending, two_players }
 
 with test_tabs
 
@@ -184,6 +184,38 @@ test "a finger still taps twice on a hint that has the focus" {
   expect history(tab).is_empty() and tab.is_visible("Tap it again to play.")
   tab.tap("Grind ink into B")
   expect history(tab) == ["Grind ink into B. Tips B to Black, at 2/3 ink."]
+}
+
+test "Enter and Space play the move under the mouse, and not the one with the focus" {
+  set_time_limit(120s)
+  (pointed, key, played) = each(
+    ("Grind ink into G", "enter", "Grind ink into G. Tips G to Black, at 2/3 ink."),
+    ("Open D–G", "space", "Open D–G. Tips G to Clear, at 2/6 ink."),
+  )
+
+  tab = open_game(midgame())
+  tab.focus("Grind ink into A")
+  tab.hover(pointed)
+  tab.press(key)
+  expect history(tab).size == 7 and history(tab)[0] == played
+  expect scores(tab)[0] == "2" and scores(tab)[2] == "1"
+}
+
+test "a screen reader's press plays the dish that it names, whatever is on show" {
+  set_time_limit(120s)
+  tab = open_game(midgame())
+  tab.focus("Grind ink into F")
+  tab.hover("Grind ink into G")
+  tab.fire_event("Grind ink into F", "click")
+  expect history(tab)[0] == "Grind ink into F. Makes F even, at 2/4 ink."
+}
+
+test "off the tray, Enter presses the button that has the focus, whatever is on show" {
+  set_time_limit(120s)
+  tab = open_game(midgame())
+  tab.hover("Grind ink into G")
+  tab.press_in("Take back", "enter")
+  expect history(tab).size == 5
 }
 
 test "Left is the browser's while Alt, Ctrl or Meta is held" {
