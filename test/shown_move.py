@@ -1,0 +1,105 @@
+#!/usr/bin/env python3
+"""Whatever came before, Enter or Space on the tray plays the move on show, and plays it once.
+
+With none on show, it plays the one that has the focus. The steps are drawn from a fixed seed.
+"""
+import collections
+import random
+
+from chromium import open_tab
+
+ROUNDS = 200
+GAME = {"opening": {"dealt": ["blossom", 42]}, "moves": [{"pour": it} for it in [4, 1, 2, 1, 3, 4]]}
+ENTER = {"key": "Enter", "text": "\r", "windowsVirtualKeyCode": 13}
+SPACE = {"key": " ", "text": " ", "windowsVirtualKeyCode": 32}
+ALT, CTRL, META, SHIFT = 1, 2, 4, 8
+
+# The canvas isn't painted, since that would only slow the steps down.
+PRELUDE = """
+  requestAnimationFrame = () => 0
+  const all = selector => [...document.querySelectorAll(selector)]
+  const played = () => all('.history li').map(it => it.textContent.split('.')[0])
+  const isOnTray = () => document.activeElement.matches('.targets, .targets *')
+  const shown = () => all('.prompt strong')[0]?.textContent.split('.')[0]
+  const focused = () => all('.targets :focus:not([aria-disabled=true])')[0]?.ariaLabel
+  const middles = selector => all(selector).map(it => it.getBoundingClientRect())
+    .map(box => ({ x: box.x + box.width / 2, y: box.y + box.height / 2 }))
+"""
+
+draw = random.Random(1)
+
+
+def settle():
+    tab.run("new Promise(done => setTimeout(done, 10))")
+
+
+def press(**key):
+    for kind in ["keyDown", "keyUp"]:
+        tab.call("Input.dispatchKeyEvent", type=kind, **key)
+
+
+def point(selector=".targets button"):
+    place = draw.choice(tab.run(f"middles('{selector}')"))
+    tab.call("Input.dispatchMouseEvent", type="mouseMoved", **place)
+
+
+def point_away():
+    point("h1")
+
+
+def focus():
+    tab.run(f"all('.targets button').at({draw.random()} * all('.targets button').length).focus()")
+
+
+def focus_the_wood():
+    tab.run("all('.targets')[0].focus()")
+
+
+def arrow():
+    press(key=draw.choice(["ArrowLeft", "ArrowRight", "ArrowUp", "ArrowDown"]))
+
+
+def hint():
+    press(key="h")
+    tab.wait_for("all('[aria-busy=true]').length == 0", "no hint came")
+
+
+with open_tab() as tab:
+    tab.open_game(GAME, PRELUDE)
+    tab.call("Emulation.setFocusEmulationEnabled", enabled=True)
+    tab.call("Emulation.setDeviceMetricsOverride", width=1280, height=800, deviceScaleFactor=1, mobile=False)
+    met = collections.Counter()
+    for _ in range(ROUNDS):
+        steps = [draw.choice([focus, focus, focus_the_wood])]
+        steps += draw.choices([point, point_away, focus, arrow, hint], [8, 3, 1, 2, 1], k=draw.randrange(3))
+        for step in steps:
+            step()
+            settle()
+
+        before, shown, focused = tab.run("[played(), shown(), focused()]")
+        assert tab.run("isOnTray()"), f"the focus left the tray after {steps}"
+
+        # A chord is the browser's, which makes a click of it only on a button.
+        is_on_button = tab.run("all('.targets :focus').length > 0")
+        chords = [ALT, CTRL, META] if is_on_button else []
+        key = {**draw.choice([ENTER, SPACE]), "modifiers": draw.choice([0, 0, 0, SHIFT, *chords])}
+        repeats = draw.choice([0, 3])
+        for count in range(1 + repeats):
+            tab.call("Input.dispatchKeyEvent", type="keyDown", autoRepeat=count > 0, **key)
+            settle()
+        tab.call("Input.dispatchKeyEvent", type="keyUp", **key)
+        settle()
+
+        meant = [shown or focused] if shown or focused else []
+        after = tab.run("played()")
+        story = f"{key} with {repeats} repeats, {shown} on show and the focus on {focused}"
+        assert after == meant + before, f"{story} played {after[:len(after) - len(before)]}"
+        met[shown is not None, focused is not None, shown == focused] += 1
+
+        # The game goes on a little, so that there are pools too, and is then taken back.
+        if len(after) > 9:
+            for _ in range(4):
+                press(key="u")
+                settle()
+
+    assert len(met) == 5, f"some kinds of press weren't tried: {met}"
