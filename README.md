@@ -13,7 +13,9 @@ Press a dish to pour a measure into it: ink for Black, water for Clear. Or press
 
 A dish shows its exact shade, such as 5/7 ink, and the measures by which one side leads. Point at a move to see what it would do. With a finger, tap once to see it and again to play it. A red number marks the mix that tips the most dishes your way, if any tips two or more. The arrow keys and Enter work on the tray, H gives a hint, U takes back, S swaps sides, and ? shows the rules. Only the arrows repeat when they're held. With Alt, Ctrl or Meta held, an arrow is left to the browser.
 
-A hint that appears while the focus is on the tray takes the focus, so Enter plays it and the arrows go on from it. That includes one that comes back, after the mouse has covered it or a move has been taken back. If the focus is anywhere else, it stays there. Asking for a hint never changes the game.
+While the focus is on the tray, Enter and Space play the move that's on show, whether the mouse, a tap, the focus or a hint put it there. With none on show, they play the dish or gate that has the focus. A screen reader's press always plays the one that it names.
+
+A hint that appears while the focus is on the tray takes the focus, so the arrows go on from it. That includes one that comes back, after the mouse has covered it or a move has been taken back. If the focus is anywhere else, it stays there. Asking for a hint never changes the game.
 
 On a phone that's held sideways, the whole tray, the prompt and both scores show together. The buttons and the list of moves may need a scroll, and the tray stays in sight meanwhile. That layout is for any window that's wider than it's tall, from 488 to 1024 pixels wide and up to 480 tall. A narrower one, such as a split screen, has the prompt below the tray. Turning the phone never changes the game.
 
@@ -113,7 +115,7 @@ These are only tested:
 - **How well the opponent plays.** Its guess at an unsealed pool is proved only to favor the side that leads there. The Master, which also gives the hints, stops after a fixed number of trays, so it can be wrong. That the number is enough to see further than the Student is tested on the studies, on an ending each of the Star and the Pond, and on the first moves of every size of tray. Playing for dishes, it's tested to get as many from the Blossom's endings as can be had.
 - **That each study has just one winning first move,** by a search of every dish and channel. Along every line of a study, no hint throws away a win, and the Master forgives no mistake.
 - **A phone's screen.** Tests measure the layout at five sideways sizes, from 568 by 320 to 932 by 430, for one game and for a match. They also measure New game, the six buttons at 667 by 375 and 360 by 740, and the letters and targets on every tray. A script checks the tray's size, and that each of the Pond's moves can be scrolled to and pressed, in 121 windows from 320 by 60 up. They use Chromium's fonts, and no real phone. On a touch screen the buttons are taller, and may need a scroll where a test finds that they fit.
-- **The keys,** including that Enter plays a hint however it came to be on show. Scripts press real keys, to check that Tab can leave a hint, that a held key swaps once, and that no key is taken from the browser while Alt, Ctrl or Meta is held.
+- **The keys,** including that Enter and Space play a move however it came to be on show. Scripts press real keys, to check that after 200 runs of steps drawn at random, and also that Tab can leave a hint, that a held key swaps once, and that no key is taken from the browser while Alt, Ctrl or Meta is held.
 - **A swap on the page:** its button and key, the names, the opponent's reply, the ending, and that a hint or a first tap lapses.
 - **The rest of the page:** mouse and touch, setting up a game and its warning, the browser's storage, opening a damaged save, two tabs, its words, the scores and totals beside each name, and the count of leaning dishes.
 

@@ -57,7 +57,7 @@ pub view Help(children: view(), on.close) {
     </p>
     <div class="wide-only">
       <h3>"Keys"</h3>
-      <p>"Tab to the tray, move with the arrows, and play with Enter."</p>
+      <p>"Tab to the tray, move with the arrows, and play the move on show with Enter."</p>
       children()
     </div>
     <footer><button class="primary" on.click={on.close()}>"Back to the tray"</button></footer>

@@ -45,7 +45,9 @@ pub fn second_leg(first_moves: Str, moves: Str) -> Game {
 pub const close_ending = "E–G D–F D E B–E B B B B A–D A–C A B A A A"
 
 // Black is to move, and leads 2 to 1. B, C and E are sealed.
-pub fn midgame() -> Game { Game { opening: :dealt(:blossom, 42), rival: none, moves: pours("EBCBDE") } }
+pub fn midgame() -> Game {
+  Game { opening: :dealt(:blossom, 42), rival: none, moves: pours("EBCBDE") }
+}
 
 // Black is 3 to 6 behind, with J, K, L and M unsealed. Only Open K–L wins.
 pub fn star_ending() -> Game { two_players(pours("ABCICCDEEFFGGHHI")) }

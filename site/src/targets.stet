@@ -29,13 +29,13 @@ pub view Targets() {
     aria-label="The tray"
     tabindex="-1"
     on.focus={focus_hint()}
-    on.keydown={step(event)}
+    on.keydown={if event.target_is_self { press_key(event, none) }}
   >
     for move in @targets key id_of(move) { <Target move={move}/> }
   </div>
 }
 
-// Enter plays whatever has the focus, so a hint that's on show takes it from the rest of the tray.
+// A hint that's on show takes the focus from the rest of the tray, so the arrows go on from it.
 // `:focus-within` won't do, since it also holds while Tab is between two buttons.
 fn focus_hint() {
   is_on_tray = Window.find(".targets, .targets *", "id").any(((_, has_focus)) => has_focus)
@@ -47,14 +47,16 @@ view Target(move: Move) {
   live center = session.layout.place(move)
   live width = session.layout.radius * (if move is :pour(_) { 2.0 } else { 0.84 })
 
-  // A key makes a click with a count of 0. The second half of a double click is ignored, since it
-  // would make the other player's move.
-  fn press(click_count: Int) {
-    if click_count == 0 {
-      play_by_key(move)
+  // A click with a count of 0 is a screen reader's, or what the browser has made of a chord such as
+  // Ctrl+Enter. The second half of a double click is ignored, since it would make the other
+  // player's move.
+  fn press(click: PointerEvent) {
+    if click.click_count == 0 {
+      is_chord = click.alt or click.ctrl or click.meta
+      play_by_key(if is_chord { aim.preview?.move else move } else { move })
     } else if @is_touched {
       aim.tap(move)
-    } else if click_count == 1 {
+    } else if click.click_count == 1 {
       aim.play(move)
     }
   }
@@ -80,7 +82,8 @@ view Target(move: Move) {
     on.focus={take_focus()}
     on.blur={aim.leave(move)}
     on.pointerdown={@is_touched = event.touch}
-    on.click={press(event.click_count)}
+    on.click={press(event)}
+    on.keydown={press_key(event, move)}
   ></button>
 }
 
@@ -102,9 +105,22 @@ fn play_by_key(move: Move) {
   }
 }
 
-fn step(event: KeyEvent) {
-  // These arrows are the browser's, as Alt+Left is for going Back.
+// `focused` is none when the group itself has the focus.
+fn press_key(event: KeyEvent, focused: Move?) {
+  // These keys are the browser's, as Alt+Left is for going Back.
   if event.alt or event.ctrl or event.meta { return }
+  if event.key is "Enter" | " " { confirm(event, focused) } else { step(event) }
+}
+
+// The browser would click whatever has the focus, though the mouse may be showing another move.
+fn confirm(event: KeyEvent, focused: Move?) {
+  meant = if aim.preview is some(turn) { some(turn.move) } else { focused }
+  move = meant else return
+  event.prevent_default()
+  if not event.repeat { play_by_key(move) }
+}
+
+fn step(event: KeyEvent) {
   (x, y) = match event.key {
     "ArrowLeft" => (-1.0, 0.0)
     "ArrowRight" => (1.0, 0.0)

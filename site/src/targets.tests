@@ -201,6 +201,16 @@ test "Enter and Space play the move under the mouse, and not the one with the fo
   expect scores(tab)[0] == "2" and scores(tab)[2] == "1"
 }
 
+test "Enter and Space play a first tap that's on show" {
+  set_time_limit(120s)
+  tab = open_game(midgame())
+  tab.focus("Grind ink into A")
+  tab.tap("Grind ink into G")
+  expect tab.is_visible("Tap it again to play.")
+  tab.press(each("enter", "space"))
+  expect history(tab).size == 7 and history(tab)[0].starts_with("Grind ink into G.")
+}
+
 test "a screen reader's press plays the dish that it names, whatever is on show" {
   set_time_limit(120s)
   tab = open_game(midgame())
