@@ -1,0 +1,58 @@
+#!/usr/bin/env python3
+"""With forced colors, light or dark, the chosen tiles and the score of the side to move stand out."""
+from chromium import open_tab
+
+POURS = [{"pour": it} for it in [4, 1, 2, 1, 3, 4]]
+RIVAL = {"side": "clear", "skill": "student"}
+GAME = {"opening": {"dealt": ["blossom", 42]}, "rival": RIVAL, "moves": POURS}
+
+PRELUDE = """
+  const all = selector => [...document.querySelectorAll(selector)]
+  const button = name => all('button').find(it => it.textContent == name)
+  const tile = name => all('label').find(it => it.firstElementChild.ariaLabel == name)
+
+  // The share of the pixels in and just round each element that are far from the page's own color.
+  async function inked(picture, elements) {
+    const bytes = Uint8Array.from(atob(picture), it => it.charCodeAt(0))
+    const bitmap = await createImageBitmap(new Blob([bytes]))
+    const pen = new OffscreenCanvas(bitmap.width, bitmap.height).getContext('2d')
+    pen.drawImage(bitmap, 0, 0)
+    const paper = matchMedia('(prefers-color-scheme: dark)').matches ? 0 : 255
+    return elements.map(it => it.getBoundingClientRect()).map(({ x, y, width, height }) => {
+      const { data } = pen.getImageData(x - 5, y - 5, width + 10, height + 10)
+      const greens = data.filter((_, at) => at % 4 == 1)
+      return greens.filter(it => Math.abs(it - paper) > 128).length / greens.length
+    })
+  }
+"""
+
+
+def standing_out(selector):
+    """The matches that have far more ink than the plainest, by the first of their words."""
+    tab.wait_for("document.getAnimations().length == 0", "the page didn't come to rest")
+    picture = tab.call("Page.captureScreenshot")["data"]
+    shares = tab.run(f"inked('{picture}', all('{selector}'))")
+    names = tab.run(f"all('{selector}').map(it => it.querySelector('span, strong').textContent)")
+    return [name for name, share in zip(names, shares) if share > min(shares) + 0.12]
+
+
+def expect(selector, names):
+    found = standing_out(selector)
+    assert found == names, f"in {scheme} colors, {found} stand out, and not {names}"
+
+
+for scheme in ["light", "dark"]:
+    with open_tab() as tab:
+        media = {"forced-colors": "active", "prefers-color-scheme": scheme, "prefers-reduced-motion": "reduce"}
+        tab.call("Emulation.setEmulatedMedia", features=[{"name": k, "value": v} for k, v in media.items()])
+        tab.call("Emulation.setDeviceMetricsOverride", width=1280, height=800, deviceScaleFactor=1, mobile=False)
+        tab.call("Emulation.setFocusEmulationEnabled", enabled=True)
+        tab.open_game(GAME, PRELUDE + "requestAnimationFrame = () => 0")
+        expect(".score", ["Black · you"])
+
+        tab.run("button('New game').click(); tile('Blossom').control.blur()")
+        expect("label", ["One game", "Blossom", "Student", "Black"])
+        tab.run("tile('Pond').click(); tile('Pond').control.focus()")
+        for kind in ["keyDown", "keyUp"]:
+            tab.call("Input.dispatchKeyEvent", type=kind, key="Tab", windowsVirtualKeyCode=9)
+        expect("label", ["One game", "Pond", "Student", "Black"])
