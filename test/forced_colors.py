@@ -38,9 +38,11 @@ def standing_out(selector):
 
 def expect(selector, names):
     found = standing_out(selector)
-    assert found == names, f"in {scheme} colors, {found} stand out, and not {names}"
+    if found != names:
+        failures.append(f"in {scheme} colors, {found} stand out, and not {names}")
 
 
+failures = []
 for scheme in ["light", "dark"]:
     with open_tab() as tab:
         media = {"forced-colors": "active", "prefers-color-scheme": scheme, "prefers-reduced-motion": "reduce"}
@@ -50,9 +52,27 @@ for scheme in ["light", "dark"]:
         tab.open_game(GAME, PRELUDE + "requestAnimationFrame = () => 0")
         expect(".score", ["Black · you"])
 
-        tab.run("button('New game').click(); tile('Blossom').control.blur()")
+        tab.run("button('New game').click()")
+        tab.wait_for("all('dialog[open]').length == 1", "New game didn't open")
         expect("label", ["One game", "Blossom", "Student", "Black"])
         tab.run("tile('Pond').click(); tile('Pond').control.focus()")
         for kind in ["keyDown", "keyUp"]:
             tab.call("Input.dispatchKeyEvent", type=kind, key="Tab", windowsVirtualKeyCode=9)
         expect("label", ["One game", "Pond", "Student", "Black"])
+
+        # Whichever tile is pressed, the marks are on just those that Begin would use.
+        for name in tab.run("all('label input').map(it => it.ariaLabel).reverse()"):
+            tab.run(f"tile('{name}').click()")
+            expect("label:has(:enabled)", tab.run("all(':checked:enabled').map(it => it.ariaLabel)"))
+
+        # The mark follows the turn, and neither side has it after the end.
+        tab.run("tile('A friend').click(); button('Begin').click()")
+        tab.wait_for("all('dialog').length == 0", "New game didn't close")
+        for side in ["Black", "Clear", "Black"]:
+            expect(".score", [side])
+            tab.run("all('[id^=dish-]:not([aria-disabled=true])')[0].click()")
+        while tab.run("all('[id^=dish-]:not([aria-disabled=true])').map(it => it.click()).length"):
+            pass
+        expect(".score", [])
+
+assert not failures, f"{len(failures)} pictures are wrong, such as {failures[:3]}"
