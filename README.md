@@ -23,6 +23,8 @@ In any window that's at least 320 pixels wide, however short, the tray is at lea
 
 On a small screen, a dish's letter is still set at 10 pixels, clear of its shade, lead and seal. A gate's target is at least 24 pixels across, and the middle of a dish or gate still means that dish or gate.
 
+With forced colors, as in a high contrast theme, New game's chosen tiles are filled, and the score of the side to move has a thick ring.
+
 ## Swapping sides
 
 On your turn against an opponent, "Swap sides" gives you its side, and gives it yours. So you can take over a lost position, or watch the Master get out of your trouble.
@@ -116,6 +118,7 @@ These are only tested:
 - **That each study has just one winning first move,** by a search of every dish and channel. Along every line of a study, no hint throws away a win, and the Master forgives no mistake.
 - **A phone's screen.** Tests measure the layout at five sideways sizes, from 568 by 320 to 932 by 430, for one game and for a match. They also measure New game, the six buttons at 667 by 375 and 360 by 740, and the letters and targets on every tray. A script checks the tray's size, and that each of the Pond's moves can be scrolled to and pressed, in 121 windows from 320 by 60 up. They use Chromium's fonts, and no real phone. On a touch screen the buttons are taller, and may need a scroll where a test finds that they fit.
 - **The keys,** including that Enter and Space play a move however it came to be on show. Scripts press real keys, to check that after 200 runs of steps drawn at random, and also that Tab can leave a hint, that a held key swaps once, and that no key is taken from the browser while Alt, Ctrl or Meta is held.
+- **Forced colors.** A script compares pictures of every tile and both scores, in Chromium's own light and dark colors.
 - **A swap on the page:** its button and key, the names, the opponent's reply, the ending, and that a hint or a first tap lapses.
 - **The rest of the page:** mouse and touch, setting up a game and its warning, the browser's storage, opening a damaged save, two tabs, its words, the scores and totals beside each name, and the count of leaning dishes.
 

@@ -28,6 +28,17 @@ small { color: inherit; pointer-events: none }
 
 .warning { margin-bottom: 0; color: #a5321f; font-weight: 600 }
 
+/* Forced colors would remove the fill, so it's made of the person's own colors instead. */
+@media (forced-colors: active) {
+  label:has(:checked) {
+    forced-color-adjust: none;
+    border-color: CanvasText;
+    outline-color: CanvasText;
+    background: Highlight;
+    color: HighlightText;
+  }
+}
+
 @media (max-width: 30rem) {
   .opponents { display: grid; grid-template-columns: 1fr 1fr }
 }

@@ -43,6 +43,13 @@ li { margin: 0.4rem 0; padding-left: 0.5rem; border-left: 4px solid var(--ink) }
 li.by-clear { border-color: var(--water) }
 li::marker { color: var(--faded) }
 
+/* Forced colors remove fills and shadows. The reference keeps its gray, as the dishes do. */
+@media (forced-colors: active) {
+  .score.black { border: 1px solid }
+  .score.to-move { outline: 6px solid Highlight; outline-offset: -2px }
+  .swatch { forced-color-adjust: none }
+}
+
 @media (max-width: 56rem) {
   .panel { padding: 0 0.75rem }
   .standing { order: -1; margin-bottom: -0.5rem }
