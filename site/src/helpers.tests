@@ -2,6 +2,7 @@ import json
 import test_tabs { BrowserTab, css, open_blank_tab }
 import ./deal { Shape }
 import ./game { Game, Leg }
+import ./layout { Layout }
 import ./tray { Channel, Move }
 
 // Most page tests play on this tray. Each dish has its ink, and then its water.
@@ -18,11 +19,11 @@ pub fn two_players(moves: List<Move> = []) -> Game {
 // A pour into each of these dishes in turn.
 pub fn pours(letters: Str) -> List<Move> { letters.bytes.map(it => Move.pour(Int(it) - Int('A'))) }
 
-// Moves on the Blossom, as in "C–D A", where a pair is a mix and a letter is a pour.
-pub fn written(moves: Str) -> List<Move> {
+// Moves as in "C–D A", where a pair is a mix and a letter is a pour.
+pub fn written(moves: Str, layout: Layout = Shape.blossom.layout()) -> List<Move> {
   moves.words().list().map(word => {
     (from, to) = (Int(word[0]) - Int('A'), Int(word[word.size - 1]) - Int('A'))
-    channel = Shape.blossom.layout().channels.find(Channel { from, to })
+    channel = layout.channels.find(Channel { from, to })
     if from == to { Move.pour(from) } else { Move.open(channel else panic("no such channel")) }
   })
 }
