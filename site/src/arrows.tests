@@ -1,8 +1,12 @@
 // Where the arrow keys can go, once some gates have gone.
+import json
+import random
 import test_tabs
+import ./deal { Shape }
 import ./game { Game, Opening }
 import ./helpers { history, open_game, written }
 import ./layout { Layout, Point }
+import ./study { Study }
 import ./tray { Move, Tray }
 
 table Arrow | x: F64 | y: F64 {
@@ -23,15 +27,29 @@ fn on_show(tray: Tray) -> List<Move> {
   tray.dishes().map(it => Move.pour(it)) + gates
 }
 
-// A run of arrows to each of the targets that can be reached from `start`.
-fn routes(layout: Layout, targets: [Move], start: Move) -> Map<Move, List<Arrow>> {
+// Where each arrow leads from each target.
+type Links = Map<Move, List<(Arrow, Move)>>
+
+fn links_among(layout: Layout, targets: [Move]) -> Links {
+  Map.of(
+    targets,
+    from => (
+      from,
+      Arrow.all.filter_map(arrow => {
+        layout.step(layout.place(from), Point { x: arrow.x, y: arrow.y }, targets)
+          .map(to => (arrow, to))
+      }),
+    ),
+  )
+}
+
+// A run of arrows to each target that can be reached from `start`.
+fn routes(links: Links, start: Move) -> Map<Move, List<Arrow>> {
   var found = Map<Move, List<Arrow>>(), waiting: List<(Move, List<Arrow>)> = [(start, [])]
   while waiting.pop() is some((move, route)) {
     if found.has(move) { continue }
     found[move] = route
-    for arrow in Arrow.all {
-      next =
-        layout.step(layout.place(move), Point { x: arrow.x, y: arrow.y }, targets) else continue
+    for (arrow, next) in links.get(move) else panic("an arrow led to a gate that has gone") {
       waiting.insert(0, (next, route + [arrow]))
     }
   }
@@ -42,7 +60,7 @@ fn routes(layout: Layout, targets: [Move], start: Move) -> Map<Move, List<Arrow>
 test "on a Pond with few gates left, the arrows get from A to A–E, B–E and B–F" with test_tabs {
   set_time_limit(120s)
   game = played(:dealt(:pond, 1), "F–G O A–D A I–M J P–S K–P K L C–F M M I")
-  from_a = routes(game.layout(), on_show(game.tray()), :pour(0))
+  from_a = routes(links_among(game.layout(), on_show(game.tray())), :pour(0))
   tab = open_game(game)
   for gate in ["A–E", "B–F", "B–E"] {
     route = from_a.get(written(gate, game.layout())[0])
@@ -59,6 +77,55 @@ test "on a Pond with few gates left, the arrows get from A to A–E, B–E and B
 test "along study 4's winning line, the arrows get from each dish to the other four" {
   game = played(:study(:crossing), "C–E D B A A–C A")
   expect game.turns().size == 6
-  reached = routes(game.layout(), on_show(game.tray()), :pour(each(0..5)))
+  reached = routes(links_among(game.layout(), on_show(game.tray())), :pour(each(0..5)))
   for dish in 0..5 { expect reached.has(:pour(dish)) }
+}
+
+fn expect_full_reach(layout: Layout, targets: [Move]) {
+  links = links_among(layout, targets)
+  for from, steps in links {
+    expect routes(links, from).size == targets.size
+    for (arrow, to) in steps {
+      (start, end) = (layout.place(from), layout.place(to))
+      expect (end.x - start.x) * arrow.x + (end.y - start.y) * arrow.y > 1.0
+    }
+  }
+}
+
+const openings = Shape.all.map(it => Opening.dealt(it, 1)) + Study.all.map(it => Opening.study(it))
+
+test "whichever gates are left, the arrows get from each target to every other, and never go back" (
+  seed: u32,
+) {
+  set_time_limit(120s)
+  var rng = random.new(seed)
+  share_left = rng.float()
+  for opening in openings {
+    game = played(opening, "")
+    targets = on_show(game.tray()).filter(it => it is :pour(_) or rng.float() < share_left)
+    expect_full_reach(game.layout(), targets)
+  }
+}
+
+test "the arrows reach every move at each turn of a game" {
+  set_time_limit(120s)
+  game = played(openings[each(0..openings.size)], "")
+  var tray = game.tray(), rng = random.new(each(0..3))
+  while not tray.is_finished() {
+    moves = tray.moves()
+    tray = tray.after(moves[rng.below(moves.size)])
+    expect_full_reach(game.layout(), on_show(tray))
+  }
+}
+
+test "an arrow goes on from where the focus is now, when another tab has changed the tray"
+    with test_tabs {
+  set_time_limit(120s)
+  tab = open_game(played(:dealt(:blossom, 1), ""))
+  tab.focus("Grind ink into C")
+
+  // C was at the left of the Blossom, and is at the right of the Pond.
+  tab.store(:local, "game", json.encode(played(:dealt(:pond, 1), "")))
+  tab.press("left")
+  expect tab.is_focused("Open B–C")
 }
