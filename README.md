@@ -13,6 +13,8 @@ Press a dish to pour a measure into it: ink for Black, water for Clear. Or press
 
 A dish shows its exact shade, such as 5/7 ink, and the measures by which one side leads. Point at a move to see what it would do. With a finger, tap once to see it and again to play it. A red number marks the mix that tips the most dishes your way, if any tips two or more. The arrow keys and Enter work on the tray, H gives a hint, U takes back, S swaps sides, and ? shows the rules. Only the arrows repeat when they're held. With Alt, Ctrl or Meta held, an arrow is left to the browser.
 
+The arrows can get from any dish or closed gate to any other, and never move the focus against their own direction. Left and Right keep to a row for as long as it lasts. Up and Down go to the nearest dish or gate on that side, so they stop at the gates between two rows of dishes.
+
 While the focus is on the tray, Enter and Space play the move that's on show, whether the mouse, a tap, the focus or a hint put it there. With none on show, they play the dish or gate that has the focus. A screen reader's press always plays the one that it names.
 
 A hint that appears while the focus is on the tray takes the focus, so the arrows go on from it. That includes one that comes back, after the mouse has covered it or a move has been taken back. If the focus is anywhere else, it stays there. Asking for a hint never changes the game.
@@ -118,6 +120,7 @@ These are only tested:
 - **That each study has just one winning first move,** by a search of every dish and channel. Along every line of a study, no hint throws away a win, and the Master forgives no mistake.
 - **A phone's screen.** Tests measure the layout at five sideways sizes, from 568 by 320 to 932 by 430, for one game and for a match. They also measure New game, the six buttons at 667 by 375 and 360 by 740, and the letters and targets on every tray. A script checks the tray's size, and that each of the Pond's moves can be scrolled to and pressed, in 121 windows from 320 by 60 up. They use Chromium's fonts, and no real phone. On a touch screen the buttons are taller, and may need a scroll where a test finds that they fit.
 - **The keys,** including that Enter and Space play a move however it came to be on show. Scripts press real keys, to check that after 200 runs of steps drawn at random, and also that Tab can leave a hint, that a held key swaps once, and that no key is taken from the browser while Alt, Ctrl or Meta is held.
+- **That the arrows reach every move,** on each tray and study, with gates taken away at random and at each turn of 27 random games.
 - **Forced colors.** A script compares pictures of every tile and both scores, in Chromium's own light and dark colors.
 - **A swap on the page:** its button and key, the names, the opponent's reply, the ending, and that a hint or a first tap lapses.
 - **The rest of the page:** mouse and touch, setting up a game and its warning, the browser's storage, opening a damaged save, two tabs, its words, the scores and totals beside each name, and the count of leaning dishes.

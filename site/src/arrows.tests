@@ -129,3 +129,14 @@ test "an arrow goes on from where the focus is now, when another tab has changed
   tab.press("left")
   expect tab.is_focused("Open B–C")
 }
+
+test "down and up zigzag through the gates, and keep to a straight line" {
+  game = played(:dealt(:pond, 1), "")
+  (layout, targets) = (game.layout(), on_show(game.tray()))
+  column = written("B B–E E–F E–J J J–N N–O N–R R", layout)
+  for at in 1..column.size {
+    (upper, lower) = (column[at - 1], column[at])
+    expect layout.step(layout.place(upper), Point { x: 0.0, y: 1.0 }, targets) == lower
+    expect layout.step(layout.place(lower), Point { x: 0.0, y: -1.0 }, targets) == upper
+  }
+}

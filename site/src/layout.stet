@@ -78,18 +78,26 @@ pub fn Layout.place(self, move: Move) -> Point {
   }
 }
 
-// The nearest of these moves that lies roughly in the direction of `heading`, a unit vector.
+// The nearest of these moves that lies in the direction of `heading`, which is along an axis.
+//
+// Left and right keep to a row for as long as it lasts, so they reach all of it. Up and down reach
+// each row of gates, since nothing is nearer to a dish than its own, and each row of dishes. So
+// every move can be reached, whichever gates have gone.
 pub fn Layout.step(self, start: Point, heading: Point, moves: [Move]) -> Move? {
-  var nearest: Move? = none, least_cost = 3.0 * picture_size
-  for move in moves {
-    (dx, dy) = (@place(move).x - start.x, @place(move).y - start.y)
-    ahead = dx * heading.x + dy * heading.y
-    cost = ahead + 2.0 * (dx * heading.y - dy * heading.x).abs()
-    if ahead > 1.0 and cost < least_cost { (nearest, least_cost) = (some(move), cost) }
-  }
+  // Ties go left from a row of dishes and right from a row of gates, so two steps go straight.
+  lean = if @centers.any(it => it.is_level_with(start)) { 1.0 } else { -1.0 }
+  ahead = moves.filter(move => {
+    place = @place(move)
+    (place.x - start.x) * heading.x + (place.y - start.y) * heading.y > 1.0
+  })
 
-  nearest
+  ahead.min_by(move => {
+    place = @place(move)
+    (not place.is_level_with(start), start.distance_to(place).round(), lean * place.x)
+  })
 }
+
+fn Point.is_level_with(self, other: Point) -> Bool { (other.y - @y).abs() < 1.0 }
 
 test "in a flower, each petal is linked to the middle and to the two beside it" {
   links = Layout([2, 3, 2]).channels.map(it => "{it.from}{it.to}").join(" ")

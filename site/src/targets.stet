@@ -12,7 +12,8 @@ live mixes = List.filled_by(session.tray.channels.size, channel => Move.open(cha
 // A sealed dish keeps its button, so that it can still be asked what it holds.
 live targets = @pours + @mixes.filter(move => session.tray.allows(move))
 
-// The arrow keys go on from here, even if the button that was here has gone.
+// The arrow keys go on from here when no button has the focus, as when the one that was here has
+// gone.
 var last_focus = middle
 
 // The group gets the focus when a button that has it is removed, or the bare wood is pressed.
@@ -109,7 +110,7 @@ fn play_by_key(move: Move) {
 fn press_key(event: KeyEvent, focused: Move?) {
   // These keys are the browser's, as Alt+Left is for going Back.
   if event.alt or event.ctrl or event.meta { return }
-  if event.key is "Enter" | " " { confirm(event, focused) } else { step(event) }
+  if event.key is "Enter" | " " { confirm(event, focused) } else { step(event, focused) }
 }
 
 // The browser would click whatever has the focus, though the mouse may be showing another move.
@@ -120,7 +121,7 @@ fn confirm(event: KeyEvent, focused: Move?) {
   if not event.repeat { play_by_key(move) }
 }
 
-fn step(event: KeyEvent) {
+fn step(event: KeyEvent, focused: Move?) {
   (x, y) = match event.key {
     "ArrowLeft" => (-1.0, 0.0)
     "ArrowRight" => (1.0, 0.0)
@@ -130,7 +131,8 @@ fn step(event: KeyEvent) {
   }
 
   event.prevent_default()
-  if session.layout.step(@last_focus, Point { x, y }, @targets) is some(next) {
+  start = focused.map(it => session.layout.place(it)) else @last_focus
+  if session.layout.step(start, Point { x, y }, @targets) is some(next) {
     Window.focus(id_of(next))
   }
 }
