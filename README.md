@@ -58,6 +58,7 @@ The side that you take decides a lot, so New game also offers a match: two games
 - **The deal.** Each dark dish has a pale twin, and Black moves first. On 13 and 19 dishes, the odd one leans to Clear to make up for that. On 7 it's even. Only a first visit's deal is fixed.
 - **A known limit: the Blossom strongly favors Black between good players.** Between two Masters, Black won 58 of 60 games on its 7 dishes, against 9 of 20 on the Star and 6 of 20 on the Pond. Every deal stays as it is, and a match evens it out.
 - **New game warns** that Begin ends the game under way, just when that game or study is unfinished and has a move by a person. Opening the dialog changes nothing, and Begin takes one press. It opens on what's on the table, with the focus on the chosen tray, and a study counts as one game there. If it scrolls, Begin and its warning stay in sight.
+- **A poor connection.** The opponent and the hint think in a worker. Each waits three seconds at most for its script, and then thinks without it, while the clouds stand still. The move is the same either way, and the thinking itself has no time limit.
 - **Saving.** The browser keeps one game or match, shared by its tabs, and which studies are solved. A new game, a new match or a study replaces it. If a tab has missed another's changes, a press that would change the game just brings it up to date. A save is a seed and its moves, so what a seed deals must never change.
 
 ## The rules that it keeps
@@ -115,7 +116,7 @@ These are only tested:
 
 - **The first tray.** The proofs start from whatever was dealt. saves.tests pins two seeds of each size, every study, the channels' numbers, one whole saved game and the form of a saved match, since a change to any of them would change people's saves.
 - **What reaches the canvas.** Tests check that each dish is handed its own pool, read back the labels, seals, tags and red numbers, and look at the pixels of the rims, labels and seals. They also check that the picture comes back after the browser wipes it, and outlasts a damaged save. The shapes of the letters are checked only by eye.
-- **The way to the search and back,** which is through a worker. It's tested for each opponent and for hints, on a tray where all three differ, and for each opponent when no worker can be loaded. So is that it plays for dishes in both games of a match, and only there. Six whole games pin the opponents' moves in one game to what they were before matches.
+- **The way to the search and back,** which is through a worker. It's tested for each opponent and for hints, on a tray where all three differ, and for each opponent when no worker can be loaded. A script holds the worker back, and times a reply and a hint. It's also tested that the opponent plays for dishes in both games of a match, and only there. Six whole games pin the opponents' moves in one game to what they were before matches.
 - **How well the opponent plays.** Its guess at an unsealed pool is proved only to favor the side that leads there. The Master, which also gives the hints, stops after a fixed number of trays, so it can be wrong. That the number is enough to see further than the Student is tested on the studies, on an ending each of the Star and the Pond, and on the first moves of every size of tray. Playing for dishes, it's tested to get as many from the Blossom's endings as can be had.
 - **That each study has just one winning first move,** by a search of every dish and channel. Along every line of a study, no hint throws away a win, and the Master forgives no mistake.
 - **A phone's screen.** Tests measure the layout at five sideways sizes, from 568 by 320 to 932 by 430, for one game and for a match. They also measure New game, the six buttons at 667 by 375 and 360 by 740, and the letters and targets on every tray. A script checks the tray's size, and that each of the Pond's moves can be scrolled to and pressed, in 121 windows from 320 by 60 up. They use Chromium's fonts, and no real phone. On a touch screen the buttons are taller, and may need a scroll where a test finds that they fit.

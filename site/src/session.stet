@@ -14,6 +14,9 @@ const first_game = Game { opening: :dealt(:star, 1), rival: Rival { side: :clear
 // The rival lets the last move settle before it answers.
 const pause = 1200ms
 
+// The longest that the page waits for the worker's script.
+const script_wait = 3s
+
 live saved = storage.slot("game", first_game)
 
 pub live game = @saved.value.mended()
@@ -81,9 +84,22 @@ task answer {
   play_in(seen, move)
 }
 
-// The search runs in a worker, so that the clouds keep moving, unless no worker can be loaded.
+// The search runs in a worker, so that the clouds keep moving, unless none loads in time.
 pub fn think(seen: Game, skill: Skill) -> Move? {
   (position, seed, goal) = (seen.tray(), seen.moves.size, seen.goal())
+  if not await has_worker() { return search.choose(position, skill, seed, goal) }
   found = await worker.run(() => search.choose(position, skill, seed, goal))
   found else search.choose(position, skill, seed, goal)
+}
+
+// An empty job waits only for the script, and leaves its worker ready for the search. It's sent
+// each time, since a search that's called off takes its worker with it.
+fn has_worker() -> Bool {
+  await race(
+    () => await worker.run(() => true) else false,
+    () => {
+      await sleep(script_wait)
+      false
+    },
+  )
 }
