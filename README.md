@@ -120,7 +120,7 @@ These are only tested:
 - **How well the opponent plays.** Its guess at an unsealed pool is proved only to favor the side that leads there. The Master, which also gives the hints, stops after a fixed number of trays, so it can be wrong. That the number is enough to see further than the Student is tested on the studies, on an ending each of the Star and the Pond, and on the first moves of every size of tray. Playing for dishes, it's tested to get as many from the Blossom's endings as can be had.
 - **That each study has just one winning first move,** by a search of every dish and channel. Along every line of a study, no hint throws away a win, and the Master forgives no mistake.
 - **A phone's screen.** Tests measure the layout at five sideways sizes, from 568 by 320 to 932 by 430, for one game and for a match. They also measure New game, the six buttons at 667 by 375 and 360 by 740, and the letters and targets on every tray. A script checks the tray's size, and that each of the Pond's moves can be scrolled to and pressed, in 121 windows from 320 by 60 up. They use Chromium's fonts, and no real phone. On a touch screen the buttons are taller, and may need a scroll where a test finds that they fit.
-- **The keys,** including that Enter and Space play a move however it came to be on show. Scripts press real keys, to check that after 200 runs of steps drawn at random, and also that Tab can leave a hint, that a held key swaps once, and that no key is taken from the browser while Alt, Ctrl or Meta is held.
+- **The keys,** including that Enter and Space play a move however it came to be on show. Scripts press real keys after 200 runs of steps that are drawn at random. They also check that Tab can leave a hint, that a held key swaps once, and that no key is taken from the browser while Alt, Ctrl or Meta is held.
 - **That the arrows reach every move,** on each tray and study, with gates taken away at random and at each turn of 27 random games.
 - **Forced colors.** A script compares pictures of every tile and both scores, in Chromium's own light and dark colors.
 - **A swap on the page:** its button and key, the names, the opponent's reply, the ending, and that a hint or a first tap lapses.

@@ -38,9 +38,7 @@ for game in [POND, LONG_MATCH]:
         # Only the layout matters, and painting at each size would be slow.
         tab.open_game(game, PRELUDE + "requestAnimationFrame = () => 0")
         for width, height in itertools.product(WIDTHS, HEIGHTS):
-            window = {"width": width, "height": height, "deviceScaleFactor": 1, "mobile": False}
-            tab.call("Emulation.setDeviceMetricsOverride", **window)
-            tab.wait_for(f"innerWidth == {width} && innerHeight == {height}", "it wasn't resized")
+            tab.resize(width, height)
             if found := tab.run("faults()"):
                 failures.append(f"at {width} by {height}: {found[:2]}")
 

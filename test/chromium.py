@@ -52,6 +52,11 @@ class Tab:
         self.call("Page.navigate", url=self.address)
         self.wait_for("document.querySelector('canvas') != null", "the page didn't open")
 
+    def resize(self, width, height):
+        window = {"width": width, "height": height, "deviceScaleFactor": 1, "mobile": False}
+        self.call("Emulation.setDeviceMetricsOverride", **window)
+        self.wait_for(f"innerWidth == {width} && innerHeight == {height}", "it wasn't resized")
+
     def wait_for_frame(self):
         self.run("new Promise(done => requestAnimationFrame(() => requestAnimationFrame(done)))")
 

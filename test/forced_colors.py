@@ -1,5 +1,5 @@
 #!/usr/bin/env python3
-"""With forced colors, light or dark, the chosen tiles and the score of the side to move stand out."""
+"""With forced colors, light or dark, the chosen tiles and the mover's score stand out."""
 from chromium import open_tab
 
 POURS = [{"pour": it} for it in [4, 1, 2, 1, 3, 4]]
@@ -45,9 +45,12 @@ def expect(selector, names):
 failures = []
 for scheme in ["light", "dark"]:
     with open_tab() as tab:
-        media = {"forced-colors": "active", "prefers-color-scheme": scheme, "prefers-reduced-motion": "reduce"}
-        tab.call("Emulation.setEmulatedMedia", features=[{"name": k, "value": v} for k, v in media.items()])
-        tab.call("Emulation.setDeviceMetricsOverride", width=1280, height=800, deviceScaleFactor=1, mobile=False)
+        tab.call("Emulation.setEmulatedMedia", features=[
+            {"name": "forced-colors", "value": "active"},
+            {"name": "prefers-color-scheme", "value": scheme},
+            {"name": "prefers-reduced-motion", "value": "reduce"},
+        ])
+        tab.resize(1280, 800)
         tab.call("Emulation.setFocusEmulationEnabled", enabled=True)
         tab.open_game(GAME, PRELUDE + "requestAnimationFrame = () => 0")
         expect(".score", ["Black · you"])
@@ -63,7 +66,8 @@ for scheme in ["light", "dark"]:
         # Whichever tile is pressed, the marks are on just those that Begin would use.
         for name in tab.run("all('label input').map(it => it.ariaLabel).reverse()"):
             tab.run(f"tile('{name}').click()")
-            expect("label:has(:enabled)", tab.run("all(':checked:enabled').map(it => it.ariaLabel)"))
+            chosen = tab.run("all(':checked:enabled').map(it => it.ariaLabel)")
+            expect("label:has(:enabled)", chosen)
 
         # The mark follows the turn, and neither side has it after the end.
         tab.run("tile('A friend').click(); button('Begin').click()")

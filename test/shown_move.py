@@ -67,11 +67,12 @@ def hint():
 with open_tab() as tab:
     tab.open_game(GAME, PRELUDE)
     tab.call("Emulation.setFocusEmulationEnabled", enabled=True)
-    tab.call("Emulation.setDeviceMetricsOverride", width=1280, height=800, deviceScaleFactor=1, mobile=False)
+    tab.resize(1280, 800)
     met = collections.Counter()
     for _ in range(ROUNDS):
         steps = [draw.choice([focus, focus, focus_the_wood])]
-        steps += draw.choices([point, point_away, focus, arrow, hint], [8, 3, 1, 2, 1], k=draw.randrange(3))
+        kinds = [point, point_away, focus, arrow, hint]
+        steps += draw.choices(kinds, weights=[8, 3, 1, 2, 1], k=draw.randrange(3))
         for step in steps:
             step()
             settle()

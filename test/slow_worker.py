@@ -63,7 +63,8 @@ def seconds_to_reply(tab):
 
 
 def seconds_to_hint(tab):
-    return seconds_until(tab, ".controls button", "texts('.prompt p')[0].startsWith('Hint: Open A–D.')")
+    is_hinted = "texts('.prompt p')[0].startsWith('Hint: Open A–D.')"
+    return seconds_until(tab, ".controls button", is_hinted)
 
 
 def expect(is_right, story):
