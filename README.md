@@ -61,6 +61,12 @@ The side that you take decides a lot, so New game also offers a match: two games
 - **A poor connection.** The opponent and the hint think in a worker. Each waits three seconds at most for its script, and then thinks without it, while the clouds stand still. The move is the same either way, and the thinking itself has no time limit.
 - **Saving.** The browser keeps one game or match, shared by its tabs, and which studies are solved. A new game, a new match or a study replaces it. If a tab has missed another's changes, a press that would change the game just brings it up to date. A save is a seed and its moves, so what a seed deals must never change.
 
+## Limits
+
+- When an arrow scrolls a short window, such as 1280 by 450, under a resting mouse, the move under the mouse may go on show, and Enter then plays that.
+- At 320 by 180, the dialogs are cramped.
+- A swap drops a hint for good only in the tab that swaps.
+
 ## The rules that it keeps
 
 A pool counts whole measures, and each dish's share is that count over the number of dishes. The rules never divide or round. Floats are used only to place and paint things.
