@@ -3,7 +3,10 @@ import test_tabs { css, open_tab, role, wait }
 import ./game { Game, Rival }
 import ./saves { whole_game }
 import ./tray { Move }
-import ./helpers { headline, history, open_game, open_save, prompt, scores, two_players }
+import ./helpers {
+  first_leg, game_x, headline, history, names, open_game, open_save, play, prompt, saved_game,
+  scores, two_players,
+}
 
 with test_tabs
 
@@ -86,6 +89,17 @@ test "the last seal ends the game, and another can be dealt" {
   tab.click("Play again")
   expect scores(tab) == ["0", "6 leaning", "0", "7 leaning"]
   expect tab.texts(css(".score span")) == ["Black · Novice", "Clear · you"]
+}
+
+test "a game between friends ends with every dish sealed, and they can play again" {
+  set_time_limit(120s)
+  tab = open_game(Game { ..first_leg(""), leg: none })
+  play(tab, game_x)
+  expect headline(tab) == "Clear wins, 3 to 2" and prompt(tab) == ["Every dish is sealed."]
+  tab.click("Play again")
+  expect saved_game(tab).opening is :dealt(:blossom, _) and names(tab) == ["Black", "Clear"]
+  expect headline(tab) == "Black to move"
+    and tab.texts(css(".history p")) == ["The water is still."]
 }
 
 test "playing again deals a fresh tray of the same size" {

@@ -68,6 +68,20 @@ pub fn open_save(save: Str) -> BrowserTab {
   tab
 }
 
+pub fn saved_game(tab: BrowserTab) -> Game {
+  json.decode<Game>(tab.stored(:local, "game") else panic("nothing was saved"))
+}
+
+// Clicks each of these moves in turn.
+pub fn play(tab: BrowserTab, moves: Str) {
+  for move in written(moves, saved_game(tab).layout()) {
+    match move {
+      :pour(dish) => tab.click(css("#dish-{dish}"))
+      :open(channel) => tab.click(css("#gate-{channel}"))
+    }
+  }
+}
+
 pub fn headline(tab: BrowserTab) -> Text { tab.texts(css(".prompt h2")).join("") }
 pub fn prompt(tab: BrowserTab) -> List<Text> { tab.texts(css(".prompt p")) }
 pub fn history(tab: BrowserTab) -> List<Text> { tab.texts(css(".history li")) }

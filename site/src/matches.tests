@@ -1,28 +1,15 @@
 // A match, as the page plays it.
 import json
-import test_tabs { BrowserTab, css, open_tab, wait }
+import test_tabs { css, open_tab, wait }
 import ./game { Game, Leg, Rival }
 import ./helpers {
   close_ending, first_leg, game_x, game_y, headline, history, names, open_game, open_save, prompt,
-  scores, second_leg, standing, written,
+  play, saved_game, scores, second_leg, standing, written,
 }
 import ./pool { Side }
 import ./saves { whole_game }
 
 with test_tabs
-
-fn play(tab: BrowserTab, moves: Str) {
-  for move in written(moves) {
-    match move {
-      :pour(dish) => tab.click(css("#dish-{dish}"))
-      :open(channel) => tab.click(css("#gate-{channel}"))
-    }
-  }
-}
-
-fn saved_game(tab: BrowserTab) -> Game {
-  json.decode<Game>(tab.stored(:local, "game") else panic("nothing was saved"))
-}
 
 test "game 1 ends with its own verdict, and the return game starts from the same tray" {
   set_time_limit(120s)

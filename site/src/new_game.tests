@@ -145,6 +145,16 @@ test "New game opens on what's on the table, with the focus on the chosen tray" 
   expect tab.is_checked(contest) and tab.is_checked(tray) and tab.is_focused(tray)
 }
 
+test "in a study, New game opens on the Master and my side, which a friend leaves disabled" {
+  set_time_limit(120s)
+  tab = open_game(two_players())
+  for control in ["Studies", "A gift", "New game"] { tab.click(control) }
+  expect tab.texts(css("label:has(:checked) strong")) == ["One game", "Star", "Master", "Clear"]
+  expect tab.is_enabled("Black") and tab.is_enabled("Clear")
+  tab.click("A friend")
+  expect tab.is_disabled("Black") and tab.is_disabled("Clear") and tab.is_checked("Clear")
+}
+
 test "in game 2, You play is still my side in game 1" {
   set_time_limit(120s)
   tab = open_game(Game { ..second_leg(game_x, "A"), rival: Rival { side: :black, skill: :novice } })

@@ -4,8 +4,8 @@ import test_tabs { BoundingBox, BrowserTab, css, open_tab, wait }
 import ./deal { Shape }
 import ./game { Game, Leg, Opening, Rival }
 import ./helpers {
-  first_leg, game_x, game_y, history, open_game, pours, prompt, second_leg, standing, two_players,
-  written,
+  first_leg, game_x, game_y, history, midgame, open_game, pours, prompt, second_leg, standing,
+  two_players, written,
 }
 import ./layout { Point }
 import ./new_game { match_warning }
@@ -156,6 +156,22 @@ test "in a split screen, two taps in the middle of J pour into J" {
   expect prompt(tab)[0] == move and history(tab).is_empty()
   tab.tap("Grind ink into J")
   expect history(tab) == [move] and tab.bounding_box(css("canvas")).width >= 240.0
+}
+
+fn is_left_of(one: BoundingBox, other: BoundingBox) -> Bool {
+  one.x + one.width <= other.x and other.y < center(one).y < other.y + other.height
+}
+
+test "a split screen has the prompt below the tray, but New game is laid out as it is sideways" {
+  set_time_limit(120s)
+  (width, is_split) = each((480, true), (568, false))
+  tab = open_game(midgame())
+  tab.resize(width, 320)
+  (tray, words) = (tab.bounding_box(css("canvas")), tab.bounding_box(css(".prompt")))
+  expect tray.width == 312.0
+  expect if is_split { tray.y + tray.height <= words.y } else { is_left_of(tray, words) }
+  tab.click("New game")
+  expect is_left_of(tab.bounding_box(css("legend", text: "Play")), tab.bounding_box("One game"))
 }
 
 test "zoomed to 320 by 180, a click in the middle of G pours into G" {

@@ -1,5 +1,8 @@
-import test_tabs { css, wait }
-import ./helpers { game_x, headline, history, open_game, prompt, second_leg, standing, two_players }
+import test_tabs { BrowserTab, css, wait }
+import ./helpers {
+  game_x, headline, history, midgame, open_game, play, prompt, saved_game, scores, second_leg,
+  standing, two_players, written,
+}
 
 with test_tabs
 
@@ -60,4 +63,59 @@ test "a study replaces a whole match, and the list says so" {
   tab.click("A gift")
   expect headline(tab) == "Your move, as Clear" and standing(tab).is_empty()
   expect not (tab.stored(:local, "game") else panic("nothing was saved")).contains("leg")
+}
+
+// Starts a study from the list, and plays my side of a line. The Master has to play the other.
+fn play_study(tab: BrowserTab, title: Str, line: Str) {
+  tab.set_frame_rate(1)
+  for control in ["Studies", title] { tab.click(control) }
+  for at, move in line.words().list() {
+    if at % 2 == 0 { play(tab, move) } else { wait(1500ms) }
+  }
+
+  game = saved_game(tab)
+  expect game.moves == written(line, game.layout())
+}
+
+// What the list of studies says of each.
+fn marks(tab: BrowserTab) -> Text {
+  tab.click("Studies")
+  said = tab.texts(css(".choices small"))
+  tab.click("Close")
+  said.join(", ")
+}
+
+const unsolved =
+  "Black to win, Black to win, Clear to win, Black to win, Clear to win, Black to win"
+
+test "a study that's drawn isn't solved" {
+  set_time_limit(120s)
+  tab = open_game(two_players())
+  play_study(tab, "A gift", "D D C A B B A")
+  expect headline(tab) == "It's a draw" and scores(tab) == ["2", "0 leaning", "2", "0 leaning"]
+  expect prompt(tab) == ["There is a way to win. A sealed dish can't stain its neighbors."]
+  expect tab.texts(css(".prompt button")) == ["Try again"] and marks(tab) == unsolved
+}
+
+test "the last study offers no next one, and can be solved before the others" {
+  set_time_limit(120s)
+  tab = open_game(two_players())
+  play_study(tab, "Three grays", "D G A–B A B–E C C A A F")
+  expect headline(tab) == "Black wins, 4 to 3" and tab.count(css(".prompt button")) == 0
+  expect prompt(tab) == ["You have solved the last study. The Master is waiting, under New game."]
+  expect marks(tab)
+    == "Black to win, Black to win, Clear to win, Black to win, Clear to win, Solved"
+}
+
+test "a damaged list of solved studies spares the game, and is started afresh" {
+  set_time_limit(120s)
+  tab = open_game(midgame())
+  tab.store(:local, "studies", "[1, 2")
+  tab.reload()
+  expect history(tab).size == 6 and marks(tab) == unsolved
+  play_study(tab, "The last measure", "C A B B")
+  expect headline(tab) == "Black wins, 2 to 1"
+  expect prompt(tab) == ["You have solved “The last measure”."]
+  expect marks(tab)
+    == "Solved, Black to win, Clear to win, Black to win, Clear to win, Black to win"
 }

@@ -187,6 +187,19 @@ test "a hint or a first tap doesn't come back, even if swaps lead to the very sa
   expect history(tab).size == 6 and prompt(tab) == advice
 }
 
+test "a resting mouse keeps its aim through a swap and the reply" {
+  set_time_limit(120s)
+  tab = open_game(midgame(:student))
+  tab.focus("Swap sides")
+  tab.hover("Grind ink into F")
+  tab.press("s")
+  expect headline(tab) == "Black is thinking…"
+  expect prompt(tab) == ["F holds 1 ink and 2 water. It has room for 2 more."]
+  wait(2s)
+  expect last_move(tab) == "Grind ink into G"
+  expect prompt(tab)[0] == "Add water to F. Leaves F pale, at 1/4 ink."
+}
+
 test "a hint that's still on its way when I swap never shows" {
   set_time_limit(120s)
   tab = open_game(midgame(:student))

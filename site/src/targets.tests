@@ -201,6 +201,18 @@ test "Enter and Space play the move under the mouse, and not the one with the fo
   expect scores(tab)[0] == "2" and scores(tab)[2] == "1"
 }
 
+test "a sealed dish puts no move on show, so Enter plays the one with the focus" {
+  set_time_limit(120s)
+  tab = open_game(midgame())
+  tab.click("Grind ink into B")
+  expect history(tab).size == 6 and prompt(tab) == ["B is sealed for Clear, at 2/5 ink."]
+  tab.focus("Grind ink into F")
+  tab.hover("Grind ink into C")
+  expect prompt(tab) == ["C is sealed for Black, at 4/5 ink."]
+  tab.press("enter")
+  expect history(tab).size == 7 and history(tab)[0] == "Grind ink into F. Makes F even, at 2/4 ink."
+}
+
 test "Enter and Space play a first tap that's on show" {
   set_time_limit(120s)
   tab = open_game(midgame())
