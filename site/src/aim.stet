@@ -1,68 +1,67 @@
-// The move that someone is considering, which the page shows before it's made.
+// What a person is aiming at, and the move that this puts on show. Nothing here changes the game.
 import ./game { Game }
 import ./session
 import ./tray { Move }
 import ./turn { Turn }
 
-// A tap or a hint lapses as soon as anyone moves. A resting pointer keeps its aim until the tray is
-// replaced.
-type Aim { game: Game, move: Move, is_tapped: Bool }
+// Where the mouse, the focus or a finger last came to rest, and the game as it was then.
+type Pointer { game: Game, move: Move, is_tap: Bool }
 
-var latest: Aim? = none
-live current = if @latest is some(latest) and is_on_table(latest.game) { @latest } else { none }
+// The Master's move in that game.
+type Hint { game: Game, move: Move }
 
-// The two games of a match share their opening.
-fn is_on_table(game: Game) -> Bool {
-  game.opening == session.game.opening and game.leg == session.game.leg
-}
+// The dish or gate that the prompt speaks of. Its move may not be allowed.
+pub data Aim { move: Move, is_hint: Bool, is_first_tap: Bool }
 
-var hint: Aim? = none
-live hinted = if @hint?.game == session.game { @hint?.move } else { none }
+var pointer: Pointer? = none
+var hint: Hint? = none
 
-// A hint shows whenever nothing else is pointed at.
-pub live move = if @current is some(current) { some(current.move) } else { @hinted }
-pub live is_hint = @hinted is not none and @move == @hinted
+pub live current = aim_in(session.game, @pointer, @hint)
 
-pub live is_tapped =
-  @current is some(current) and current.is_tapped and current.game == session.game
-
-// This is none unless the move can be made.
-pub live preview: Turn? = match @move {
+// No move is on show when the aim is on a sealed dish, or while the rival thinks.
+pub live on_show: Turn? = match @current?.move {
   some(move) if session.can_play(move) => Turn { tray: session.tray, move }
   else => none
 }
 
-pub fn point_at(target: Move) {
-  if @move != target {
-    @latest = Aim { game: session.game, move: target, is_tapped: false }
+// The pointer comes before the hint, and keeps its aim until the tray is replaced. A hint or a
+// first tap counts only while the game is just as it was then. So a hint lapses when anyone moves,
+// and Take back restores it.
+fn aim_in(game: Game, latest: Pointer?, given: Hint?) -> Aim? {
+  hinted = if given?.game == game { given?.move } else { none }
+  if latest is some(it) and is_same_table(it.game, game) {
+    is_first_tap = it.is_tap and it.game == game
+    return Aim { move: it.move, is_hint: it.move == hinted, is_first_tap }
+  }
+
+  Aim { move: try hinted, is_hint: true, is_first_tap: false }
+}
+
+// The two games of a match share their opening.
+fn is_same_table(one: Game, other: Game) -> Bool {
+  one.opening == other.opening and one.leg == other.leg
+}
+
+pub fn point_at(move: Move) {
+  if @current?.move != move {
+    @pointer = Pointer { game: session.game, move, is_tap: false }
   }
 }
 
-pub fn leave(target: Move) {
-  if @move == target { @latest = none }
+pub fn tap(move: Move) {
+  @pointer = Pointer { game: session.game, move, is_tap: true }
 }
 
-// A finger can't hover, so its first tap shows the move, and its second makes it.
-pub fn tap(target: Move) {
-  if @is_tapped and @move == target {
-    play(target)
-  } else {
-    @latest = Aim { game: session.game, move: target, is_tapped: true }
-  }
+pub fn leave(move: Move) {
+  if @current?.move == move { @pointer = none }
 }
 
-pub fn play(target: Move) {
-  if not session.can_play(target) { return }
-  @latest = none
-  session.play(target)
-}
+pub fn drop_pointer() { @pointer = none }
 
-// A hint or a first tap is dropped for good, since swaps can lead back to the game that it was for.
-pub fn swap_sides() {
-  if not session.game.can_swap_sides() { return }
+// Neither then comes back, even in the game that it was made in.
+pub fn drop_hint_and_first_tap() {
   @hint = none
-  if @is_tapped { @latest = none }
-  session.swap_sides()
+  if @current?.is_first_tap == true { @pointer = none }
 }
 
 pub action ask_for_hint() {
@@ -70,8 +69,8 @@ pub action ask_for_hint() {
 
   if not session.is_persons_turn { return }
   game = session.game
-  best = await session.think(game, :master) else return
+  move = await session.think(game, :master) else return
   if session.game != game { return }
-  @hint = Aim { game, move: best, is_tapped: false }
-  @latest = none
+  @hint = Hint { game, move }
+  @pointer = none
 }

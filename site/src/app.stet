@@ -20,7 +20,7 @@ claim before session.play_in(game, move) {
 claim never uses Game.play except [session.play_in]
 
 view Page() {
-  <main class="light" on.keydown={controls.press_key(event)}>
+  <main class="light" on.keydown={controls.hear_key(event)}>
     <header>
       <h1>"Black Water, " <span>"Clear Water"</span></h1>
     </header>

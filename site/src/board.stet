@@ -18,7 +18,7 @@ live scene = Scene {
   tray: session.tray,
   best_mixes: session.best_mixes,
   last_move: session.turns.last()?.move,
-  preview: aim.preview,
+  preview: aim.on_show,
 }
 
 // The browser wipes its canvases if the GPU restarts. The painting then starts over on new ones.

@@ -20,16 +20,23 @@ const commands: List<Command<Action>> = [
 var popup: Popup? = none
 var listener = shortcuts.Listener()
 
-pub fn press_key(event: KeyEvent) {
+pub fn hear_key(event: KeyEvent) {
   // A key that's held counts once, since nothing brings back a move that was taken back.
   if event.repeat { return }
   match @listener.press(event, commands) {
     some(:hint) => aim.ask_for_hint()
     some(:take_back) => session.take_back()
-    some(:swap_sides) => aim.swap_sides()
+    some(:swap_sides) => swap_sides()
     some(:help) => @popup = Popup.help
     none => return
   }
+}
+
+// Swaps can lead back to the game that a hint or a first tap was for, so those go for good.
+fn swap_sides() {
+  if not session.game.can_swap_sides() { return }
+  aim.drop_hint_and_first_tap()
+  session.swap_sides()
 }
 
 pub view Controls() {
@@ -44,7 +51,7 @@ pub view Controls() {
     <button disabled={not session.game.can_take_back()} on.click={session.take_back()}>
       <Icon name={icons.undo_2}/>"Take back"
     </button>
-    <button disabled={not session.game.can_swap_sides()} on.click={aim.swap_sides()}>
+    <button disabled={not session.game.can_swap_sides()} on.click={swap_sides()}>
       <Icon name={icons.arrow_left_right}/>"Swap sides"
     </button>
     <button on.click={@popup = Popup.new_game}>"New game"</button>

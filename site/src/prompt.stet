@@ -1,5 +1,5 @@
 // Says whose turn it is, and what the move that they're considering would do.
-import ./aim
+import ./aim { Aim }
 import ./deal { Shape }
 import ./match_words
 import ./session
@@ -29,8 +29,8 @@ pub view Prompt() {
         :dealt(shape, _) => <GameEnding shape={shape}/>
         :study(study) => <StudyEnding study={study}/>
       }
-    } else if aim.preview is not none or aim.move is some(:pour(_)) {
-      <Forecast/>
+    } else if aim.current is some(aimed) and (aim.on_show is not none or aimed.move is :pour(_)) {
+      <Forecast aimed={aimed}/>
     } else if session.is_rivals_turn {
       <p class="faded">"It's weighing every pour and every mix."</p>
     } else {
@@ -39,16 +39,16 @@ pub view Prompt() {
   </div>
 }
 
-view Forecast() {
-  if aim.preview is some(turn) {
+view Forecast(aimed: Aim) {
+  if aim.on_show is some(turn) {
     <p>
-      if aim.is_hint { <span class="notable">"Hint: "</span> }
+      if aimed.is_hint { <span class="notable">"Hint: "</span> }
       <strong>"{words.move_name(turn)}. "</strong>
       {words.outcome(turn)}
     </p>
-    if aim.is_tapped { <p class="notable">"Tap it again to play."</p> }
+    if aimed.is_first_tap { <p class="notable">"Tap it again to play."</p> }
   }
-  if aim.move is some(:pour(dish)) { <p class="faded">{words.contents(session.tray, dish)}</p> }
+  if aimed.move is :pour(dish) { <p class="faded">{words.contents(session.tray, dish)}</p> }
 }
 
 view Advice() {

@@ -19,7 +19,7 @@ var last_focus = middle
 // The group gets the focus when a button that has it is removed, or the bare wood is pressed.
 pub view Targets() {
   task follow_hint {
-    run while aim.is_hint
+    run while aim.current?.is_hint == true
 
     focus_hint()
   }
@@ -30,7 +30,7 @@ pub view Targets() {
     aria-label="The tray"
     tabindex="-1"
     on.focus={focus_hint()}
-    on.keydown={if event.target_is_self { press_key(event, none) }}
+    on.keydown={if event.target_is_self { hear_key(event, none) }}
   >
     for move in @targets key id_of(move) { <Target move={move}/> }
   </div>
@@ -40,7 +40,7 @@ pub view Targets() {
 // `:focus-within` won't do, since it also holds while Tab is between two buttons.
 fn focus_hint() {
   is_on_tray = Window.find(".targets, .targets *", "id").any(((_, has_focus)) => has_focus)
-  if is_on_tray and aim.is_hint and aim.move is some(move) { Window.focus(id_of(move)) }
+  if is_on_tray and aim.current is some(aimed) and aimed.is_hint { Window.focus(id_of(aimed.move)) }
 }
 
 view Target(move: Move) {
@@ -49,16 +49,14 @@ view Target(move: Move) {
   live width = session.layout.radius * (if move is :pour(_) { 2.0 } else { 0.84 })
 
   // A click with a count of 0 is a screen reader's, or what the browser has made of a chord such as
-  // Ctrl+Enter. The second half of a double click is ignored, since it would make the other
-  // player's move.
-  fn press(click: PointerEvent) {
-    if click.click_count == 0 {
-      is_chord = click.alt or click.ctrl or click.meta
-      play_by_key(if is_chord { aim.preview?.move else move } else { move })
-    } else if @is_touched {
-      aim.tap(move)
-    } else if click.click_count == 1 {
-      aim.play(move)
+  // Ctrl+Enter.
+  fn hear_click(click: PointerEvent) {
+    if click.click_count > 0 {
+      if @is_touched { press_by_finger(move) } else { press_by_mouse(move, click) }
+    } else if click.alt or click.ctrl or click.meta {
+      press_by_key(move)
+    } else {
+      press_by_screen_reader(move)
     }
   }
 
@@ -83,8 +81,8 @@ view Target(move: Move) {
     on.focus={take_focus()}
     on.blur={aim.leave(move)}
     on.pointerdown={@is_touched = event.touch}
-    on.click={press(event)}
-    on.keydown={press_key(event, move)}
+    on.click={hear_click(event)}
+    on.keydown={hear_key(event, move)}
   ></button>
 }
 
@@ -97,31 +95,62 @@ fn id_of(move: Move) -> HtmlName {
   }
 }
 
-// An open gate has no button, so the keyboard goes on from a dish beside it.
-fn play_by_key(move: Move) {
+// The second half of a double click is ignored, since it would make the other player's move.
+fn press_by_mouse(move: Move, click: PointerEvent) {
+  if click.click_count == 1 { play(move) }
+}
+
+// A finger can't hover, so its first tap shows the move, and its second makes it.
+fn press_by_finger(move: Move) {
+  is_second_tap = aim.current is some(aimed) and aimed.is_first_tap and aimed.move == move
+  if is_second_tap { play(move) } else { aim.tap(move) }
+}
+
+fn press_by_screen_reader(named: Move) { play_and_keep_focus(named) }
+
+fn press_by_key(focused: Move?) {
+  if move_for_key(focused) is some(move) { play_and_keep_focus(move) }
+}
+
+// A key plays the move on show, or else the one that has the focus.
+fn move_for_key(focused: Move?) -> Move? {
+  if aim.on_show is some(turn) { turn.move } else { focused }
+}
+
+fn play(move: Move) {
   if not session.can_play(move) { return }
-  aim.play(move)
+  aim.drop_pointer()
+  session.play(move)
+}
+
+// An open gate has no button, so the focus goes on to a dish beside it.
+fn play_and_keep_focus(move: Move) {
+  if not session.can_play(move) { return }
+  play(move)
   if move is :open(channel) {
     Window.focus(id_of(:pour(session.tray.channels[channel].from)))
   }
 }
 
 // `focused` is none when the group itself has the focus.
-fn press_key(event: KeyEvent, focused: Move?) {
+fn hear_key(event: KeyEvent, focused: Move?) {
   // These keys are the browser's, as Alt+Left is for going Back.
   if event.alt or event.ctrl or event.meta { return }
-  if event.key is "Enter" | " " { confirm(event, focused) } else { step(event, focused) }
+  if event.key is "Enter" | " " {
+    hear_enter_or_space(event, focused)
+  } else {
+    hear_arrow(event, focused)
+  }
 }
 
 // The browser would click whatever has the focus, though the mouse may be showing another move.
-fn confirm(event: KeyEvent, focused: Move?) {
-  meant = if aim.preview is some(turn) { some(turn.move) } else { focused }
-  move = meant else return
+fn hear_enter_or_space(event: KeyEvent, focused: Move?) {
+  if move_for_key(focused) is none { return }
   event.prevent_default()
-  if not event.repeat { play_by_key(move) }
+  if not event.repeat { press_by_key(focused) }
 }
 
-fn step(event: KeyEvent, focused: Move?) {
+fn hear_arrow(event: KeyEvent, focused: Move?) {
   (x, y) = match event.key {
     "ArrowLeft" => (-1.0, 0.0)
     "ArrowRight" => (1.0, 0.0)
