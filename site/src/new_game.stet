@@ -10,8 +10,8 @@ pub view NewGame(on.close) {
   var shape = if session.game.opening is :dealt(current, _) { current } else { Shape.star }
   var skill: Skill? = session.game.rival?.skill
   var side = session.game.first_game().rival?.side.other() else Side.black
-  var is_match = session.game.leg is not none
-  live at_stake = if session.game.leg is none { "game" } else { "match" }
+  var is_match = session.game.is_match()
+  live at_stake = if session.game.is_match() { "match" } else { "game" }
 
   fn begin() {
     rival = @skill.map(it => Rival { side: @side.other(), skill: it })

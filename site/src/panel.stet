@@ -9,7 +9,7 @@ import ./words
 
 pub view Panel() {
   <aside class="panel">
-    if session.game.leg is not none { <Standing/> }
+    if session.game.is_match() { <Standing/> }
     <div class="scores">
       <Score side={:black}/>
       <Reference/>
@@ -44,7 +44,7 @@ fn player_name(side: Side) -> Text {
     return "{side.title} · {if rival.side == side { rival.skill.title } else { "you" }}"
   }
 
-  if game.leg is none { return side.title }
+  if not game.is_match() { return side.title }
   player = if standings.side_of(game, :one) == side { Player.one } else { Player.two }
   "{side.title} · {match_words.name(game, player)}"
 }

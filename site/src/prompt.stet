@@ -65,10 +65,10 @@ view Advice() {
     <p class="faded">
       "Five measures seal a dish. It's Black's if it's darker than the reference, "
       "and Clear's if it's paler. "
-      if session.game.leg is none {
-        "The side with more dishes wins."
-      } else {
+      if session.game.is_match() {
         "The higher total takes the match."
+      } else {
+        "The side with more dishes wins."
       }
     </p>
   }
@@ -86,10 +86,10 @@ view GameEnding(shape: Shape) {
     (some(rival), some(_)) => <p>"You have beaten the {rival.skill.title}."</p>
     else => <p>"Every dish is sealed."</p>
   }
-  if @game.leg is none {
-    <button class="primary" on.click={session.deal_afresh(shape, @game.rival)}>"Play again"</button>
-  } else {
+  if @game.is_match() {
     <button class="primary" on.click={session.begin_return_game()}>"Play the return game"</button>
+  } else {
+    <button class="primary" on.click={session.deal_afresh(shape, @game.rival)}>"Play again"</button>
   }
 }
 

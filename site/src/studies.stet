@@ -19,7 +19,7 @@ task note_solution {
 }
 
 pub view Studies(on.close) {
-  live at_stake = if session.game.leg is none { "game" } else { "whole match" }
+  live at_stake = if session.game.is_match() { "whole match" } else { "game" }
 
   fn begin(study: Study) {
     session.begin_study(study)

@@ -1,4 +1,4 @@
-// The lemmas behind the claims in game.stet.
+// The lemmas behind the claims about a game.
 part of game
 
 proof fn replay_keeps_the_rules(first: Tray, moves: [Move], turns: [Turn]) {
