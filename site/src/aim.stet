@@ -1,6 +1,7 @@
 // What a person is aiming at, and the move that this puts on show. Nothing here changes the game.
 import ./game { Game }
 import ./session
+import ./thinking
 import ./tray { Move }
 import ./turn { Turn }
 
@@ -69,7 +70,7 @@ pub action ask_for_hint() {
 
   if not session.is_persons_turn { return }
   game = session.game
-  move = await session.think(game, :master) else return
+  move = await thinking.think(game, :master) else return
   if session.game != game { return }
   @hint = Hint { game, move }
   @pointer = none

@@ -5,13 +5,14 @@ import ./game { Game }
 import ./paint/brush
 import ./panel { Panel }
 import ./session
+import ./thinking
 
 with brush.Lettering = brush.OnCanvas {}
 
 // Any move that's made for the rival is what the rival that was chosen thought of, in that game.
 claim before session.play_in(game, move) {
   if game.is_rival(game.tray().turn) {
-    any session.think(weighed, skill) returned found {
+    any thinking.think(weighed, skill) returned found {
       weighed == game and game.rival?.skill == skill and found == move
     }
   }

@@ -4,6 +4,7 @@ import ./game { Rival }
 import ./helpers { headline, history, open_game, pond_ending, prompt, star_ending, two_players }
 import ./pool { Side }
 import ./saves { whole_game }
+import ./search { Skill }
 
 with test_tabs
 
