@@ -111,6 +111,7 @@ For the opponent, whether it plays for a win or for dishes:
 - It counts each sealed dish in full for its true owner, however narrow the lead, and for nobody at the reference. It guesses at the unsealed ones.
 - When it plays for a win, it rates a win above any unfinished tray, and a loss below. When it plays for dishes, a finished tray counts for its dishes and nothing more.
 - By that count, no allowed move is better than the one it picks, as far as it looks. The Novice looks one move ahead, the Student two and the Master at least two. This holds for up to 600 dishes and channels, and the largest tray has 61.
+- In one game, the Student never misses a move that wins at once or after any reply.
 - The Master looks two moves further at a time, up to 24, and stops sooner only when its allowance of trays to try runs out. How far that allowance takes it is only tested.
 - The page plays a move for the opponent only if it came back from asking the chosen opponent about that very game. That the question reaches the search unchanged is only tested.
 

@@ -36,6 +36,19 @@ spec fn greatest_gain(tray: Tray, count: Int, depth: Int, goal: Goal) -> Int {
   if tray.allows(last) { max(earlier, gain(tray, last, depth, goal)) } else { earlier }
 }
 
+// The move ends the game in a win, or else every reply to it does.
+spec fn is_sure_win(tray: Tray, move: Move) -> Bool {
+  next = tray.after(move)
+  tray.allows(move)
+    and if next.is_finished() {
+      next.winner() == tray.turn
+    } else {
+      every reply: Move {
+        if next.allows(reply) { next.after(reply).winner() == tray.turn }
+      }
+    }
+}
+
 // The moves are numbered, allowed or not: first every dish, and then every channel.
 spec fn move_count(tray: Tray) -> Int { tray.dish_count() + tray.channels.size }
 

@@ -85,18 +85,15 @@ pub fn choose(tray: Tray, skill: Skill, seed: Int, goal: Goal = :victory) -> Mov
   moves[0]
 }
 
-// Whenever the opponent seals the last dishes, no other way of sealing them would have won it more.
-// This doesn't depend on what it takes a tray to be worth.
-pub proof fn the_last_seal_is_never_wasted(
-  tray: Tray,
-  skill: Skill,
-  seed: Int,
-  other: Move,
-  goal: Goal,
-) {
-  require is_searchable(tray), tray.allows(other), tray.after(other).is_finished()
-  claim if choose(tray, skill, seed, goal) returns some(move) and tray.after(move).is_finished() {
-    margin(tray.after(move), tray.turn) >= margin(tray.after(other), tray.turn)
+// In one game, the Student never lets slip a win that no reply could stop. This doesn't depend on
+// what it takes a tray to be worth.
+pub proof fn a_sure_win_is_never_missed(tray: Tray, seed: Int, winning: Move) {
+  require is_searchable(tray), is_sure_win(tray, winning)
+  claim if choose(tray, :student, seed, :victory) returns some(move) { is_sure_win(tray, move) }
+
+  if choose(tray, :student, seed, :victory) returns some(move) {
+    sure_wins_gain_most(tray, winning)
+    sure_wins_gain_most(tray, move)
   }
 }
 

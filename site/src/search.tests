@@ -61,6 +61,14 @@ test "it seals the dish that hangs in the balance, and not one that's lost or sa
   expect choose(tray, each(Skill.novice, Skill.student, Skill.master), each(0..4)) == Move.pour(2)
 }
 
+// So `a_sure_win_is_never_missed` speaks of a real choice.
+test "of two moves that leave just one reply, one can win and the other lose" {
+  tray = line([(1, 3), (5, 0), (2, 2)])
+  expect tray.after(:pour(2)).after(:pour(0)).winner() == Side.black
+  expect tray.after(:pour(0)).after(:pour(2)).winner() == Side.clear
+  expect choose(tray, :student, each(0..4)) == Move.pour(2)
+}
+
 expect choose(line([(5, 0)]), :master, 0) is none
 
 test "it has a move until the last dish is sealed, on every tray" (shape: Shape, seed: u32) {

@@ -93,3 +93,32 @@ proof fn best_listed_is_best(tray: Tray, moves: [Move], best: Move, depth: Int, 
 
   claim is_best(tray, best, depth, goal)
 }
+
+proof fn only_an_ending_is_worth_victory(tray: Tray) {
+  claim (true_worth(tray, :victory) >= victory_worth) == (tray.winner() == tray.turn)
+  claim (true_worth(tray, :victory) <= -victory_worth) == (tray.winner() == tray.turn.other())
+
+  worths_add_up(tray)
+}
+
+proof fn sure_wins_gain_most(tray: Tray, move: Move) {
+  require tray.allows(move)
+  claim is_sure_win(tray, move) == (gain(tray, move, 2, :victory) >= victory_worth)
+
+  spec next = tray.after(move)
+  only_an_ending_is_worth_victory(next)
+  if not next.is_finished() {
+    outlook_is_bounded(next, 1, :victory)
+    greatest_gain_is_a_gain(next, move_count(next), 1, :victory)
+    prove every reply: Move {
+      if next.allows(reply) {
+        gain(next, reply, 1, :victory) <= outlook(next, 1, :victory)
+          and (gain(next, reply, 1, :victory) <= -victory_worth)
+            == (next.after(reply).winner() == tray.turn)
+      }
+    } by {
+      no_move_gains_more(next, reply, 1, :victory)
+      only_an_ending_is_worth_victory(next.after(reply))
+    }
+  }
+}
