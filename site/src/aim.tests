@@ -1,10 +1,10 @@
 import test_tabs { css, wait }
-import ./helpers { history, open_game, prompt, two_players }
+import ./helpers { history, open_game, prompt, star }
 
 with test_tabs
 
 test "pointing at a move says what it would do, until the pointer leaves" {
-  tab = open_game(two_players())
+  tab = open_game(star())
   advice = prompt(tab)
   tab.hover("Grind ink into G")
   expect prompt(tab) == [
@@ -19,7 +19,7 @@ test "pointing at a move says what it would do, until the pointer leaves" {
 
 test "a finger has to tap the same move twice, for every move" {
   set_time_limit(120s)
-  tab = open_game(two_players())
+  tab = open_game(star())
   tab.tap("Grind ink into G")
   tab.tap("Grind ink into C")
   expect history(tab).is_empty() and tab.is_visible("Tap it again to play.")
@@ -29,7 +29,7 @@ test "a finger has to tap the same move twice, for every move" {
 }
 
 test "a press that slides off its dish plays nothing" {
-  tab = open_game(two_players())
+  tab = open_game(star())
   tab.hover("Grind ink into G")
   tab.pointer_down()
   tab.point_at("Grind ink into H", 50.0, 50.0)
@@ -38,7 +38,7 @@ test "a press that slides off its dish plays nothing" {
 }
 
 test "the page finds a mix that tips several dishes, and it does tip them" {
-  tab = open_game(two_players())
+  tab = open_game(star())
   for move in ["Open F–I", "Open F–G"] { tab.click(move) }
   tab.hover(css("h1"))
   expect tab.is_visible("Open B–F to tip 3 dishes at once.")
@@ -47,7 +47,7 @@ test "the page finds a mix that tips several dishes, and it does tip them" {
 }
 
 test "the arrow keys walk over dishes and gates, and Enter plays" {
-  tab = open_game(two_players())
+  tab = open_game(star())
   tab.focus("Grind ink into F")
   for key in ["right", "right", "right", "enter"] { tab.press(key) }
   expect history(tab) == ["Open G–H. Makes G and H even, at 3/6 ink."]
@@ -55,7 +55,7 @@ test "the arrow keys walk over dishes and gates, and Enter plays" {
 }
 
 test "a hint that comes after the next move leaves the preview alone" {
-  tab = open_game(two_players())
+  tab = open_game(star())
   tab.press("h")
   tab.click("Grind ink into C")
   tab.hover("Open A–D")
@@ -66,7 +66,7 @@ test "a hint that comes after the next move leaves the preview alone" {
 
 test "however the game moves on and the next move is aimed at, a late hint changes nothing" {
   set_time_limit(120s)
-  tab = open_game(two_players([:pour(1), :pour(3)]))
+  tab = open_game(star("B D"))
   tab.press("h")
   for control in each("Grind ink into C", "Take back", "Studies,A gift").split(',') {
     tab.click(control)
@@ -88,7 +88,7 @@ test "however the game moves on and the next move is aimed at, a late hint chang
 }
 
 test "a dish that has just been poured into can be pointed at again" {
-  tab = open_game(two_players())
+  tab = open_game(star())
   tab.click("Grind ink into G")
   tab.point_at("Add water to G", 50.0, 50.0)
   expect prompt(tab)[0] == "Add water to G. Seals G for Clear, at 2/5 ink."
@@ -96,7 +96,7 @@ test "a dish that has just been poured into can be pointed at again" {
 
 test "a mouse that moves within a dish shows what a click would do, whatever came before" {
   set_time_limit(120s)
-  tab = open_game(two_players([:pour(1), :pour(0)]))
+  tab = open_game(star("B A"))
   dish = css("#dish-2")
   tab.hover(dish)
   match each(0..4) {

@@ -1,11 +1,10 @@
 import json
 import test_tabs { css, open_tab, role, wait }
-import ./game { Game, Rival }
+import ./game { Game }
 import ./saves { whole_game }
-import ./tray { Move }
 import ./helpers {
-  first_leg, game_x, headline, history, names, open_game, open_save, play, prompt, saved_game,
-  scores, two_players,
+  against, blossom, game_x, headline, history, names, open_game, open_save, play, prompt,
+  saved_game, scores, star,
 }
 
 with test_tabs
@@ -19,7 +18,7 @@ test "the tray is painted, and fits a phone" {
 }
 
 test "two people take turns, and the score, the totals and the moves follow" {
-  tab = open_game(two_players())
+  tab = open_game(star())
   expect headline(tab) == "Black to move" and scores(tab) == ["0", "6 leaning", "0", "7 leaning"]
   expect tab.texts(css(".totals")) == ["On the tray: 20 ink, 21 water"]
 
@@ -40,7 +39,7 @@ test "two people take turns, and the score, the totals and the moves follow" {
 }
 
 test "a sealed dish takes nothing more, and loses its gates" {
-  tab = open_game(two_players())
+  tab = open_game(star())
   expect tab.is_visible(role(:button, "Open B–C"))
   tab.click("Grind ink into B")
   tab.press("enter")
@@ -49,7 +48,7 @@ test "a sealed dish takes nothing more, and loses its gates" {
 }
 
 test "dishes that are sealed at the reference gray count for neither side" {
-  tab = open_game(two_players())
+  tab = open_game(star())
   for move in [
     "Open G–H", "Add water to G", "Grind ink into H", "Add water to H", "Grind ink into G",
   ] {
@@ -60,14 +59,14 @@ test "dishes that are sealed at the reference gray count for neither side" {
 }
 
 test "a double click is one move" {
-  tab = open_game(two_players())
+  tab = open_game(star())
   tab.double_click("Grind ink into C")
   expect history(tab).size == 1
 }
 
 test "a game outlasts a reload, and two tabs share it" {
   set_time_limit(120s)
-  first = open_game(two_players())
+  first = open_game(star())
   first.click("Grind ink into B")
   first.reload()
   second = open_tab("/")
@@ -76,13 +75,10 @@ test "a game outlasts a reload, and two tabs share it" {
 }
 
 // These pours fill every dish but M, in order. Black gets B, D, H, J and K, and M is left dark.
-fn nearly_finished() -> Game {
-  dishes = [0, 1, 2, 2, 2, 3, 4, 4, 5, 5, 6, 6, 7, 7, 8, 8, 9, 9, 10, 10, 10, 11, 12]
-  two_players(dishes.map(dish => Move.pour(dish)))
-}
+fn nearly_finished() -> Game { star("A B C C C D E E F F G G H H I I J J K K K L M") }
 
 test "the last seal ends the game, and another can be dealt" {
-  tab = open_game(Game { ..nearly_finished(), rival: Rival { side: :black, skill: :novice } })
+  tab = open_game(against(nearly_finished(), :novice, playing: :black))
   tab.click("Add water to M")
   expect headline(tab) == "Clear wins, 7 to 6" and prompt(tab) == ["You have beaten the Novice."]
   expect scores(tab) == ["6", "0 leaning", "7", "0 leaning"] and tab.is_disabled("Hint")
@@ -93,7 +89,7 @@ test "the last seal ends the game, and another can be dealt" {
 
 test "a game between friends ends with every dish sealed, and they can play again" {
   set_time_limit(120s)
-  tab = open_game(Game { ..first_leg(""), leg: none })
+  tab = open_game(blossom(0))
   play(tab, game_x)
   expect headline(tab) == "Clear wins, 3 to 2" and prompt(tab) == ["Every dish is sealed."]
   tab.click("Play again")
@@ -118,13 +114,13 @@ test "playing again deals a fresh tray of the same size" {
 
 test "the rival's win is called its own" {
   set_time_limit(120s)
-  tab = open_game(Game { ..nearly_finished(), rival: Rival { side: :clear, skill: :master } })
+  tab = open_game(against(nearly_finished(), :master))
   wait(2s)
   expect prompt(tab)[0].starts_with("The Master takes this tray.")
 }
 
 test "the rules open by their button or their key" {
-  tab = open_game(two_players())
+  tab = open_game(star())
   tab.click("How to play")
   tab.click("Back to the tray")
   expect not tab.is_visible("Reading a dish")
@@ -133,7 +129,7 @@ test "the rules open by their button or their key" {
 }
 
 test "a save that can't be read gives way to the first game" {
-  tab = open_game(two_players([:pour(1)]))
+  tab = open_game(star("B"))
   tab.store(:local, "game", "[1, 2")
   tab.reload()
   expect headline(tab) == "Your move, as Black" and history(tab).is_empty()
@@ -142,7 +138,7 @@ test "a save that can't be read gives way to the first game" {
 }
 
 test "a game goes on when the browser can't save it" {
-  tab = open_game(two_players())
+  tab = open_game(star())
   tab.set_storage_full(true)
   for move in ["Grind ink into B", "Add water to A"] { tab.click(move) }
   expect history(tab).size == 2
@@ -154,5 +150,5 @@ test "a game goes on when the browser can't save it" {
 
 test "random presses don't break the page" {
   set_time_limit(5m)
-  open_game(two_players()).run_random_steps(60)
+  open_game(star()).run_random_steps(60)
 }

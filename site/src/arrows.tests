@@ -2,11 +2,8 @@
 import json
 import random
 import test_tabs
-import ./deal { Shape }
-import ./game { Game, Opening }
-import ./helpers { history, open_game, written }
+import ./helpers { between_friends, blossom, history, open_game, openings, pond, written }
 import ./layout { Layout, Point }
-import ./study { Study }
 import ./tray { Move, Tray }
 
 table Arrow | x: F64 | y: F64 {
@@ -14,11 +11,6 @@ table Arrow | x: F64 | y: F64 {
   right     | 1.0    | 0.0
   up        | 0.0    | -1.0
   down      | 0.0    | 1.0
-}
-
-fn played(opening: Opening, moves: Str) -> Game {
-  start = Game { opening, rival: none }
-  Game { ..start, moves: written(moves, start.layout()) }
 }
 
 // Every dish, and each gate that can be opened.
@@ -59,8 +51,8 @@ fn routes(links: Links, start: Move) -> Map<Move, List<Arrow>> {
 
 test "on a Pond with few gates left, the arrows get from A to A–E, B–E and B–F" with test_tabs {
   set_time_limit(120s)
-  game = played(:dealt(:pond, 1), "F–G O A–D A I–M J P–S K–P K L C–F M M I")
-  from_a = routes(links_among(game.layout(), on_show(game.tray())), :pour(0))
+  game = pond("F–G O A–D A I–M J P–S K–P K L C–F M M I")
+  from_a = routes(links_among(game.layout(), on_show(game.tray())), written("A", game.layout())[0])
   tab = open_game(game)
   for gate in ["A–E", "B–F", "B–E"] {
     route = from_a.get(written(gate, game.layout())[0])
@@ -75,10 +67,11 @@ test "on a Pond with few gates left, the arrows get from A to A–E, B–E and B
 }
 
 test "along study 4's winning line, the arrows get from each dish to the other four" {
-  game = played(:study(:crossing), "C–E D B A A–C A")
+  game = between_friends(:study(:crossing), "C–E D B A A–C A")
   expect game.turns().size == 6
-  reached = routes(links_among(game.layout(), on_show(game.tray())), :pour(each(0..5)))
-  for dish in 0..5 { expect reached.has(:pour(dish)) }
+  dishes = written("A B C D E", game.layout())
+  reached = routes(links_among(game.layout(), on_show(game.tray())), dishes[each(0..5)])
+  for dish in dishes { expect reached.has(dish) }
 }
 
 fn expect_full_reach(layout: Layout, targets: [Move]) {
@@ -92,8 +85,6 @@ fn expect_full_reach(layout: Layout, targets: [Move]) {
   }
 }
 
-const openings = Shape.all.map(it => Opening.dealt(it, 1)) + Study.all.map(it => Opening.study(it))
-
 test "whichever gates are left, the arrows get from each target to every other, and never go back" (
   seed: u32,
 ) {
@@ -101,7 +92,7 @@ test "whichever gates are left, the arrows get from each target to every other, 
   var rng = random.new(seed)
   share_left = rng.float()
   for opening in openings {
-    game = played(opening, "")
+    game = between_friends(opening)
     targets = on_show(game.tray()).filter(it => it is :pour(_) or rng.float() < share_left)
     expect_full_reach(game.layout(), targets)
   }
@@ -109,7 +100,7 @@ test "whichever gates are left, the arrows get from each target to every other, 
 
 test "the arrows reach every move at each turn of a game" {
   set_time_limit(120s)
-  game = played(openings[each(0..openings.size)], "")
+  game = between_friends(openings[each(0..openings.size)])
   var tray = game.tray(), rng = random.new(each(0..3))
   while not tray.is_finished() {
     moves = tray.moves()
@@ -121,17 +112,17 @@ test "the arrows reach every move at each turn of a game" {
 test "an arrow goes on from where the focus is now, when another tab has changed the tray"
     with test_tabs {
   set_time_limit(120s)
-  tab = open_game(played(:dealt(:blossom, 1), ""))
+  tab = open_game(blossom(1))
   tab.focus("Grind ink into C")
 
   // C was at the left of the Blossom, and is at the right of the Pond.
-  tab.store(:local, "game", json.encode(played(:dealt(:pond, 1), "")))
+  tab.store(:local, "game", json.encode(pond()))
   tab.press("left")
   expect tab.is_focused("Open B–C")
 }
 
 test "down and up zigzag through the gates, and keep to a straight line" {
-  game = played(:dealt(:pond, 1), "")
+  game = pond()
   (layout, targets) = (game.layout(), on_show(game.tray()))
   column = written("B B–E E–F E–J J J–N N–O N–R R", layout)
   for at in 1..column.size {

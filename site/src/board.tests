@@ -1,5 +1,5 @@
 import test_tabs { BrowserTab, TestColor, css, wait }
-import ./helpers { open_game, two_players }
+import ./helpers { open_game, star }
 
 with test_tabs
 
@@ -28,7 +28,7 @@ fn liquid(tab: BrowserTab, button: Str) -> List<Int> {
 
 test "the rims show what each dish holds, and a mix evens them out" {
   set_time_limit(120s)
-  tab = open_game(two_players())
+  tab = open_game(star())
   wait(400ms)
   expect gauge(tab, "Grind ink into B") == "--iiiiiiii"
   expect gauge(tab, "Grind ink into F") == "wwww----ii"
@@ -42,7 +42,7 @@ test "the rims show what each dish holds, and a mix evens them out" {
 }
 
 test "a label has the color of the side that leads, and a seal that of its owner" {
-  tab = open_game(two_players([:pour(6), :pour(3), :pour(11), :pour(2)]))
+  tab = open_game(star("G D L C"))
   wait(400ms)
   grounds = ["H", "G", "F", "D", "L"].map(it => color_in(tab, "Grind ink into {it}", -26.0, 4.0).r)
   expect grounds == [23, 185, 217, 23, 217]
@@ -57,7 +57,7 @@ fn has_lettering(tab: BrowserTab, button: Str, y: F64) -> Bool {
 
 test "both lines of a label or a seal stand out from its ground" {
   set_time_limit(120s)
-  tab = open_game(two_players([:pour(6), :pour(3)]))
+  tab = open_game(star("G D"))
   wait(400ms)
   for dish in ["H", "G", "F", "D"] {
     for y in [-10.0, 16.0] { expect has_lettering(tab, "Grind ink into {dish}", y) }
@@ -67,7 +67,7 @@ test "both lines of a label or a seal stand out from its ground" {
 
 test "clouds swirl in an open dish, and a sealed one settles to its own gray" {
   set_time_limit(120s)
-  tab = open_game(two_players())
+  tab = open_game(star())
   tab.click("Grind ink into L")
   wait(4s)
   swirling = liquid(tab, "Add water to G")
@@ -80,7 +80,7 @@ test "clouds swirl in an open dish, and a sealed one settles to its own gray" {
 
 test "the dishes that a move would reach are ringed, and the best mix is marked" {
   set_time_limit(120s)
-  tab = open_game(two_players())
+  tab = open_game(star())
   for move in ["Grind ink into M", "Open F–G"] { tab.click(move) }
   tab.hover("Open F–J")
   wait(2s)
@@ -99,7 +99,7 @@ test "the dishes that a move would reach are ringed, and the best mix is marked"
 
 test "with reduced motion, a move shows at once and nothing swirls" {
   set_time_limit(120s)
-  tab = open_game(two_players())
+  tab = open_game(star())
   tab.set_reduced_motion(true)
   tab.click("Grind ink into G")
   wait(400ms)

@@ -1,5 +1,5 @@
 import test_tabs { BrowserTab, wait }
-import ./helpers { history, open_game, two_players }
+import ./helpers { history, open_game, star }
 
 with test_tabs
 
@@ -10,13 +10,13 @@ fn hold(tab: BrowserTab, key: Str) {
 }
 
 test "holding U takes back one move, and not the whole game" {
-  tab = open_game(two_players([:pour(0), :pour(1), :pour(2), :pour(3)]))
+  tab = open_game(star("A B C D"))
   hold(tab, "u")
   expect history(tab).size == 3
 }
 
 fn save_after(steps: fn(BrowserTab)) -> Text? {
-  tab = open_game(two_players([:pour(0), :pour(1), :pour(3), :pour(4)]))
+  tab = open_game(star("A B D E"))
   steps(tab)
   wait(200ms)
   save = tab.stored(:local, "game")

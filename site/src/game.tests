@@ -1,31 +1,34 @@
-import ./helpers { first_leg, game_x, game_y, second_leg, written }
-
-fn against(side: Side?) -> Game {
-  Game { opening: :dealt(:star, 1), rival: side.map(it => Rival { side: it, skill: :novice }) }
+import ./helpers {
+  against, between_friends, blossom, first_leg, game_x, game_y, in_study, second_leg, star,
 }
 
 test "nobody moves twice in a row" {
-  var game = against(none)
-  game.play(:black, :pour(0))
-  game.play(:black, :pour(1))
-  expect game.moves == [Move.pour(0)]
+  var game = star()
+  for move in star("A B").moves { game.play(:black, move) }
+  expect game == star("A")
 }
 
 test "taking back returns to a person's last turn" {
-  (rival, moves_left) = each((none, 1), (some(Side.clear), 0), (some(Side.black), 1))
-  var game = Game { ..against(rival), moves: [:pour(0), :pour(1)] }
+  (before, moves_left) = each(
+    (star("A B"), 1),
+    (against(star("A B"), :novice), 0),
+    (against(star("A B"), :novice, playing: :black), 1),
+  )
+
+  var game = copy before
   game.take_back()
   expect game.moves.size == moves_left
 }
 
 test "the rival's opening move can't be taken back" {
-  expect not Game { ..against(Side.black), moves: [:pour(0)] }.can_take_back()
+  expect not against(star("A"), :novice, playing: :black).can_take_back()
 }
 
 test "a game goes on from just before a move that the rules refuse" {
-  var game = Game { ..against(none), moves: [:pour(0), :open(99), :pour(1)] }
-  game.play(:clear, :pour(2))
-  expect game.moves == [Move.pour(0), Move.pour(2)]
+  no_such_gate = Move.open(99)
+  var game = Game { ..star(), moves: star("A").moves + [no_such_gate] + star("B").moves }
+  game.play(:clear, star("C").moves[0])
+  expect game == star("A C")
 }
 
 type Step = pour(u8) | open(u8) | take_back | reload
@@ -57,25 +60,24 @@ test "a game follows a plain stack of trays, through saves and take backs" (
 }
 
 test "a swap changes the rival's side alone, and take back then goes by the new sides" {
-  before = Game { ..against(Side.clear), moves: [:pour(0), :pour(1)] }
+  before = against(star("A B"), :novice)
   var game = copy before
   game.swap_sides()
-  expect game == Game { ..before, rival: Rival { side: :black, skill: :novice } }
+  expect game == against(before, :novice, playing: :black)
   game.take_back()
-  expect game == Game { ..against(Side.black), moves: [:pour(0)] }
+  expect game == against(star("A"), :novice, playing: :black)
 }
 
 test "a swap is refused out of turn, after the end, between friends, in a study and in game 2" {
-  rival = Rival { side: :clear, skill: :master }
   before = each(
-    against(Side.black),
-    Game { ..first_leg(game_x), rival, leg: none },
-    Game { ..first_leg(game_y), rival: rival.on_other_side(), leg: none },
-    Game { ..first_leg(game_y), rival: rival.on_other_side() },
-    against(none),
-    Game { opening: :study(:measure), rival },
-    Game { ..second_leg(game_y, ""), rival },
-    Game { ..second_leg(game_y, "A F B B D D"), rival },
+    against(star(), :novice, playing: :black),
+    against(blossom(0, game_x), :master),
+    against(blossom(0, game_y), :master, playing: :black),
+    against(first_leg(game_y), :master, playing: :black),
+    star(),
+    in_study(:measure),
+    against(second_leg(game_y, ""), :master),
+    against(second_leg(game_y, "A F B B D D"), :master),
   )
 
   var game = copy before
@@ -87,7 +89,7 @@ test "the return game has the same deal and opponent, with the sides changed" (
   side: Side,
   skill: Skill,
 ) {
-  first = Game { ..first_leg(game_x), rival: Rival { side, skill } }
+  first = against(first_leg(game_x), skill, playing: side)
   var game = copy first
   game.begin_return_game()
   expect game.tray() == deal(:blossom, 0) and game.tray().turn == :black
@@ -101,7 +103,7 @@ test "only a finished game 1 has a return game" {
     first_leg(""),
     first_leg("C–D C C C C F A G G B B E E"),
     second_leg(game_x, game_y),
-    Game { ..first_leg(game_x), leg: none },
+    blossom(0, game_x),
   )
 
   var game = copy before
@@ -110,26 +112,24 @@ test "only a finished game 1 has a return game" {
 }
 
 test "a match is under way from a person's first move until game 2 ends" {
-  opener = Rival { side: :black, skill: :novice }
   expect not first_leg("").is_under_way()
-  expect not Game { ..first_leg("A"), rival: opener }.is_under_way()
+  expect not against(first_leg("A"), :novice, playing: :black).is_under_way()
   expect first_leg("A").is_under_way() and first_leg(game_x).is_under_way()
   expect second_leg(game_x, "").is_under_way()
-  expect Game { ..second_leg(game_x, "A"), rival: opener }.is_under_way()
+  expect against(second_leg(game_x, "A"), :novice, playing: :black).is_under_way()
   expect not second_leg(game_x, game_y).is_under_way()
 }
 
 test "a save whose game 1 is unfinished opens there, with its own sides" {
   // The first has lost its last move, and the second has a move that the rules refuse.
   moves = each("C–D C C C C F A G G B B E E", "C–D C–D C C C C F A G G B B E E E")
-  damaged = Game { ..second_leg(moves, "A"), rival: Rival { side: :black, skill: :master } }
-  expect damaged.mended()
-    == Game { ..first_leg(moves), rival: Rival { side: :clear, skill: :master } }
+  damaged = against(second_leg(moves, "A"), :master, playing: :black)
+  expect damaged.mended() == against(first_leg(moves), :master)
 }
 
 expect second_leg(game_x, "A").mended() == second_leg(game_x, "A")
 
 test "a study is never part of a match" (leg: Leg) {
-  study = Game { opening: :study(:gift), rival: none, moves: written("A") }
+  study = between_friends(:study(:gift), "A")
   expect Game { ..study, leg }.mended() == study
 }

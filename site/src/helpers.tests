@@ -1,9 +1,32 @@
 import json
 import test_tabs { BrowserTab, css, open_blank_tab }
 import ./deal { Shape }
-import ./game { Game, Leg }
+import ./game { Game, Leg, Opening, Rival }
 import ./layout { Layout }
+import ./pool { Side }
+import ./search { Skill }
+import ./study { Study }
 import ./tray { Channel, Move }
+
+// Tests write moves as in "C–D A", where a pair is a mix and a letter is a pour.
+pub fn written(moves: Str, layout: Layout) -> List<Move> {
+  moves.words().list().map(word => {
+    (from, to) = (Int(word[0]) - Int('A'), Int(word[word.size - 1]) - Int('A'))
+    channel = layout.channels.find(Channel { from, to })
+    if from == to { Move.pour(from) } else { Move.open(channel else panic("no such channel")) }
+  })
+}
+
+// One game with no rival. No tray has a dish Z, so that stands for a move in a damaged save.
+pub fn between_friends(opening: Opening, moves: Str = "") -> Game {
+  start = Game { opening, rival: none }
+  Game { ..start, moves: written(moves, start.layout()) }
+}
+
+// The same game, with a rival who's playing one side.
+pub fn against(game: Game, skill: Skill, playing: Side = :clear) -> Game {
+  Game { ..game, rival: Rival { side: playing, skill } }
+}
 
 // Most page tests play on this tray. Each dish has its ink, and then its water.
 //
@@ -12,50 +35,53 @@ import ./tray { Channel, Move }
 //         F 1,2   G 1,2   H 2,1
 //     I 1,2   J 3,0   K 2,0   L 1,3
 //                 M 2,1
-pub fn two_players(moves: List<Move> = []) -> Game {
-  Game { opening: :dealt(:star, 1), rival: none, moves }
+pub fn star(moves: Str = "") -> Game { between_friends(:dealt(:star, 1), moves) }
+
+pub fn pond(moves: Str = "") -> Game { between_friends(:dealt(:pond, 1), moves) }
+
+pub fn blossom(seed: u32, moves: Str = "") -> Game {
+  between_friends(:dealt(:blossom, seed), moves)
 }
 
-// A pour into each of these dishes in turn.
-pub fn pours(letters: Str) -> List<Move> { letters.bytes.map(it => Move.pour(Int(it) - Int('A'))) }
-
-// Moves as in "C–D A", where a pair is a mix and a letter is a pour.
-pub fn written(moves: Str, layout: Layout = Shape.blossom.layout()) -> List<Move> {
-  moves.words().list().map(word => {
-    (from, to) = (Int(word[0]) - Int('A'), Int(word[word.size - 1]) - Int('A'))
-    channel = layout.channels.find(Channel { from, to })
-    if from == to { Move.pour(from) } else { Move.open(channel else panic("no such channel")) }
-  })
+// A study as the page begins it, against the Master.
+pub fn in_study(study: Study, moves: Str = "") -> Game {
+  against(between_friends(:study(study), moves), :master, playing: study.side.other())
 }
+
+// Each size of tray, and each study.
+pub const openings =
+  Shape.all.map(it => Opening.dealt(it, 1)) + Study.all.map(it => Opening.study(it))
 
 // Two whole games on the Blossom's seed 0. In X, Black has 2 dishes and Clear 3, and C and D are
 // sealed for neither. In Y, Black has 2 and Clear 5.
 pub const game_x = "C–D C C C C F A G G B B E E E"
 pub const game_y = "A D B D B E G E G C C E F"
 
-// A match between friends on that deal, in its first game or its second.
-pub fn first_leg(moves: Str) -> Game {
-  Game { opening: :dealt(:blossom, 0), rival: none, moves: written(moves), leg: Leg.first }
+// A match between friends on that deal, or on another Blossom, in its first game or its second.
+pub fn first_leg(moves: Str, seed: u32 = 0) -> Game {
+  Game { ..blossom(seed, moves), leg: Leg.first }
 }
 
-pub fn second_leg(first_moves: Str, moves: Str) -> Game {
-  Game { ..first_leg(moves), leg: Leg.second(written(first_moves)) }
+pub fn second_leg(first_moves: Str, moves: Str, seed: u32 = 0) -> Game {
+  Game { ..blossom(seed, moves), leg: Leg.second(blossom(seed, first_moves).moves) }
 }
 
 // On the Blossom's seed 42, Black can now lose by 3 to 4, or put that off and lose every dish.
 pub const close_ending = "E–G D–F D E B–E B B B B A–D A–C A B A A A"
 
 // Black is to move, and leads 2 to 1. B, C and E are sealed.
-pub fn midgame() -> Game {
-  Game { opening: :dealt(:blossom, 42), rival: none, moves: pours("EBCBDE") }
-}
+pub fn midgame() -> Game { blossom(42, "E B C B D E") }
+
+// Each opponent opens this tray in its own way, however its ties are broken. The Master, and so the
+// hint, grinds ink into B.
+pub fn telling_tray() -> Game { blossom(3) }
 
 // Black is 3 to 6 behind, with J, K, L and M unsealed. Only Open K–L wins.
-pub fn star_ending() -> Game { two_players(pours("ABCICCDEEFFGGHHI")) }
+pub fn star_ending() -> Game { star("A B C I C C D E E F F G G H H I") }
 
 // Black is 6 to 9 behind, with A, D, H and I unsealed. Only Open H–I wins.
 pub fn pond_ending() -> Game {
-  Game { opening: :dealt(:pond, 1), rival: none, moves: pours("BCCCEEFFFGGJKKLLMMONNOPQQRRS") }
+  pond("B C C C E E F F F G G J K K L L M M O N N O P Q Q R R S")
 }
 
 pub fn open_game(game: Game) -> BrowserTab { open_save(json.encode(game)) }

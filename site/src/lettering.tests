@@ -1,9 +1,9 @@
 // Reads back what's written on the canvas. board.tests checks that it shows, and on the right dish.
 import json
 import random
-import test_tabs { BrowserTab, wait }
-import ./game { Game, Rival }
-import ./helpers { open_game, open_save, two_players }
+import test_tabs { wait }
+import ./game { Game }
+import ./helpers { against, between_friends, open_game, open_save, star }
 import ./paint/brush { Lettering, Pen }
 import ./saves { whole_game }
 import ./study { Study }
@@ -30,10 +30,10 @@ fn lettering() -> Text {
 // A 1,2   B 1,3
 //     C 1,2
 // D 2,2   E 4,0
-fn open_crossing() -> BrowserTab { open_game(Game { opening: :study(:crossing), rival: none }) }
+fn crossing(moves: Str = "") -> Game { between_friends(:study(:crossing), moves) }
 
 test "each dish is labeled with its letter, its exact shade and its lead" {
-  _ = open_game(two_players())
+  _ = open_game(star())
   expect lettering()
     == "A 0/4 +4 B 4/4 +4 C 0/2 +2 D 3/4 +2 E 0/3 +3 F 1/3 +1 G 1/3 +1 "
       + "H 2/3 +1 I 1/3 +1 J 3/3 +3 K 2/2 +2 L 1/4 +2 M 2/3 +1"
@@ -50,14 +50,14 @@ test "each seal gives the exact shade, and names Black, Clear or neither" {
 }
 
 test "a label is exact from the first frame, while the liquid is still flowing" {
-  tab = open_crossing()
+  tab = open_game(crossing())
   tab.click("Open C–E")
   expect lettering() == "A 1/3 +1 B 1/4 +2 C 5/7 +3 D 2/4 even E 5/7 +3"
 }
 
 test "a label gives way to a seal, and comes back if the move is taken back" {
   set_time_limit(120s)
-  tab = open_crossing()
+  tab = open_game(crossing())
   tab.click("Grind ink into D")
   wait(2s)
   expect lettering() == "A 1/3 +1 B 1/4 +2 C 1/3 +1 D 3/5 Black E 4/4 +4"
@@ -67,7 +67,7 @@ test "a label gives way to a seal, and comes back if the move is taken back" {
 
 test "each dish that a move would reach is tagged with the shade that it would have" {
   set_time_limit(120s)
-  tab = open_crossing()
+  tab = open_game(crossing())
   labels = lettering()
   tab.hover("Open C–E")
   expect lettering() == "{labels} → 5/7 → 5/7"
@@ -77,7 +77,7 @@ test "each dish that a move would reach is tagged with the shade that it would h
 
 test "the red number is how many dishes the mix would tip" {
   set_time_limit(120s)
-  tab = open_crossing()
+  tab = open_game(crossing())
   for move in ["Open A–C", "Open C–D"] { tab.click(move) }
 
   // Either of E's gates would tip A, C and D.
@@ -89,14 +89,13 @@ test "the red number is how many dishes the mix would tip" {
 }
 
 test "no red number is shown for the rival's mixes" {
-  rival = Rival { side: :black, skill: :novice }
-  _ = open_game(Game { opening: :study(:crossing), rival, moves: [:open(1), :open(3)] })
+  _ = open_game(against(crossing("A–C C–D"), :novice, playing: :black))
   expect lettering() == "A 4/10 +2 B 1/4 +2 C 4/10 +2 D 4/10 +2 E 4/4 +4"
 }
 
 test "the canvas goes on after a damaged save arrives" {
-  tab = open_crossing()
-  damaged = Game { opening: :study(:crossing), rival: none, moves: [:pour(99)] }
+  tab = open_game(crossing())
+  damaged = crossing("Z")
   tab.store(:local, "game", json.encode(damaged))
   wait(200ms)
   tab.click("Open C–E")
@@ -108,8 +107,8 @@ test "any save that arrives is painted as it would be after a reload" {
   set_time_limit(5m)
   study = Study.all[each(0..6)]
   var chance = random.new(Int(study))
-  var game = Game { opening: :study(study), rival: none }
-  tab = open_crossing()
+  var game = between_friends(:study(study))
+  tab = open_game(crossing())
   for _ in 0..5 {
     place = chance.below(9) - 1
     game.moves.push(if chance.chance(0.7) { :pour(place) } else { :open(2 * place) })

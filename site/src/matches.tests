@@ -1,10 +1,10 @@
 // A match, as the page plays it.
 import json
 import test_tabs { css, open_tab, wait }
-import ./game { Game, Leg, Rival }
+import ./game { Game, Rival }
 import ./helpers {
-  close_ending, first_leg, game_x, game_y, headline, history, names, open_game, open_save, prompt,
-  play, saved_game, scores, second_leg, standing, written,
+  against, blossom, close_ending, first_leg, game_x, game_y, headline, history, names, open_game,
+  open_save, play, prompt, saved_game, scores, second_leg, standing,
 }
 import ./pool { Side }
 import ./saves { whole_game }
@@ -105,10 +105,13 @@ test "against an opponent, I come first, and a new match has the sides of game 1
     (Side.clear, "You 8, Master 3", "You", "You win", "You 5, Master 2. Game 2: You 2, Master 3"),
   )
 
-  rival = Rival { side, skill: :master }
-  tab = open_game(Game { ..second_leg(game_y, "A F B B D D"), rival })
+  tab = open_game(against(second_leg(game_y, "A F B B D D"), :master, playing: side))
   expect standing(tab) == ["Game 2 of 2 · {totals}", "{ahead} can't be caught."]
-  tab.store(:local, "game", json.encode(Game { ..second_leg(game_y, game_x), rival }))
+  tab.store(
+    :local,
+    "game",
+    json.encode(against(second_leg(game_y, game_x), :master, playing: side)),
+  )
   expect headline(tab) == "{verdict} the match, 7 to 5" and prompt(tab) == ["Game 1: {games}."]
   tab.click("New match")
   expect saved_game(tab).rival == Rival { side: side.other(), skill: :master }
@@ -117,7 +120,7 @@ test "against an opponent, I come first, and a new match has the sides of game 1
 
 test "an opponent who had Clear opens the return game, but not before it's asked for" {
   set_time_limit(120s)
-  tab = open_game(Game { ..first_leg(game_x), rival: Rival { side: :clear, skill: :novice } })
+  tab = open_game(against(first_leg(game_x), :novice))
   wait(2s)
   expect headline(tab) == "Clear wins, 3 to 2" and prompt(tab)[0].starts_with("The Novice takes")
   tab.click("Play the return game")
@@ -175,15 +178,10 @@ test "a dish that was tapped at the end of game 1 isn't aimed at in game 2" {
   expect prompt(tab)[0].starts_with("Grind ink into a dish")
 }
 
-const student_as_black = Rival { side: :black, skill: :student }
-
-fn close_game(leg: Leg?) -> Game {
-  Game { opening: :dealt(:blossom, 42), rival: student_as_black, moves: written(close_ending), leg }
-}
-
 test "the Student takes a narrow loss that wins it the match" {
   set_time_limit(120s)
-  tab = open_game(close_game(Leg.second(written("E B C B D E A F D G F G G"))))
+  game = second_leg("E B C B D E A F D G F G G", close_ending, seed: 42)
+  tab = open_game(against(game, :student, playing: :black))
   wait(2s)
   expect history(tab).size == 17 and history(tab)[0].starts_with("Grind ink into")
   play(tab, if tab.attribute("Add water to B", "aria-disabled") == "false" { "B" } else { "A" })
@@ -194,8 +192,12 @@ test "the Student takes a narrow loss that wins it the match" {
 
 test "the Student plays for dishes in game 1 too, but still puts off a loss in one game" {
   set_time_limit(120s)
-  (leg, move) = each((some(Leg.first), "Grind ink into"), (none, "Open A–B"))
-  tab = open_game(close_game(leg))
+  (game, move) = each(
+    (first_leg(close_ending, seed: 42), "Grind ink into"),
+    (blossom(42, close_ending), "Open A–B"),
+  )
+
+  tab = open_game(against(game, :student, playing: :black))
   wait(2s)
   expect history(tab).size == 17 and history(tab)[0].starts_with(move)
 }
@@ -206,7 +208,7 @@ test "the hint plays for dishes in either game of a match, and not in one game" 
   (game, hint) = each(
     (first_leg(moves), "Add water to G."),
     (second_leg(game_x, moves), "Add water to G."),
-    (Game { ..first_leg(moves), leg: none }, "Open C–F."),
+    (blossom(0, moves), "Open C–F."),
   )
 
   tab = open_game(game)
@@ -217,7 +219,7 @@ test "the hint plays for dishes in either game of a match, and not in one game" 
 
 test "the advice and How to play say what decides a match" {
   set_time_limit(120s)
-  tab = open_game(Game { ..first_leg(""), leg: none })
+  tab = open_game(blossom(0))
   expect prompt(tab)[1].ends_with("paler. The side with more dishes wins.")
   tab.store(:local, "game", json.encode(first_leg("")))
   expect prompt(tab)[1].ends_with("paler. The higher total takes the match.")

@@ -2,7 +2,8 @@ import json
 import test_tabs { css, wait }
 import ./game { Game }
 import ./helpers {
-  first_leg, game_x, headline, history, names, open_game, pours, second_leg, standing, two_players,
+  against, first_leg, game_x, headline, history, in_study, names, open_game, second_leg, standing,
+  star,
 }
 import ./saves { whole_game }
 
@@ -10,7 +11,7 @@ with test_tabs
 
 test "a new game has the tray, the opponent and the side that were chosen" {
   set_time_limit(120s)
-  tab = open_game(two_players([:pour(0), :pour(1)]))
+  tab = open_game(star("A B"))
   for control in ["New game", "Pond", "Student", "Clear", "Begin"] { tab.click(control) }
   wait(2s)
   expect tab.count(css("[aria-label^='Add water to']")) == 19
@@ -22,7 +23,7 @@ test "a new game has the tray, the opponent and the side that were chosen" {
 
 test "each of the opponents can be chosen" {
   set_time_limit(120s)
-  tab = open_game(two_players())
+  tab = open_game(star())
   for opponent in ["Master", "Novice", "Student"] {
     for control in ["New game", opponent, "Begin"] { tab.click(control) }
     expect tab.texts(css(".score span")) == ["Black · you", "Clear · {opponent}"]
@@ -30,7 +31,7 @@ test "each of the opponents can be chosen" {
 }
 
 test "a form that's left half filled changes nothing, and is forgotten" {
-  tab = open_game(two_players([:pour(0), :pour(1)]))
+  tab = open_game(star("A B"))
   for control in ["New game", "Blossom"] { tab.click(control) }
   tab.press("u")
   tab.press("escape")
@@ -41,7 +42,7 @@ test "a form that's left half filled changes nothing, and is forgotten" {
 
 test "a reply that was on its way doesn't land in the next game" {
   set_time_limit(120s)
-  tab = open_game(Game { ..two_players(), rival: Rival { side: :black, skill: :novice } })
+  tab = open_game(against(star(), :novice, playing: :black))
   for control in ["New game", "Blossom", "A friend", "Begin"] { tab.click(control) }
   wait(2s)
   expect history(tab).is_empty() and headline(tab) == "Black to move"
@@ -51,7 +52,7 @@ const warning = "Begin ends the game under way. It can't be brought back."
 
 test "New game warns while there's a move to lose, and Cancel keeps it" {
   set_time_limit(120s)
-  tab = open_game(two_players(pours("C")))
+  tab = open_game(star("C"))
   tab.click("New game")
   expect tab.is_visible(warning)
   tab.click("Cancel")
@@ -62,24 +63,23 @@ test "New game warns while there's a move to lose, and Cancel keeps it" {
 
 test "New game warns just when a person has moved in a game or a study that's unfinished" {
   set_time_limit(5m)
-  (black, clear) = (Rival { side: :black, skill: :novice }, Rival { side: :clear, skill: :novice })
   tables: List<(Game, Bool)> = [
-    (two_players([:open(0)]), true),
-    (Game { ..two_players(), rival: clear }, false),
-    (Game { ..two_players(pours("C")), rival: clear }, true),
-    (Game { ..two_players(pours("C")), rival: black }, false),
-    (Game { ..two_players(pours("CG")), rival: black }, true),
-    (first_study(""), false),
-    (first_study("AC"), true),
-    (first_study("ACBB"), false),
+    (star("A–C"), true),
+    (against(star(), :novice), false),
+    (against(star("C"), :novice), true),
+    (against(star("C"), :novice, playing: :black), false),
+    (against(star("C G"), :novice, playing: :black), true),
+    (in_study(:measure), false),
+    (in_study(:measure, "A C"), true),
+    (in_study(:measure, "A C B B"), false),
     // Clear moves first here.
-    (Game { opening: :study(:gift), rival: black, moves: pours("A") }, true),
+    (in_study(:gift, "A"), true),
     (json.decode<Game>(whole_game), false),
     // A move that the rules refuse was never made.
-    (two_players([:pour(99)]), false),
+    (star("Z"), false),
   ]
 
-  tab = open_game(two_players())
+  tab = open_game(star())
   for (game, is_at_stake) in tables {
     save = json.encode(game)
     tab.store(:local, "game", save)
@@ -90,14 +90,9 @@ test "New game warns just when a person has moved in a game or a study that's un
   }
 }
 
-fn first_study(dishes: Str) -> Game {
-  rival = Rival { side: :clear, skill: :master }
-  Game { opening: :study(:measure), rival, moves: pours(dishes) }
-}
-
 test "the warning goes if the rival ends the game while the dialog is open" {
   set_time_limit(120s)
-  tab = open_game(first_study("ACB"))
+  tab = open_game(in_study(:measure, "A C B"))
   tab.click("New game")
   expect tab.is_visible(warning)
   wait(2s)
@@ -106,7 +101,7 @@ test "the warning goes if the rival ends the game while the dialog is open" {
 
 test "the warning is just above the buttons, and Begin still takes one press" {
   set_time_limit(120s)
-  tab = open_game(two_players(pours("C")))
+  tab = open_game(star("C"))
   tab.click("New game")
   (words, begin) = (tab.bounding_box(css("dialog p", text: warning)), tab.bounding_box("Begin"))
   expect 0.0 <= begin.y - (words.y + words.height) < 50.0
@@ -116,7 +111,7 @@ test "the warning is just above the buttons, and Begin still takes one press" {
 
 test "a match can be chosen on every tray and against every opponent, and left again" {
   set_time_limit(5m)
-  tab = open_game(two_players())
+  tab = open_game(star())
   for (tray, dishes, opponent, line) in [
     ("Blossom", 7, "Novice", "You 0, Novice 0"),
     ("Star", 13, "Student", "You 0, Student 0"),
@@ -135,7 +130,7 @@ test "New game opens on what's on the table, with the focus on the chosen tray" 
   set_time_limit(120s)
   (game, contest, tray) = each(
     (json.decode<Game>(whole_game), "One game", "Pond"),
-    (first_study(""), "One game", "Star"),
+    (in_study(:measure), "One game", "Star"),
     (first_leg(""), "A match", "Blossom"),
     (second_leg(game_x, ""), "A match", "Blossom"),
   )
@@ -147,7 +142,7 @@ test "New game opens on what's on the table, with the focus on the chosen tray" 
 
 test "in a study, New game opens on the Master and my side, which a friend leaves disabled" {
   set_time_limit(120s)
-  tab = open_game(two_players())
+  tab = open_game(star())
   for control in ["Studies", "A gift", "New game"] { tab.click(control) }
   expect tab.texts(css("label:has(:checked) strong")) == ["One game", "Star", "Master", "Clear"]
   expect tab.is_enabled("Black") and tab.is_enabled("Clear")
@@ -157,7 +152,7 @@ test "in a study, New game opens on the Master and my side, which a friend leave
 
 test "in game 2, You play is still my side in game 1" {
   set_time_limit(120s)
-  tab = open_game(Game { ..second_leg(game_x, "A"), rival: Rival { side: :black, skill: :novice } })
+  tab = open_game(against(second_leg(game_x, "A"), :novice, playing: :black))
   expect names(tab) == ["Black · Novice", "Clear · you"]
   tab.click("New game")
   expect tab.is_checked("Black")
@@ -170,17 +165,16 @@ pub const match_warning = "Begin ends the match under way. It can't be brought b
 
 test "New game warns of a match from a person's first move until game 2 ends" {
   set_time_limit(5m)
-  opener = Rival { side: :black, skill: :novice }
   tables: List<(Game, Bool)> = [
     (first_leg(""), false),
-    (Game { ..first_leg("A"), rival: opener }, false),
+    (against(first_leg("A"), :novice, playing: :black), false),
     (first_leg("A"), true),
     (first_leg(game_x), true),
     (second_leg(game_x, ""), true),
     (second_leg(game_x, game_x), false),
   ]
 
-  tab = open_game(two_players())
+  tab = open_game(star())
   for (game, is_at_stake) in tables {
     save = json.encode(game)
     tab.store(:local, "game", save)

@@ -1,21 +1,17 @@
 // What fits on a phone, and how large it is there.
 import json
 import test_tabs { BoundingBox, BrowserTab, css, open_tab, wait }
-import ./deal { Shape }
-import ./game { Game, Leg, Opening, Rival }
+import ./game { Game, Leg }
 import ./helpers {
-  first_leg, game_x, game_y, history, midgame, open_game, pours, prompt, second_leg, standing,
-  two_players, written,
+  against, between_friends, blossom, first_leg, game_x, game_y, history, in_study, midgame,
+  open_game, openings, pond, prompt, second_leg, standing, star,
 }
 import ./layout { Point }
 import ./new_game { match_warning }
 import ./saves { whole_game }
-import ./study { Study }
 import ./words
 
 with test_tabs
-
-const pond = Game { opening: :dealt(:pond, 1), rival: none }
 
 // Whether the page is unscrolled, and every match lies wholly in a window of this size.
 fn fits(tab: BrowserTab, target: Str, size: (Int, Int)) -> Bool {
@@ -29,7 +25,7 @@ fn fits(tab: BrowserTab, target: Str, size: (Int, Int)) -> Bool {
 test "sideways, a first tap shows the Pond, both scores and what the tap would do" {
   set_time_limit(120s)
   size = each((844, 390), (667, 375))
-  tab = open_game(pond)
+  tab = open_game(pond())
   tab.resize(size.0, size.1)
   tab.tap("Grind ink into A")
   expect fits(tab, css("canvas"), size)
@@ -43,17 +39,16 @@ const sideways = [(568, 320), (667, 375), (740, 360), (844, 390), (932, 430)]
 
 test "sideways, the tray, the scores and the whole of any prompt show together" {
   set_time_limit(5m)
-  master = Rival { side: :clear, skill: :master }
   scenes: List<(Game, List<Text>)> = [
-    (pond, []),
-    (pond, ["Open A–B"]),
+    (pond(), []),
+    (pond(), ["Open A–B"]),
     // These are the longest words, on a pool of four dishes.
-    (two_players([:open(12), :open(15), :open(13)]), ["Add water to G"]),
-    (Game { ..pond, rival: Rival { side: :black, skill: :student } }, []),
-    (Game { opening: :study(:shoulder), rival: none }, []),
-    (Game { opening: :study(:measure), rival: master, moves: pours("ACBB") }, []),
+    (star("F–I G–J F–J"), ["Add water to G"]),
+    (against(pond(), :student, playing: :black), []),
+    (between_friends(:study(:shoulder)), []),
+    (in_study(:measure, "A C B B"), []),
     // The Master has won, and some dishes count for neither.
-    (Game { ..json.decode<Game>(whole_game), rival: Rival { side: :black, skill: :master } }, []),
+    (against(json.decode<Game>(whole_game), :master, playing: :black), []),
   ]
 
   (game, taps) = scenes[each(0..scenes.size)]
@@ -79,7 +74,7 @@ test "sideways, the tray stays in sight while the page scrolls to the buttons an
 
 test "turning the phone changes neither the game nor a first tap" {
   set_time_limit(120s)
-  tab = open_game(pond)
+  tab = open_game(pond())
   tab.resize(375, 667)
   tab.tap("Grind ink into A")
   (save, shown) = (tab.stored(:local, "game"), prompt(tab))
@@ -92,7 +87,7 @@ test "turning the phone changes neither the game nor a first tap" {
 
 test "a desktop has a tray as tall as its window, with a column of 23rem beside it" {
   set_time_limit(120s)
-  tab = open_game(pond)
+  tab = open_game(pond())
   for (width, height, tray) in [(1280, 800, 768.0), (1024, 600, 568.0), (1280, 450, 544.0)] {
     tab.resize(width, height)
     expect tab.bounding_box(css("canvas")).width == tray
@@ -102,7 +97,7 @@ test "a desktop has a tray as tall as its window, with a column of 23rem beside 
 
 test "on a small phone, each of the Pond's gates is at least 24 pixels across" {
   set_time_limit(120s)
-  tab = open_game(pond)
+  tab = open_game(pond())
   for (width, height) in [(360, 740), (844, 390), (667, 375)] {
     tab.resize(width, height)
     gates = tab.bounding_boxes(css("[id^='gate-']"))
@@ -117,11 +112,10 @@ fn center(box: BoundingBox) -> Point {
 test "on every tray and phone, each gate and the middle of each dish has 24 pixels to itself" {
   set_time_limit(5m)
   size = each((320, 568), (360, 740), (844, 390), (667, 375))
-  tab = open_game(pond)
+  tab = open_game(pond())
   tab.resize(size.0, size.1)
-  for opening in Shape.all.map(it => Opening.dealt(it, 1))
-      + Study.all.map(it => Opening.study(it)) {
-    game = Game { opening, rival: none }
+  for opening in openings {
+    game = between_friends(opening)
     tab.store(:local, "game", json.encode(game))
     gates = tab.bounding_boxes(css("[id^='gate-']"))
     targets = gates + tab.bounding_boxes(css("[id^='dish-']"))
@@ -137,7 +131,7 @@ test "on every tray and phone, each gate and the middle of each dish has 24 pixe
 
 test "on a small phone, a tap in the middle of a dish means that dish" {
   set_time_limit(5m)
-  tab = open_game(pond)
+  tab = open_game(pond())
   tab.resize(360, 740)
   for dish in 0..19 {
     move = "Grind ink into {words.letter(dish)}"
@@ -149,7 +143,7 @@ test "on a small phone, a tap in the middle of a dish means that dish" {
 test "in a split screen, two taps in the middle of J pour into J" {
   set_time_limit(120s)
   (width, height) = each((360, 330), (393, 360), (844, 140))
-  tab = open_game(pond)
+  tab = open_game(pond())
   tab.resize(width, height)
   move = "Grind ink into J. Seals J for Black, at 4/5 ink."
   tab.tap("Grind ink into J")
@@ -203,7 +197,7 @@ test "on any phone, Begin and its warning are in sight, however New game is scro
 test "sideways, a first tap in a match shows its totals too" {
   set_time_limit(120s)
   size = each((844, 390), (667, 375))
-  tab = open_game(Game { ..pond, rival: Rival { side: :clear, skill: :master }, leg: Leg.first })
+  tab = open_game(against(Game { ..pond(), leg: Leg.first }, :master))
   tab.resize(size.0, size.1)
   tab.tap("Grind ink into A")
   expect standing(tab) == ["Game 1 of 2 · You 0, Master 0"]
@@ -216,16 +210,14 @@ const sweep = "E–G D–F D E B–E B B B B A–D A–C A B A A A A–B A A"
 
 test "sideways, a match's totals show with the tray, the scores and the whole of any prompt" {
   set_time_limit(5m)
-  student = Rival { side: :black, skill: :student }
-  swept = Game { opening: :dealt(:blossom, 42), rival: none, leg: Leg.second(written(sweep)) }
   pond_game = json.decode<Game>(whole_game)
   scenes: List<(Game, List<Text>, Int)> = [
     (first_leg(""), [], 1),
-    (Game { ..first_leg(game_x), rival: Rival { side: :clear, skill: :student } }, [], 1),
+    (against(first_leg(game_x), :student), [], 1),
     // A player can't be caught, beside the advice and then beside the longest words.
     (second_leg(game_y, "A F B B D D"), [], 2),
-    (Game { ..swept, moves: written("C A–B B–E D–E B B B B B B") }, ["Grind ink into B"], 2),
-    (Game { ..second_leg(game_y, game_x), rival: student }, [], 1),
+    (second_leg(sweep, "C A–B B–E D–E B B B B B B", seed: 42), ["Grind ink into B"], 2),
+    (against(second_leg(game_y, game_x), :student, playing: :black), [], 1),
     (Game { ..pond_game, rival: none, leg: Leg.second(pond_game.moves) }, [], 1),
   ]
 
@@ -253,10 +245,10 @@ test "upright and on a desktop, a match's totals show without scrolling, and the
 
 test "in a short desktop window, a match has as much room for its moves as one game" {
   set_time_limit(120s)
-  tab = open_game(pond)
+  tab = open_game(pond())
   tab.resize(1024, each(600, 720))
-  room = [none, some(Leg.first)].map(leg => {
-    tab.store(:local, "game", json.encode(Game { ..first_leg(game_x), leg }))
+  room = [blossom(0, game_x), first_leg(game_x)].map(game => {
+    tab.store(:local, "game", json.encode(game))
     tab.bounding_box(css(".history ol")).height
   })
 
@@ -265,7 +257,7 @@ test "in a short desktop window, a match has as much room for its moves as one g
 
 test "on a phone, Swap sides drops a first tap, and the six buttons fit in two rows" {
   set_time_limit(120s)
-  tab = open_game(Game { ..pond, rival: Rival { side: :clear, skill: :master } })
+  tab = open_game(against(pond(), :master))
   tab.resize(667, 375)
   tab.tap("Grind ink into A")
   expect tab.is_visible("Tap it again to play.")
@@ -290,7 +282,7 @@ test "on a phone, Swap sides drops a first tap, and the six buttons fit in two r
 
 test "sideways at 667 by 375, every button shows without scrolling" {
   set_time_limit(120s)
-  tab = open_game(pond)
+  tab = open_game(pond())
   tab.resize(667, 375)
   expect fits(tab, css(".controls button"), (667, 375))
 }

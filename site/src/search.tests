@@ -1,6 +1,5 @@
 import ./deal { Shape, deal }
-import ./helpers { close_ending, pond_ending, star_ending, written }
-import ./game { Game }
+import ./helpers { blossom, close_ending, pond_ending, star_ending, written }
 import ./study { can_win }
 import ./tray { allowed_moves, line }
 import ./turn { Turn }
@@ -153,8 +152,9 @@ test "in one game, each opponent makes the moves that it always has" {
 }
 
 test "the Student gives away three dishes to put off a loss, but not when it plays for dishes" {
-  tray = Game { opening: :dealt(:blossom, 42), rival: none, moves: written(close_ending) }.tray()
-  expect choose(tray, :student, 16, :victory) == Move.open(0)
+  game = blossom(42, close_ending)
+  tray = game.tray()
+  expect choose(tray, :student, 16, :victory) == written("A–B", game.layout())[0]
   expect choose(tray, :student, 16, :dishes) is some(:pour(_))
 }
 

@@ -1,20 +1,17 @@
 import json
 import test_tabs { css, open_tab, wait }
-import ./game { Rival }
-import ./helpers { headline, history, open_game, pond_ending, prompt, star_ending, two_players }
-import ./pool { Side }
+import ./helpers {
+  against, headline, history, in_study, open_game, pond_ending, prompt, star, star_ending,
+  telling_tray,
+}
 import ./saves { whole_game }
 import ./search { Skill }
 
 with test_tabs
 
-fn against(side: Side) -> Game {
-  Game { ..two_players(), rival: Rival { side, skill: :student } }
-}
-
 test "the rival answers once, and nobody can move for it meanwhile" {
   set_time_limit(120s)
-  tab = open_game(against(:clear))
+  tab = open_game(against(star(), :student))
   tab.click("Grind ink into C")
   tab.press("enter")
   expect headline(tab) == "Clear is thinking…"
@@ -26,7 +23,7 @@ test "the rival answers once, and nobody can move for it meanwhile" {
 
 test "a dish that's pointed at while the rival thinks is previewed once it has moved" {
   set_time_limit(120s)
-  tab = open_game(against(:black))
+  tab = open_game(against(star(), :student, playing: :black))
   tab.hover("Grind ink into E")
   expect history(tab).is_empty()
   wait(2s)
@@ -35,7 +32,7 @@ test "a dish that's pointed at while the rival thinks is previewed once it has m
 
 test "a tap while the rival thinks doesn't count as the first of two" {
   set_time_limit(120s)
-  tab = open_game(against(:black))
+  tab = open_game(against(star(), :student, playing: :black))
   tab.finger_down("Grind ink into E", 50.0, 50.0)
   tab.finger_up()
   expect history(tab).is_empty()
@@ -46,7 +43,7 @@ test "a tap while the rival thinks doesn't count as the first of two" {
 
 test "the rival opens as Black, even after a reload" {
   set_time_limit(120s)
-  tab = open_game(against(:black))
+  tab = open_game(against(star(), :student, playing: :black))
   tab.reload()
   wait(2s)
   expect headline(tab) == "Your move, as Clear" and history(tab).size == 1
@@ -55,7 +52,7 @@ test "the rival opens as Black, even after a reload" {
 
 test "taking back undoes the reply too, or calls it off" {
   set_time_limit(120s)
-  tab = open_game(against(:clear))
+  tab = open_game(against(star(), :student))
   tab.click("Grind ink into C")
   wait(each(500ms, 2s))
   tab.click("Take back")
@@ -65,7 +62,7 @@ test "taking back undoes the reply too, or calls it off" {
 
 test "when two tabs think at once, only one reply is made" {
   set_time_limit(120s)
-  first = open_game(against(:clear))
+  first = open_game(against(star(), :student))
   second = open_tab("/")
   second.set_frame_rate(5)
   first.click("Grind ink into C")
@@ -74,36 +71,31 @@ test "when two tabs think at once, only one reply is made" {
 }
 
 test "a tab that has missed another's moves doesn't take one of them back" {
-  tab = open_game(two_players([:pour(0)]))
-  newer = json.encode(two_players([:pour(0), :pour(1), :pour(2)]))
+  tab = open_game(star("A"))
+  newer = json.encode(star("A B C"))
   tab.store(:local, "game", newer, is_heard: false)
   tab.click("Take back")
   expect tab.stored(:local, "game") == newer
 }
 
-fn first_study(dishes: [Int]) -> Game {
-  rival = Rival { side: :clear, skill: :master }
-  Game { opening: :study(:measure), rival, moves: dishes.map(it => Move.pour(it)) }
-}
-
 test "whatever a stale tab tries, it leaves the newer game alone, and shows it" {
   set_time_limit(5m)
   tries: List<(Game, List<Text>)> = [
-    (two_players(), ["Grind ink into G"]),
-    (two_players(), ["Open F–G"]),
-    (two_players([:pour(0)]), ["Take back"]),
-    (two_players(), ["New game", "Begin"]),
-    (two_players(), ["Studies", "A gift"]),
-    (first_study([0, 2, 1, 1]), ["Try again"]),
-    (first_study([2, 0, 1, 1]), ["Next study"]),
+    (star(), ["Grind ink into G"]),
+    (star(), ["Open F–G"]),
+    (star("A"), ["Take back"]),
+    (star(), ["New game", "Begin"]),
+    (star(), ["Studies", "A gift"]),
+    (in_study(:measure, "A C B B"), ["Try again"]),
+    (in_study(:measure, "C A B B"), ["Next study"]),
     (json.decode<Game>(whole_game), ["Play again"]),
     // Here it's the rival that's about to move.
-    (against(:black), []),
+    (against(star(), :student, playing: :black), []),
   ]
 
   (shown, controls) = tries[each(0..tries.size)]
   tab = open_game(shown)
-  newer = json.encode(two_players([:pour(3), :pour(4)]))
+  newer = json.encode(star("D E"))
   tab.store(:local, "game", newer, is_heard: false)
   for control in controls { tab.click(control) }
   if controls.is_empty() { wait(2s) }
@@ -112,16 +104,13 @@ test "whatever a stale tab tries, it leaves the newer game alone, and shows it" 
 
 test "a hint shows a move without making it, and lapses when the game moves on" {
   set_time_limit(120s)
-  tab = open_game(two_players([:pour(1), :pour(0)]))
+  tab = open_game(star("B A"))
   tab.press("h")
   wait(1s)
   expect prompt(tab)[0].starts_with("Hint: ") and history(tab).size == 2
   tab.press("u")
   expect not prompt(tab)[0].starts_with("Hint: ") and history(tab).size == 1
 }
-
-// Each opponent opens this tray in its own way, however its ties are broken.
-const telling_tray = Game { opening: :dealt(:blossom, 3), rival: none }
 
 table first_move_of(skill: Skill) -> Str {
   :novice  => "Open D–F"
@@ -132,14 +121,14 @@ table first_move_of(skill: Skill) -> Str {
 test "the opponent that was chosen is the one that plays" {
   set_time_limit(120s)
   skill = each(Skill.novice, Skill.student, Skill.master)
-  tab = open_game(Game { ..telling_tray, rival: Rival { side: :black, skill } })
+  tab = open_game(against(telling_tray(), skill, playing: :black))
   wait(2s)
   expect history(tab).map(line => line.cut('.').0) == [first_move_of(skill)]
 }
 
 test "a hint is the Master's move, whoever the opponent is" {
   set_time_limit(120s)
-  tab = open_game(Game { ..telling_tray, rival: Rival { side: :clear, skill: :novice } })
+  tab = open_game(against(telling_tray(), :novice))
   tab.click("Hint")
   wait(200ms)
   expect tab.texts(css(".prompt strong")) == ["{first_move_of(:master)}."]
@@ -155,8 +144,7 @@ test "on the Star and the Pond, the hint and the Master both make the only winni
   tab.press("enter")
   expect history(tab).size == ending.moves.size + 1 and history(tab)[0].starts_with("{win}.")
 
-  rival = Rival { side: :black, skill: :master }
-  tab.store(:local, "game", json.encode(Game { ..ending, rival }))
+  tab.store(:local, "game", json.encode(against(ending, :master, playing: :black)))
   wait(2s)
   expect history(tab).size == ending.moves.size + 1 and history(tab)[0].starts_with("{win}.")
 }

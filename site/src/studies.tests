@@ -1,14 +1,14 @@
 import test_tabs { BrowserTab, css, wait }
 import ./helpers {
   game_x, headline, history, midgame, open_game, play, prompt, saved_game, scores, second_leg,
-  standing, two_players, written,
+  standing, star, written,
 }
 
 with test_tabs
 
 test "a study is marked as solved only once it's won, and stays marked" {
   set_time_limit(120s)
-  tab = open_game(two_players())
+  tab = open_game(star())
   for control in ["Studies", "The last measure", "Grind ink into A"] { tab.click(control) }
   expect tab.texts(css(".score span")) == ["Black · you", "Clear · Master"]
   wait(1500ms)
@@ -34,7 +34,7 @@ test "a study is marked as solved only once it's won, and stays marked" {
 
 test "each study is played from its own side, and solving one keeps the others' marks" {
   set_time_limit(5m)
-  tab = open_game(two_players())
+  tab = open_game(star())
   tab.set_frame_rate(1)
   for control in ["Studies", "Ink to spare"] { tab.click(control) }
   for side in ["Black", "Clear"] {
@@ -56,7 +56,7 @@ test "each study is played from its own side, and solving one keeps the others' 
 
 test "a study replaces a whole match, and the list says so" {
   set_time_limit(120s)
-  (game, replaced) = each((two_players(), "game"), (second_leg(game_x, "A"), "whole match"))
+  (game, replaced) = each((star(), "game"), (second_leg(game_x, "A"), "whole match"))
   tab = open_game(game)
   tab.click("Studies")
   expect tab.texts(css("dialog p"))[0].ends_with("replaces the {replaced} that's on the table.")
@@ -90,7 +90,7 @@ const unsolved =
 
 test "a study that's drawn isn't solved" {
   set_time_limit(120s)
-  tab = open_game(two_players())
+  tab = open_game(star())
   play_study(tab, "A gift", "D D C A B B A")
   expect headline(tab) == "It's a draw" and scores(tab) == ["2", "0 leaning", "2", "0 leaning"]
   expect prompt(tab) == ["There is a way to win. A sealed dish can't stain its neighbors."]
@@ -99,7 +99,7 @@ test "a study that's drawn isn't solved" {
 
 test "the last study offers no next one, and can be solved before the others" {
   set_time_limit(120s)
-  tab = open_game(two_players())
+  tab = open_game(star())
   play_study(tab, "Three grays", "D G A–B A B–E C C A A F")
   expect headline(tab) == "Black wins, 4 to 3" and tab.count(css(".prompt button")) == 0
   expect prompt(tab) == ["You have solved the last study. The Master is waiting, under New game."]

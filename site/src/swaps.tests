@@ -1,19 +1,14 @@
 // Swapping sides with the opponent, as the page does it.
 import json
 import test_tabs { BrowserTab, css, open_tab, wait }
-import ./game { Game, Rival }
+import ./game { Game }
 import ./helpers {
-  first_leg, game_y, headline, history, names, open_game, prompt, second_leg, standing, written,
+  against, blossom, first_leg, game_y, headline, history, in_study, midgame, names, open_game,
+  prompt, second_leg, standing,
 }
 import ./search { Skill }
 
 with test_tabs
-
-// I play Black, and have 2 dishes to Clear's 1.
-fn midgame(skill: Skill) -> Game {
-  rival = Rival { side: :clear, skill }
-  Game { opening: :dealt(:blossom, 42), rival, moves: written("E B C B D E") }
-}
 
 fn dishes(tab: BrowserTab) -> List<Text> {
   List.filled_by(7, dish => tab.attribute(css("#dish-{dish}"), "aria-description") else "")
@@ -44,7 +39,7 @@ test "a swap changes only the names, and after its pause the opponent plays my o
     (Skill.novice, "Grind ink into F"),
   )
 
-  tab = open_game(midgame(skill))
+  tab = open_game(against(midgame(), skill))
   (held, listed) = (dishes(tab), history(tab))
   tab.click("Swap sides")
   expect names(tab) == ["Black · {skill.title}", "Clear · you"] and sealed(tab) == ["2", "1"]
@@ -56,7 +51,7 @@ test "a swap changes only the names, and after its pause the opponent plays my o
 
 test "take back goes to the last move of the side that I hold, and only a swap undoes a swap" {
   set_time_limit(120s)
-  tab = open_game(midgame(:student))
+  tab = open_game(against(midgame(), :student))
   (held, listed) = (dishes(tab), history(tab))
   tab.click("Swap sides")
   wait(2s)
@@ -70,8 +65,7 @@ test "take back goes to the last move of the side that I hold, and only a swap u
 
 test "the ending and Play again go by the side that I hold" {
   set_time_limit(120s)
-  rival = Rival { side: :clear, skill: :master }
-  tab = open_game(Game { ..first_leg("C–D C C C C F A G G B B E"), rival, leg: none })
+  tab = open_game(against(blossom(0, "C–D C C C C F A G G B B E"), :master))
   tab.click("Swap sides")
   wait(2s)
   expect last_move(tab) == "Grind ink into E"
@@ -84,13 +78,12 @@ test "the ending and Play again go by the side that I hold" {
 
 test "whenever a swap can't be made, its button is disabled and S does nothing" {
   set_time_limit(120s)
-  master = Rival { side: :clear, skill: :master }
   game = each(
-    Game { ..midgame(:student), rival: none },
-    Game { opening: :study(:measure), rival: master },
-    Game { ..midgame(:student), rival: Rival { side: :black, skill: :student } },
-    Game { ..first_leg(game_y), rival: Rival { side: :black, skill: :master }, leg: none },
-    Game { ..second_leg(game_y, "A F B B D D"), rival: master },
+    midgame(),
+    in_study(:measure),
+    against(midgame(), :student, playing: :black),
+    against(blossom(0, game_y), :master, playing: :black),
+    against(second_leg(game_y, "A F B B D D"), :master),
   )
 
   tab = open_game(game)
@@ -102,8 +95,7 @@ test "whenever a swap can't be made, its button is disabled and S does nothing" 
 
 test "in game 1 of a match the totals follow a swap, and game 2 gives me the other side" {
   set_time_limit(120s)
-  rival = Rival { side: :clear, skill: :master }
-  tab = open_game(Game { ..first_leg("A D B D B E G E G C C E"), rival })
+  tab = open_game(against(first_leg("A D B D B E G E G C C E"), :master))
   expect standing(tab) == ["Game 1 of 2 · You 2, Master 4"]
   tab.click("Swap sides")
   expect standing(tab) == ["Game 1 of 2 · You 4, Master 2"]
@@ -116,7 +108,7 @@ test "in game 1 of a match the totals follow a swap, and game 2 gives me the oth
 
 test "a swap outlasts a reload, and two tabs that both see it make one reply" {
   set_time_limit(120s)
-  first = open_game(midgame(:student))
+  first = open_game(against(midgame(), :student))
   second = open_tab("/")
   second.set_frame_rate(5)
   first.click("Swap sides")
@@ -130,7 +122,7 @@ test "a swap outlasts a reload, and two tabs that both see it make one reply" {
 
 test "a tab that missed a swap and its reply catches up, and doesn't swap back" {
   set_time_limit(120s)
-  first = open_game(midgame(:student))
+  first = open_game(against(midgame(), :student))
   first.click("Swap sides")
   wait(2s)
   newer = first.stored(:local, "game") else panic("nothing was saved")
@@ -138,7 +130,7 @@ test "a tab that missed a swap and its reply catches up, and doesn't swap back" 
   // This puts the second tab back before the swap, with the newer save that it hasn't heard of.
   second = open_tab("/")
   second.set_frame_rate(5)
-  second.store(:local, "game", json.encode(midgame(:student)))
+  second.store(:local, "game", json.encode(against(midgame(), :student)))
   second.store(:local, "game", newer, is_heard: false)
   expect headline(second) == "Your move, as Black"
   second.click("Swap sides")
@@ -152,7 +144,7 @@ test "a tab that missed a swap and its reply catches up, and doesn't swap back" 
 
 test "a held S drops the hint at once, and swaps once" {
   set_time_limit(120s)
-  tab = open_game(midgame(:student))
+  tab = open_game(against(midgame(), :student))
   tab.press_in(each("Grind ink into A", "Hint"), "h")
   wait(200ms)
   expect prompt(tab)[0].starts_with("Hint: ")
@@ -169,7 +161,7 @@ test "a held S drops the hint at once, and swaps once" {
 
 test "a hint or a first tap doesn't come back, even if swaps lead to the very same game" {
   set_time_limit(120s)
-  tab = open_game(midgame(:student))
+  tab = open_game(against(midgame(), :student))
   advice = prompt(tab)
   if each(true, false) {
     tab.press("h")
@@ -189,7 +181,7 @@ test "a hint or a first tap doesn't come back, even if swaps lead to the very sa
 
 test "a resting mouse keeps its aim through a swap and the reply" {
   set_time_limit(120s)
-  tab = open_game(midgame(:student))
+  tab = open_game(against(midgame(), :student))
   tab.focus("Swap sides")
   tab.hover("Grind ink into F")
   tab.press("s")
@@ -202,7 +194,7 @@ test "a resting mouse keeps its aim through a swap and the reply" {
 
 test "a hint that's still on its way when I swap never shows" {
   set_time_limit(120s)
-  tab = open_game(midgame(:student))
+  tab = open_game(against(midgame(), :student))
   for key in ["h", "s"] { tab.press(key) }
   expect tab.attribute("Hint", "aria-busy") == "true"
   wait(200ms)
@@ -211,7 +203,7 @@ test "a hint that's still on its way when I swap never shows" {
 
 test "an S that's refused leaves a hint alone" {
   set_time_limit(120s)
-  tab = open_game(Game { ..midgame(:student), rival: none })
+  tab = open_game(midgame())
   tab.press("h")
   wait(200ms)
   tab.press("s")
@@ -220,7 +212,7 @@ test "an S that's refused leaves a hint alone" {
 
 test "S swaps nothing with Ctrl held, or behind a dialog" {
   set_time_limit(120s)
-  tab = open_game(midgame(:student))
+  tab = open_game(against(midgame(), :student))
   tab.press("ctrl+s")
   tab.click("New game")
   tab.press("s")
@@ -230,7 +222,7 @@ test "S swaps nothing with Ctrl held, or behind a dialog" {
 
 test "How to play explains a swap, and lists its key" {
   set_time_limit(120s)
-  tab = open_game(midgame(:student))
+  tab = open_game(against(midgame(), :student))
   tab.click("How to play")
   expect tab.is_visible("Swapping sides") and tab.has_text(css("dialog"), "A swap isn't a move")
   expect tab.has_text(css("dialog dl"), "Swap sides") and tab.texts(css("dialog kbd")).has("S")

@@ -1,14 +1,16 @@
 import json
 import test_tabs { BrowserTab, becomes_true, css, role, wait }
-import ./game { Game, Rival }
-import ./helpers { history, midgame, open_game, prompt, scores, star_ending, two_players }
+import ./game { Game }
+import ./helpers {
+  against, between_friends, history, midgame, open_game, prompt, scores, star, star_ending,
+  telling_tray,
+}
 
 with test_tabs
 
 test "the arrows go on from a gate that the rival has opened" {
   set_time_limit(120s)
-  rival = Rival { side: :black, skill: :student }
-  tab = open_game(Game { opening: :dealt(:blossom, 3), rival })
+  tab = open_game(against(telling_tray(), :student, playing: :black))
   tab.focus("Open A–B")
   wait(2s)
   expect history(tab)[0].starts_with("Open A–B.")
@@ -20,15 +22,15 @@ type Removal = by_key | by_click | opened_elsewhere | joined_round | sealed | sm
 
 test "the arrows still work, however the focused gate goes" {
   set_time_limit(120s)
-  tab = open_game(two_players())
+  tab = open_game(star())
   tab.focus("Open K–L")
   match Removal.all[each(0..Removal.all.size)] {
     :by_key => tab.press("enter")
     :by_click => tab.click("Open K–L")
-    :opened_elsewhere => receive(tab, two_players([:open(22)]))
-    :joined_round => receive(tab, two_players([:open(17), :open(18)]))
-    :sealed => receive(tab, two_players([:pour(11)]))
-    :smaller_tray => receive(tab, Game { opening: :study(:measure), rival: none })
+    :opened_elsewhere => receive(tab, star("K–L"))
+    :joined_round => receive(tab, star("H–K H–L"))
+    :sealed => receive(tab, star("L"))
+    :smaller_tray => receive(tab, between_friends(:study(:measure)))
   }
 
   expect not tab.is_visible(role(:button, "Open K–L"))
@@ -38,12 +40,9 @@ test "the arrows still work, however the focused gate goes" {
 
 fn receive(tab: BrowserTab, game: Game) { tab.store(:local, "game", json.encode(game)) }
 
-// The hint here is to grind ink into B.
-const blossom = Game { opening: :dealt(:blossom, 3), rival: none }
-
 test "a hint takes the focus on the tray, and Enter plays it" {
   set_time_limit(120s)
-  tab = open_game(blossom)
+  tab = open_game(telling_tray())
   tab.press_in("Grind ink into G", "h")
   wait(200ms)
   expect prompt(tab)[0].starts_with("Hint: Grind ink into B.") and history(tab).is_empty()
@@ -54,7 +53,7 @@ test "a hint takes the focus on the tray, and Enter plays it" {
 
 test "a hint leaves the focus alone when it's off the tray" {
   set_time_limit(120s)
-  tab = open_game(blossom)
+  tab = open_game(telling_tray())
   tab.press_in("Hint", "enter")
   wait(200ms)
   expect prompt(tab)[0].starts_with("Hint: Grind ink into B.") and history(tab).is_empty()
@@ -87,7 +86,7 @@ type Appearance =
 test "however a hint appears, Enter on the tray plays it" {
   set_time_limit(5m)
   (game, hinted, dish, gate) = each(
-    (blossom, "Grind ink into B", "Grind ink into G", "Open F–G"),
+    (telling_tray(), "Grind ink into B", "Grind ink into G", "Open F–G"),
     (star_ending(), "Open K–L", "Grind ink into J", "Open K–M"),
   )
 
@@ -136,7 +135,7 @@ test "however a hint appears, Enter on the tray plays it" {
 
 test "the arrows and Tab go on from a hint, and it doesn't pull them back" {
   set_time_limit(120s)
-  tab = open_game(blossom)
+  tab = open_game(telling_tray())
   tab.focus("Grind ink into G")
   ask_for_hint(tab)
   for (key, move) in [
@@ -156,7 +155,7 @@ test "the arrows and Tab go on from a hint, and it doesn't pull them back" {
 
 test "a hint leaves the focus alone if it has left the tray meanwhile" {
   set_time_limit(120s)
-  tab = open_game(blossom)
+  tab = open_game(telling_tray())
   tab.press_in("Grind ink into G", "h")
   tab.focus("Studies")
   expect tab.attribute("Hint", "aria-busy") == "true"
@@ -166,7 +165,7 @@ test "a hint leaves the focus alone if it has left the tray meanwhile" {
 
 test "a hint that's dropped as late moves nothing" {
   set_time_limit(120s)
-  tab = open_game(blossom)
+  tab = open_game(telling_tray())
   tab.press_in("Grind ink into G", "h")
   tab.press("enter")
   expect tab.attribute("Hint", "aria-busy") == "true"
@@ -176,7 +175,7 @@ test "a hint that's dropped as late moves nothing" {
 
 test "a finger still taps twice on a hint that has the focus" {
   set_time_limit(120s)
-  tab = open_game(blossom)
+  tab = open_game(telling_tray())
   tab.tap(each("Grind ink into G", "Grind ink into B"))
   ask_for_hint(tab)
   expect tab.is_focused("Grind ink into B")
@@ -242,7 +241,7 @@ test "off the tray, Enter presses the button that has the focus, whatever is on 
 
 test "Left is the browser's while Alt, Ctrl or Meta is held" {
   set_time_limit(120s)
-  tab = open_game(two_players())
+  tab = open_game(star())
   tab.focus("Grind ink into G")
   for chord in ["alt+left", "ctrl+left", "meta+left"] {
     tab.press(chord)
