@@ -2,10 +2,7 @@ import json
 import test_tabs { css, open_tab, role, wait }
 import ./game { Game }
 import ./saves { whole_game }
-import ./helpers {
-  against, blossom, game_x, headline, history, names, open_game, open_save, play, prompt,
-  saved_game, scores, star,
-}
+import ./helpers { against, blossom, game_x, headline, history, names, open_game, open_save, play, prompt, saved_game, scores, star }
 
 with test_tabs
 

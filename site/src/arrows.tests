@@ -2,7 +2,7 @@
 import json
 import random
 import test_tabs
-import ./helpers { between_friends, blossom, history, open_game, openings, pond, written }
+import ./helpers { between_friends, blossom, history, move_on, moves_on, open_game, openings, pond }
 import ./layout { Layout, Point }
 import ./tray { Move, Tray }
 
@@ -52,10 +52,10 @@ fn routes(links: Links, start: Move) -> Map<Move, List<Arrow>> {
 test "on a Pond with few gates left, the arrows get from A to A–E, B–E and B–F" with test_tabs {
   set_time_limit(120s)
   game = pond("F–G O A–D A I–M J P–S K–P K L C–F M M I")
-  from_a = routes(links_among(game.layout(), on_show(game.tray())), written("A", game.layout())[0])
+  from_a = routes(links_among(game.layout(), on_show(game.tray())), move_on(game.tray(), "A"))
   tab = open_game(game)
   for gate in ["A–E", "B–F", "B–E"] {
-    route = from_a.get(written(gate, game.layout())[0])
+    route = from_a.get(move_on(game.tray(), gate))
     expect route is not none
     tab.focus("Grind ink into A")
     for arrow in route else [] { tab.press(arrow.name) }
@@ -69,7 +69,7 @@ test "on a Pond with few gates left, the arrows get from A to A–E, B–E and B
 test "along study 4's winning line, the arrows get from each dish to the other four" {
   game = between_friends(:study(:crossing), "C–E D B A A–C A")
   expect game.turns().size == 6
-  dishes = written("A B C D E", game.layout())
+  dishes = moves_on(game.tray(), "A B C D E")
   reached = routes(links_among(game.layout(), on_show(game.tray())), dishes[each(0..5)])
   for dish in dishes { expect reached.has(dish) }
 }
@@ -124,7 +124,7 @@ test "an arrow goes on from where the focus is now, when another tab has changed
 test "down and up zigzag through the gates, and keep to a straight line" {
   game = pond()
   (layout, targets) = (game.layout(), on_show(game.tray()))
-  column = written("B B–E E–F E–J J J–N N–O N–R R", layout)
+  column = moves_on(game.tray(), "B B–E E–F E–J J J–N N–O N–R R")
   for at in 1..column.size {
     (upper, lower) = (column[at - 1], column[at])
     expect layout.step(layout.place(upper), Point { x: 0.0, y: 1.0 }, targets) == lower

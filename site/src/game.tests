@@ -1,5 +1,5 @@
 import ./helpers {
-  against, between_friends, blossom, first_leg, game_x, game_y, in_study, second_leg, star,
+  against, between_friends, blossom, first_leg, game_x, game_y, in_study, move_on, second_leg, star,
 }
 
 test "nobody moves twice in a row" {
@@ -27,7 +27,7 @@ test "the rival's opening move can't be taken back" {
 test "a game goes on from just before a move that the rules refuse" {
   no_such_gate = Move.open(99)
   var game = Game { ..star(), moves: star("A").moves + [no_such_gate] + star("B").moves }
-  game.play(:clear, star("C").moves[0])
+  game.play(:clear, move_on(game.tray(), "C"))
   expect game == star("A C")
 }
 
@@ -38,7 +38,7 @@ test "a game follows a plain stack of trays, through saves and take backs" (
   seed: u32,
   steps: List<Step>,
 ) {
-  var game = Game { opening: :dealt(shape, seed), rival: none }
+  var game = between_friends(:dealt(shape, seed))
   var tray = deal(shape, seed), earlier = List<Tray>()
   for step in steps {
     match step {

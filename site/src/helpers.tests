@@ -2,25 +2,34 @@ import json
 import test_tabs { BrowserTab, css, open_blank_tab }
 import ./deal { Shape }
 import ./game { Game, Leg, Opening, Rival }
-import ./layout { Layout }
 import ./pool { Side }
 import ./search { Skill }
 import ./study { Study }
-import ./tray { Channel, Move }
+import ./tray { Channel, Move, Tray }
 
-// Tests write moves as in "C–D A", where a pair is a mix and a letter is a pour.
-pub fn written(moves: Str, layout: Layout) -> List<Move> {
-  moves.words().list().map(word => {
-    (from, to) = (Int(word[0]) - Int('A'), Int(word[word.size - 1]) - Int('A'))
-    channel = layout.channels.find(Channel { from, to })
-    if from == to { Move.pour(from) } else { Move.open(channel else panic("no such channel")) }
-  })
+// Tests write a mix as a pair, such as "C–D", and a pour as a letter.
+pub fn move_on(tray: Tray, word: Str) -> Move {
+  (from, to) = (Int(word[0]) - Int('A'), Int(word[word.size - 1]) - Int('A'))
+  if from == to { return :pour(from) }
+  :open(tray.channels.find(Channel { from, to }) else panic("no such channel"))
+}
+
+pub fn moves_on(tray: Tray, moves: Str) -> List<Move> {
+  moves.words().list().map(word => move_on(tray, word))
+}
+
+// The tray that these moves lead to. The rules have to allow each.
+pub fn played(start: Tray, moves: Str) -> Tray {
+  var tray = start
+  for move in moves_on(start, moves) { expect tray.play(move) }
+
+  tray
 }
 
 // One game with no rival. No tray has a dish Z, so that stands for a move in a damaged save.
 pub fn between_friends(opening: Opening, moves: Str = "") -> Game {
   start = Game { opening, rival: none }
-  Game { ..start, moves: written(moves, start.layout()) }
+  Game { ..start, moves: moves_on(start.tray(), moves) }
 }
 
 // The same game, with a rival who's playing one side.
@@ -100,7 +109,7 @@ pub fn saved_game(tab: BrowserTab) -> Game {
 
 // Clicks each of these moves in turn.
 pub fn play(tab: BrowserTab, moves: Str) {
-  for move in written(moves, saved_game(tab).layout()) {
+  for move in moves_on(saved_game(tab).tray(), moves) {
     match move {
       :pour(dish) => tab.click(css("#dish-{dish}"))
       :open(channel) => tab.click(css("#gate-{channel}"))

@@ -2,10 +2,7 @@
 import json
 import test_tabs { css, open_tab, wait }
 import ./game { Game, Rival }
-import ./helpers {
-  against, blossom, close_ending, first_leg, game_x, game_y, headline, history, names, open_game,
-  open_save, play, prompt, saved_game, scores, second_leg, standing,
-}
+import ./helpers { against, blossom, close_ending, first_leg, game_x, game_y, headline, history, names, open_game, open_save, play, prompt, saved_game, scores, second_leg, standing }
 import ./pool { Side }
 import ./saves { whole_game }
 

@@ -1,10 +1,7 @@
 import json
 import test_tabs { css, wait }
 import ./game { Game }
-import ./helpers {
-  against, first_leg, game_x, headline, history, in_study, names, open_game, second_leg, standing,
-  star,
-}
+import ./helpers { against, first_leg, game_x, headline, history, in_study, names, open_game, second_leg, standing, star }
 import ./saves { whole_game }
 
 with test_tabs

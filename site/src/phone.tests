@@ -2,10 +2,7 @@
 import json
 import test_tabs { BoundingBox, BrowserTab, css, open_tab, wait }
 import ./game { Game, Leg }
-import ./helpers {
-  against, between_friends, blossom, first_leg, game_x, game_y, history, in_study, midgame,
-  open_game, openings, pond, prompt, second_leg, standing, star,
-}
+import ./helpers { against, between_friends, blossom, first_leg, game_x, game_y, history, in_study, midgame, open_game, openings, pond, prompt, second_leg, standing, star }
 import ./layout { Point }
 import ./new_game { match_warning }
 import ./saves { whole_game }

@@ -1,5 +1,5 @@
 import ./deal { Shape, deal }
-import ./helpers { blossom, close_ending, pond_ending, star_ending, written }
+import ./helpers { blossom, close_ending, move_on, played, pond_ending, star_ending }
 import ./study { can_win }
 import ./tray { allowed_moves, line }
 import ./turn { Turn }
@@ -57,15 +57,16 @@ test "pruning and skipping like moves never lose the best one" (seed: u8, picks:
 
 test "it seals the dish that hangs in the balance, and not one that's lost or safe" {
   tray = line([(1, 3), (5, 0), (2, 2), (0, 5), (3, 1)], turn: each(Side.black, Side.clear))
-  expect choose(tray, each(Skill.novice, Skill.student, Skill.master), each(0..4)) == Move.pour(2)
+  expect choose(tray, each(Skill.novice, Skill.student, Skill.master), each(0..4))
+    == move_on(tray, "C")
 }
 
 // So `a_sure_win_is_never_missed` speaks of a real choice.
 test "of two moves that leave just one reply, one can win and the other lose" {
   tray = line([(1, 3), (5, 0), (2, 2)])
-  expect tray.after(:pour(2)).after(:pour(0)).winner() == Side.black
-  expect tray.after(:pour(0)).after(:pour(2)).winner() == Side.clear
-  expect choose(tray, :student, each(0..4)) == Move.pour(2)
+  expect played(tray, "C A").winner() == Side.black
+  expect played(tray, "A C").winner() == Side.clear
+  expect choose(tray, :student, each(0..4)) == move_on(tray, "C")
 }
 
 expect choose(line([(5, 0)]), :master, 0) is none
@@ -152,9 +153,8 @@ test "in one game, each opponent makes the moves that it always has" {
 }
 
 test "the Student gives away three dishes to put off a loss, but not when it plays for dishes" {
-  game = blossom(42, close_ending)
-  tray = game.tray()
-  expect choose(tray, :student, 16, :victory) == written("A–B", game.layout())[0]
+  tray = blossom(42, close_ending).tray()
+  expect choose(tray, :student, 16, :victory) == move_on(tray, "A–B")
   expect choose(tray, :student, 16, :dishes) is some(:pour(_))
 }
 

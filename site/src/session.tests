@@ -1,9 +1,6 @@
 import json
 import test_tabs { css, open_tab, wait }
-import ./helpers {
-  against, headline, history, in_study, open_game, pond_ending, prompt, star, star_ending,
-  telling_tray,
-}
+import ./helpers { against, headline, history, in_study, open_game, pond_ending, prompt, star, star_ending, telling_tray }
 import ./saves { whole_game }
 import ./search { Skill }
 

@@ -1,8 +1,5 @@
 import test_tabs { BrowserTab, css, wait }
-import ./helpers {
-  game_x, headline, history, midgame, open_game, play, prompt, saved_game, scores, second_leg,
-  standing, star, written,
-}
+import ./helpers { game_x, headline, history, midgame, moves_on, open_game, play, prompt, saved_game, scores, second_leg, standing, star }
 
 with test_tabs
 
@@ -74,7 +71,7 @@ fn play_study(tab: BrowserTab, title: Str, line: Str) {
   }
 
   game = saved_game(tab)
-  expect game.moves == written(line, game.layout())
+  expect game.moves == moves_on(game.tray(), line)
 }
 
 // What the list of studies says of each.

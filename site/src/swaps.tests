@@ -2,10 +2,7 @@
 import json
 import test_tabs { BrowserTab, css, open_tab, wait }
 import ./game { Game }
-import ./helpers {
-  against, blossom, first_leg, game_y, headline, history, in_study, midgame, names, open_game,
-  prompt, second_leg, standing,
-}
+import ./helpers { against, blossom, first_leg, game_y, headline, history, in_study, midgame, names, open_game, prompt, second_leg, standing }
 import ./search { Skill }
 
 with test_tabs

@@ -1,10 +1,7 @@
 import json
 import test_tabs { BrowserTab, becomes_true, css, role, wait }
 import ./game { Game }
-import ./helpers {
-  against, between_friends, history, midgame, open_game, prompt, scores, star, star_ending,
-  telling_tray,
-}
+import ./helpers { against, between_friends, history, midgame, open_game, prompt, scores, star, star_ending, telling_tray }
 
 with test_tabs
 

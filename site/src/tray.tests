@@ -1,5 +1,6 @@
 import random
 import ./deal { Shape, deal }
+import ./helpers { moves_on, played }
 
 // Makes a line of dishes from their ink and water. Channel 0 links the first two, and so on.
 pub fn line(contents: [(Int, Int)], turn: Side = :black) -> Tray {
@@ -15,34 +16,35 @@ pub fn allowed_moves(tray: Tray) -> List<Move> {
 }
 
 test "Black pours ink, and then Clear pours water" {
-  tray = line([(1, 1), (1, 1)]).after(:pour(0)).after(:pour(1))
+  tray = played(line([(1, 1), (1, 1)]), "A B")
   expect tray.pool(0) == Pool { ink: 2, water: 1 } and tray.pool(1) == Pool { ink: 1, water: 2 }
   expect tray.turn == :black
 }
 
 test "a channel stays open, so one mix can tip several dishes" {
-  pale = line([(1, 2), (1, 2), (4, 0)], turn: :clear).after(:open(0))
+  pale = played(line([(1, 2), (1, 2), (4, 0)], turn: :clear), "A–B")
   expect (pale.leaning(:black), pale.leaning(:clear)) == (1, 2)
-  dark = pale.after(:open(1))
+  dark = played(pale, "B–C")
   expect (dark.leaning(:black), dark.leaning(:clear)) == (3, 0)
   expect dark.dishes_with(2) == [0, 1, 2] and dark.pool(0).shade().written() == "6/10"
 }
 
 test "dishes that are sealed at the reference belong to neither side" {
-  tray = line([(3, 1), (1, 3)]).after(:open(0)).after(:pour(0)).after(:pour(1))
+  tray = played(line([(3, 1), (1, 3)]), "A–B A B")
   expect tray.is_finished()
   expect (tray.score(Side.black), tray.score(Side.clear), tray.score(none)) == (0, 0, 2)
 }
 
 test "a sealed dish takes no pour, and its channels stay shut" {
-  tray = line([(0, 1), (2, 2), (0, 1)]).after(:pour(1))
+  tray = played(line([(0, 1), (2, 2), (0, 1)]), "B")
   expect tray.score(Side.black) == 1 and tray.leaning(:black) == 0
-  expect not tray.allows(:pour(1)) and not tray.allows(:open(0)) and not tray.allows(:open(1))
+  expect not moves_on(tray, "B A–B B–C").any(move => tray.allows(move))
 }
 
 test "a channel opens once, and there's no move outside the tray" {
-  tray = line([(0, 1), (1, 0)]).after(:open(0))
-  expect not tray.allows(each(Move.open(0), Move.open(1), Move.open(-1), Move.pour(2)))
+  tray = played(line([(0, 1), (1, 0)]), "A–B")
+  expect not moves_on(tray, "A–B C").any(move => tray.allows(move))
+  for no_such_channel in [-1, 1] { expect not tray.allows(:open(no_such_channel)) }
 }
 
 test "the listed moves reach each tray that can come next, just once" (shape: Shape, seed: u32) {

@@ -1,18 +1,18 @@
 import ./deal { deal }
+import ./helpers { move_on, played }
 import ./tray { line }
 
 test "the best mix is the one that tips the most dishes, and not the first that tips several" {
-  var tray = line([(1, 2), (1, 2), (4, 0), (1, 2), (1, 2), (1, 2)], turn: :clear)
-  for channel in [0, 3, 4] { expect tray.play(:open(channel)) }
+  tray = played(line([(1, 2), (1, 2), (4, 0), (1, 2), (1, 2), (1, 2)], turn: :clear), "A–B D–E E–F")
   expect (tipped_by(tray, 1), tipped_by(tray, 2)) == (2, 3)
   expect best_mixes(tray) == [2]
-  expect Turn { tray, move: :open(2) }.swayed() == [3, 4, 5]
-  expect Turn { tray, move: :open(2) }.reached() == [2, 3, 4, 5]
+  expect Turn { tray, move: move_on(tray, "C–D") }.swayed() == [3, 4, 5]
+  expect Turn { tray, move: move_on(tray, "C–D") }.reached() == [2, 3, 4, 5]
 }
 
 test "a mix that only evens dishes out, or tips them to the other side, isn't offered" {
-  expect best_mixes(line([(1, 2), (1, 2), (2, 0)], turn: :clear).after(:open(0))).is_empty()
-  expect best_mixes(line([(1, 2), (1, 2), (4, 0)]).after(:open(0))).is_empty()
+  expect best_mixes(played(line([(1, 2), (1, 2), (2, 0)], turn: :clear), "A–B")).is_empty()
+  expect best_mixes(played(line([(1, 2), (1, 2), (4, 0)]), "A–B")).is_empty()
 }
 
 test "one dish isn't several" { expect best_mixes(line([(4, 0), (1, 2)])).is_empty() }
