@@ -1,5 +1,5 @@
 import test_tabs { css, wait }
-import ./helpers { history, open_game, prompt, star }
+import ./helpers { button_for, history, open_game, prompt, star }
 
 with test_tabs
 
@@ -75,10 +75,7 @@ test "however the game moves on and the next move is aimed at, a late hint chang
   match each(0..3) {
     0 => tab.hover("Add water to A")
     1 => tab.focus("Add water to A")
-    else => {
-      tab.finger_down("Add water to A", 50.0, 50.0)
-      tab.finger_up()
-    }
+    else => tab.tap("Add water to A")
   }
 
   shown = prompt(tab)
@@ -97,7 +94,7 @@ test "a dish that has just been poured into can be pointed at again" {
 test "a mouse that moves within a dish shows what a click would do, whatever came before" {
   set_time_limit(120s)
   tab = open_game(star("B A"))
-  dish = css("#dish-2")
+  dish = button_for(tab, "C")
   tab.hover(dish)
   match each(0..4) {
     0 => tab.click(dish)

@@ -1,8 +1,9 @@
-import json
 import test_tabs { css, open_tab, role, wait }
 import ./game { Game }
-import ./saves { whole_game }
-import ./helpers { against, blossom, game_x, headline, history, names, open_game, open_save, play, prompt, saved_game, scores, star }
+import ./helpers {
+  against, blossom, finished_pond, game_x, headline, history, names, open_game, open_page, play,
+  prompt, receive, saved_game, scores, star,
+}
 
 with test_tabs
 
@@ -66,7 +67,7 @@ test "a game outlasts a reload, and two tabs share it" {
   first = open_game(star())
   first.click("Grind ink into B")
   first.reload()
-  second = open_tab("/")
+  second = open_page()
   second.click("Add water to A")
   expect history(first).size == 2 and history(first) == history(second)
 }
@@ -97,13 +98,12 @@ test "a game between friends ends with every dish sealed, and they can play agai
 
 test "playing again deals a fresh tray of the same size" {
   set_time_limit(120s)
-  tab = open_save(whole_game)
+  tab = open_game(finished_pond())
   var seeds = Set<u32>()
   for _ in 0..3 {
     tab.click("Play again")
-    game = json.decode<Game>(tab.stored(:local, "game") else panic("nothing was saved"))
-    if game.opening is :dealt(:pond, seed) { seeds.add(seed) }
-    tab.store(:local, "game", whole_game)
+    if saved_game(tab).opening is :dealt(:pond, seed) { seeds.add(seed) }
+    receive(tab, finished_pond())
   }
 
   expect seeds.size == 3

@@ -1,8 +1,9 @@
 // Where the arrow keys can go, once some gates have gone.
-import json
 import random
 import test_tabs
-import ./helpers { between_friends, blossom, history, move_on, moves_on, open_game, openings, pond }
+import ./helpers {
+  between_friends, blossom, history, move_on, moves_on, open_game, openings, pond, receive,
+}
 import ./layout { Layout, Point }
 import ./tray { Move, Tray }
 
@@ -116,7 +117,7 @@ test "an arrow goes on from where the focus is now, when another tab has changed
   tab.focus("Grind ink into C")
 
   // C was at the left of the Blossom, and is at the right of the Pond.
-  tab.store(:local, "game", json.encode(pond()))
+  receive(tab, pond())
   tab.press("left")
   expect tab.is_focused("Open B–C")
 }

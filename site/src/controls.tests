@@ -1,5 +1,5 @@
 import test_tabs { BrowserTab, wait }
-import ./helpers { history, open_game, star }
+import ./helpers { history, open_game, saved_text, star }
 
 with test_tabs
 
@@ -15,11 +15,11 @@ test "holding U takes back one move, and not the whole game" {
   expect history(tab).size == 3
 }
 
-fn save_after(steps: fn(BrowserTab)) -> Text? {
+fn save_after(steps: fn(BrowserTab)) -> Text {
   tab = open_game(star("A B D E"))
   steps(tab)
   wait(200ms)
-  save = tab.stored(:local, "game")
+  save = saved_text(tab)
   tab.close()
   save
 }

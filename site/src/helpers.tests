@@ -1,8 +1,9 @@
 import json
-import test_tabs { BrowserTab, css, open_blank_tab }
+import test_tabs { BrowserTab, css, open_blank_tab, wait }
 import ./deal { Shape }
 import ./game { Game, Leg, Opening, Rival }
 import ./pool { Side }
+import ./saves { whole_game }
 import ./search { Skill }
 import ./study { Study }
 import ./tray { Channel, Move, Tray }
@@ -93,28 +94,60 @@ pub fn pond_ending() -> Game {
   pond("B C C C E E F F F G G J K K L L M M O N N O P Q Q R R S")
 }
 
+// Black has beaten the Student by 8 to 7, and four dishes count for neither.
+pub fn finished_pond() -> Game { json.decode<Game>(whole_game) }
+
+// Every frame of a wait has to be painted, which would be slow at the usual 60 a second. At this
+// rate, `wait(200ms)` lets one frame through.
+const frames_a_second = 5
+
+// Opens the page on whatever is saved, as a first visit or a second tab does.
+pub fn open_page() -> BrowserTab { visit(open_blank_tab()) }
+
 pub fn open_game(game: Game) -> BrowserTab { open_save(json.encode(game)) }
 
 pub fn open_save(save: Str) -> BrowserTab {
   tab = open_blank_tab()
   tab.store(:local, "game", save)
-  tab.set_frame_rate(5)
+  visit(tab)
+}
+
+fn visit(tab: BrowserTab) -> BrowserTab {
+  tab.set_frame_rate(frames_a_second)
   tab.visit("/")
   tab
 }
 
-pub fn saved_game(tab: BrowserTab) -> Game {
-  json.decode<Game>(tab.stored(:local, "game") else panic("nothing was saved"))
+// Saves a game as another tab would. A tab that's frozen doesn't hear of that.
+pub fn receive(tab: BrowserTab, game: Game, is_heard: Bool = true) {
+  tab.store(:local, "game", json.encode(game), is_heard: is_heard)
+}
+
+pub fn saved_text(tab: BrowserTab) -> Text {
+  tab.stored(:local, "game") else panic("nothing was saved")
+}
+
+pub fn saved_game(tab: BrowserTab) -> Game { json.decode<Game>(saved_text(tab)) }
+
+// Whether the save is exactly this game's.
+pub fn has_saved(tab: BrowserTab, game: Game) -> Bool { saved_text(tab) == json.encode(game) }
+
+// A move's button on the tray that's saved, whichever side is to move.
+pub fn button_for(tab: BrowserTab, word: Str) -> Text {
+  match move_on(saved_game(tab).tray(), word) {
+    :pour(dish) => css("#dish-{dish}")
+    :open(channel) => css("#gate-{channel}")
+  }
 }
 
 // Clicks each of these moves in turn.
 pub fn play(tab: BrowserTab, moves: Str) {
-  for move in moves_on(saved_game(tab).tray(), moves) {
-    match move {
-      :pour(dish) => tab.click(css("#dish-{dish}"))
-      :open(channel) => tab.click(css("#gate-{channel}"))
-    }
-  }
+  for word in moves.words() { tab.click(button_for(tab, word)) }
+}
+
+pub fn get_hint(tab: BrowserTab) {
+  tab.press("h")
+  wait(200ms)
 }
 
 pub fn headline(tab: BrowserTab) -> Text { tab.texts(css(".prompt h2")).join("") }

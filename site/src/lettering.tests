@@ -1,9 +1,8 @@
 // Reads back what's written on the canvas. board.tests checks that it shows, and on the right dish.
-import json
 import random
 import test_tabs { wait }
 import ./game { Game }
-import ./helpers { against, between_friends, open_game, open_save, star }
+import ./helpers { against, between_friends, open_game, open_save, receive, star }
 import ./paint/brush { Lettering, Pen }
 import ./saves { whole_game }
 import ./study { Study }
@@ -96,7 +95,7 @@ test "no red number is shown for the rival's mixes" {
 test "the canvas goes on after a damaged save arrives" {
   tab = open_game(crossing())
   damaged = crossing("Z")
-  tab.store(:local, "game", json.encode(damaged))
+  receive(tab, damaged)
   wait(200ms)
   tab.click("Open C–E")
   expect lettering() == "A 1/3 +1 B 1/4 +2 C 5/7 +3 D 2/4 even E 5/7 +3"
@@ -112,7 +111,7 @@ test "any save that arrives is painted as it would be after a reload" {
   for _ in 0..5 {
     place = chance.below(9) - 1
     game.moves.push(if chance.chance(0.7) { :pour(place) } else { :open(2 * place) })
-    tab.store(:local, "game", json.encode(game))
+    receive(tab, game)
     wait(200ms)
   }
 

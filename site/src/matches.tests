@@ -1,8 +1,10 @@
 // A match, as the page plays it.
-import json
-import test_tabs { css, open_tab, wait }
+import test_tabs { css, wait }
 import ./game { Game, Rival }
-import ./helpers { against, blossom, close_ending, first_leg, game_x, game_y, headline, history, names, open_game, open_save, play, prompt, saved_game, scores, second_leg, standing }
+import ./helpers {
+  against, blossom, button_for, close_ending, first_leg, game_x, game_y, headline, history, names,
+  open_game, open_page, open_save, play, prompt, receive, saved_game, scores, second_leg, standing,
+}
 import ./pool { Side }
 import ./saves { whole_game }
 
@@ -104,11 +106,7 @@ test "against an opponent, I come first, and a new match has the sides of game 1
 
   tab = open_game(against(second_leg(game_y, "A F B B D D"), :master, playing: side))
   expect standing(tab) == ["Game 2 of 2 · {totals}", "{ahead} can't be caught."]
-  tab.store(
-    :local,
-    "game",
-    json.encode(against(second_leg(game_y, game_x), :master, playing: side)),
-  )
+  receive(tab, against(second_leg(game_y, game_x), :master, playing: side))
   expect headline(tab) == "{verdict} the match, 7 to 5" and prompt(tab) == ["Game 1: {games}."]
   tab.click("New match")
   expect saved_game(tab).rival == Rival { side: side.other(), skill: :master }
@@ -129,16 +127,15 @@ test "an opponent who had Clear opens the return game, but not before it's asked
 test "a tab that missed the start of game 2 doesn't start it again" {
   set_time_limit(120s)
   first = open_game(first_leg(game_x))
-  second = open_tab("/")
-  second.set_frame_rate(5)
+  second = open_page()
   first.click("Play the return game")
   play(first, "A")
   expect history(second) == history(first)
 
   // This puts the second tab back where it was, with the newer save that it hasn't heard of.
-  newer = json.encode(saved_game(first))
-  second.store(:local, "game", json.encode(first_leg(game_x)))
-  second.store(:local, "game", newer, is_heard: false)
+  newer = saved_game(first)
+  receive(second, first_leg(game_x))
+  receive(second, newer, is_heard: false)
   second.click("Play the return game")
   for tab in [second, first] {
     for _ in 0..2 {
@@ -169,9 +166,8 @@ test "a game that was saved before there were matches is one game" {
 test "a dish that was tapped at the end of game 1 isn't aimed at in game 2" {
   set_time_limit(120s)
   tab = open_game(first_leg(game_x))
-  tab.finger_down(css("#dish-0"), 50.0, 50.0)
-  tab.finger_up()
-  tab.store(:local, "game", json.encode(second_leg(game_x, "")))
+  tab.tap(button_for(tab, "A"))
+  receive(tab, second_leg(game_x, ""))
   expect prompt(tab)[0].starts_with("Grind ink into a dish")
 }
 
@@ -218,7 +214,7 @@ test "the advice and How to play say what decides a match" {
   set_time_limit(120s)
   tab = open_game(blossom(0))
   expect prompt(tab)[1].ends_with("paler. The side with more dishes wins.")
-  tab.store(:local, "game", json.encode(first_leg("")))
+  receive(tab, first_leg(""))
   expect prompt(tab)[1].ends_with("paler. The higher total takes the match.")
   tab.click("How to play")
   expect tab.is_visible("A match") and tab.has_text(css("dialog"), "two games on one deal")

@@ -1,8 +1,9 @@
-import json
 import test_tabs { css, wait }
 import ./game { Game }
-import ./helpers { against, first_leg, game_x, headline, history, in_study, names, open_game, second_leg, standing, star }
-import ./saves { whole_game }
+import ./helpers {
+  against, finished_pond, first_leg, game_x, has_saved, headline, history, in_study, names,
+  open_game, receive, second_leg, standing, star,
+}
 
 with test_tabs
 
@@ -71,19 +72,18 @@ test "New game warns just when a person has moved in a game or a study that's un
     (in_study(:measure, "A C B B"), false),
     // Clear moves first here.
     (in_study(:gift, "A"), true),
-    (json.decode<Game>(whole_game), false),
+    (finished_pond(), false),
     // A move that the rules refuse was never made.
     (star("Z"), false),
   ]
 
   tab = open_game(star())
   for (game, is_at_stake) in tables {
-    save = json.encode(game)
-    tab.store(:local, "game", save)
+    receive(tab, game)
     tab.click("New game")
     expect tab.is_visible("Begin") and tab.is_visible(warning) == is_at_stake
     tab.click("Cancel")
-    expect tab.stored(:local, "game") == save
+    expect has_saved(tab, game)
   }
 }
 
@@ -126,7 +126,7 @@ test "a match can be chosen on every tray and against every opponent, and left a
 test "New game opens on what's on the table, with the focus on the chosen tray" {
   set_time_limit(120s)
   (game, contest, tray) = each(
-    (json.decode<Game>(whole_game), "One game", "Pond"),
+    (finished_pond(), "One game", "Pond"),
     (in_study(:measure), "One game", "Star"),
     (first_leg(""), "A match", "Blossom"),
     (second_leg(game_x, ""), "A match", "Blossom"),
@@ -173,8 +173,7 @@ test "New game warns of a match from a person's first move until game 2 ends" {
 
   tab = open_game(star())
   for (game, is_at_stake) in tables {
-    save = json.encode(game)
-    tab.store(:local, "game", save)
+    receive(tab, game)
     tab.click("New game")
     expect tab.is_checked("A match")
 
@@ -182,6 +181,6 @@ test "New game warns of a match from a person's first move until game 2 ends" {
     tab.click("One game")
     expect tab.texts(css("dialog p")).join("") == (if is_at_stake { match_warning } else { "" })
     tab.click("Cancel")
-    expect tab.stored(:local, "game") == save
+    expect has_saved(tab, game)
   }
 }

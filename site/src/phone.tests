@@ -1,11 +1,13 @@
 // What fits on a phone, and how large it is there.
-import json
-import test_tabs { BoundingBox, BrowserTab, css, open_tab, wait }
+import test_tabs { BoundingBox, BrowserTab, css, wait }
 import ./game { Game, Leg }
-import ./helpers { against, between_friends, blossom, first_leg, game_x, game_y, history, in_study, midgame, open_game, openings, pond, prompt, second_leg, standing, star }
+import ./helpers {
+  against, between_friends, blossom, finished_pond, first_leg, game_x, game_y, history, in_study,
+  midgame, open_game, open_page, openings, pond, prompt, receive, saved_text, second_leg, standing,
+  star,
+}
 import ./layout { Point }
 import ./new_game { match_warning }
-import ./saves { whole_game }
 import ./words
 
 with test_tabs
@@ -45,7 +47,7 @@ test "sideways, the tray, the scores and the whole of any prompt show together" 
     (between_friends(:study(:shoulder)), []),
     (in_study(:measure, "A C B B"), []),
     // The Master has won, and some dishes count for neither.
-    (against(json.decode<Game>(whole_game), :master, playing: :black), []),
+    (against(finished_pond(), :master, playing: :black), []),
   ]
 
   (game, taps) = scenes[each(0..scenes.size)]
@@ -62,7 +64,7 @@ test "sideways, the tray, the scores and the whole of any prompt show together" 
 
 test "sideways, the tray stays in sight while the page scrolls to the buttons and the moves" {
   set_time_limit(120s)
-  tab = open_game(json.decode<Game>(whole_game))
+  tab = open_game(finished_pond())
   tab.resize(667, 375)
   tab.hover(css(".history li:last-child"))
   tray = tab.bounding_box(css("canvas"))
@@ -74,10 +76,10 @@ test "turning the phone changes neither the game nor a first tap" {
   tab = open_game(pond())
   tab.resize(375, 667)
   tab.tap("Grind ink into A")
-  (save, shown) = (tab.stored(:local, "game"), prompt(tab))
+  (save, shown) = (saved_text(tab), prompt(tab))
   tab.resize(667, 375)
   wait(200ms)
-  expect tab.stored(:local, "game") == save and prompt(tab) == shown
+  expect saved_text(tab) == save and prompt(tab) == shown
   tab.tap("Grind ink into A")
   expect history(tab) == ["Grind ink into A. Leaves A dark, at 3/4 ink."]
 }
@@ -113,7 +115,7 @@ test "on every tray and phone, each gate and the middle of each dish has 24 pixe
   tab.resize(size.0, size.1)
   for opening in openings {
     game = between_friends(opening)
-    tab.store(:local, "game", json.encode(game))
+    receive(tab, game)
     gates = tab.bounding_boxes(css("[id^='gate-']"))
     targets = gates + tab.bounding_boxes(css("[id^='dish-']"))
     expect targets.size == game.layout().channels.size + game.layout().centers.size
@@ -167,8 +169,7 @@ test "a split screen has the prompt below the tray, but New game is laid out as 
 
 test "zoomed to 320 by 180, a click in the middle of G pours into G" {
   set_time_limit(120s)
-  tab = open_tab("/")
-  tab.set_frame_rate(5)
+  tab = open_page()
   tab.resize(320, 180)
   tab.click("Grind ink into G")
   expect history(tab) == ["Grind ink into G. Makes G even, at 2/4 ink."]
@@ -207,7 +208,6 @@ const sweep = "E–G D–F D E B–E B B B B A–D A–C A B A A A A–B A A"
 
 test "sideways, a match's totals show with the tray, the scores and the whole of any prompt" {
   set_time_limit(5m)
-  pond_game = json.decode<Game>(whole_game)
   scenes: List<(Game, List<Text>, Int)> = [
     (first_leg(""), [], 1),
     (against(first_leg(game_x), :student), [], 1),
@@ -215,7 +215,7 @@ test "sideways, a match's totals show with the tray, the scores and the whole of
     (second_leg(game_y, "A F B B D D"), [], 2),
     (second_leg(sweep, "C A–B B–E D–E B B B B B B", seed: 42), ["Grind ink into B"], 2),
     (against(second_leg(game_y, game_x), :student, playing: :black), [], 1),
-    (Game { ..pond_game, rival: none, leg: Leg.second(pond_game.moves) }, [], 1),
+    (Game { ..finished_pond(), rival: none, leg: Leg.second(finished_pond().moves) }, [], 1),
   ]
 
   (game, taps, lines) = scenes[each(0..scenes.size)]
@@ -245,7 +245,7 @@ test "in a short desktop window, a match has as much room for its moves as one g
   tab = open_game(pond())
   tab.resize(1024, each(600, 720))
   room = [blossom(0, game_x), first_leg(game_x)].map(game => {
-    tab.store(:local, "game", json.encode(game))
+    receive(tab, game)
     tab.bounding_box(css(".history ol")).height
   })
 

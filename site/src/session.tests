@@ -1,7 +1,8 @@
-import json
-import test_tabs { css, open_tab, wait }
-import ./helpers { against, headline, history, in_study, open_game, pond_ending, prompt, star, star_ending, telling_tray }
-import ./saves { whole_game }
+import test_tabs { css, wait }
+import ./helpers {
+  against, finished_pond, has_saved, headline, history, in_study, open_game, open_page, pond_ending,
+  prompt, receive, star, star_ending, telling_tray,
+}
 import ./search { Skill }
 
 with test_tabs
@@ -30,8 +31,7 @@ test "a dish that's pointed at while the rival thinks is previewed once it has m
 test "a tap while the rival thinks doesn't count as the first of two" {
   set_time_limit(120s)
   tab = open_game(against(star(), :student, playing: :black))
-  tab.finger_down("Grind ink into E", 50.0, 50.0)
-  tab.finger_up()
+  tab.tap("Grind ink into E")
   expect history(tab).is_empty()
   wait(2s)
   tab.tap("Add water to E")
@@ -60,8 +60,7 @@ test "taking back undoes the reply too, or calls it off" {
 test "when two tabs think at once, only one reply is made" {
   set_time_limit(120s)
   first = open_game(against(star(), :student))
-  second = open_tab("/")
-  second.set_frame_rate(5)
+  second = open_page()
   first.click("Grind ink into C")
   wait(3s)
   expect history(first).size == 2 and history(second) == history(first)
@@ -69,10 +68,10 @@ test "when two tabs think at once, only one reply is made" {
 
 test "a tab that has missed another's moves doesn't take one of them back" {
   tab = open_game(star("A"))
-  newer = json.encode(star("A B C"))
-  tab.store(:local, "game", newer, is_heard: false)
+  newer = star("A B C")
+  receive(tab, newer, is_heard: false)
   tab.click("Take back")
-  expect tab.stored(:local, "game") == newer
+  expect has_saved(tab, newer)
 }
 
 test "whatever a stale tab tries, it leaves the newer game alone, and shows it" {
@@ -85,18 +84,18 @@ test "whatever a stale tab tries, it leaves the newer game alone, and shows it" 
     (star(), ["Studies", "A gift"]),
     (in_study(:measure, "A C B B"), ["Try again"]),
     (in_study(:measure, "C A B B"), ["Next study"]),
-    (json.decode<Game>(whole_game), ["Play again"]),
+    (finished_pond(), ["Play again"]),
     // Here it's the rival that's about to move.
     (against(star(), :student, playing: :black), []),
   ]
 
   (shown, controls) = tries[each(0..tries.size)]
   tab = open_game(shown)
-  newer = json.encode(star("D E"))
-  tab.store(:local, "game", newer, is_heard: false)
+  newer = star("D E")
+  receive(tab, newer, is_heard: false)
   for control in controls { tab.click(control) }
   if controls.is_empty() { wait(2s) }
-  expect tab.stored(:local, "game") == newer and history(tab).size == 2
+  expect has_saved(tab, newer) and history(tab).size == 2
 }
 
 test "a hint shows a move without making it, and lapses when the game moves on" {
@@ -141,7 +140,7 @@ test "on the Star and the Pond, the hint and the Master both make the only winni
   tab.press("enter")
   expect history(tab).size == ending.moves.size + 1 and history(tab)[0].starts_with("{win}.")
 
-  tab.store(:local, "game", json.encode(against(ending, :master, playing: :black)))
+  receive(tab, against(ending, :master, playing: :black))
   wait(2s)
   expect history(tab).size == ending.moves.size + 1 and history(tab)[0].starts_with("{win}.")
 }

@@ -1,5 +1,8 @@
 import test_tabs { BrowserTab, css, wait }
-import ./helpers { game_x, headline, history, midgame, moves_on, open_game, play, prompt, saved_game, scores, second_leg, standing, star }
+import ./helpers {
+  game_x, get_hint, headline, history, midgame, moves_on, open_game, play, prompt, saved_game,
+  saved_text, scores, second_leg, standing, star,
+}
 
 with test_tabs
 
@@ -15,8 +18,7 @@ test "a study is marked as solved only once it's won, and stays marked" {
 
   tab.click("Try again")
   for _ in 0..2 {
-    tab.press("h")
-    wait(200ms)
+    get_hint(tab)
     tab.click(tab.texts(css(".prompt strong"))[0].cut('.').0)
     wait(1500ms)
   }
@@ -32,12 +34,13 @@ test "a study is marked as solved only once it's won, and stays marked" {
 test "each study is played from its own side, and solving one keeps the others' marks" {
   set_time_limit(5m)
   tab = open_game(star())
+
+  // These are long waits, and nothing here looks at the canvas.
   tab.set_frame_rate(1)
   for control in ["Studies", "Ink to spare"] { tab.click(control) }
   for side in ["Black", "Clear"] {
     while headline(tab) == "Your move, as {side}" {
-      tab.press("h")
-      wait(200ms)
+      get_hint(tab)
       tab.click(tab.texts(css(".prompt strong"))[0].cut('.').0)
       wait(1500ms)
     }
@@ -59,12 +62,11 @@ test "a study replaces a whole match, and the list says so" {
   expect tab.texts(css("dialog p"))[0].ends_with("replaces the {replaced} that's on the table.")
   tab.click("A gift")
   expect headline(tab) == "Your move, as Clear" and standing(tab).is_empty()
-  expect not (tab.stored(:local, "game") else panic("nothing was saved")).contains("leg")
+  expect not saved_text(tab).contains("leg")
 }
 
 // Starts a study from the list, and plays my side of a line. The Master has to play the other.
 fn play_study(tab: BrowserTab, title: Str, line: Str) {
-  tab.set_frame_rate(1)
   for control in ["Studies", title] { tab.click(control) }
   for at, move in line.words().list() {
     if at % 2 == 0 { play(tab, move) } else { wait(1500ms) }

@@ -1,8 +1,10 @@
 // Swapping sides with the opponent, as the page does it.
-import json
-import test_tabs { BrowserTab, css, open_tab, wait }
+import test_tabs { BrowserTab, css, wait }
 import ./game { Game }
-import ./helpers { against, blossom, first_leg, game_y, headline, history, in_study, midgame, names, open_game, prompt, second_leg, standing }
+import ./helpers {
+  against, blossom, first_leg, game_y, get_hint, has_saved, headline, history, in_study, midgame,
+  names, open_game, open_page, prompt, receive, saved_game, second_leg, standing,
+}
 import ./search { Skill }
 
 with test_tabs
@@ -16,8 +18,7 @@ fn last_move(tab: BrowserTab) -> Text { "{history(tab)[0].cut('.').0}" }
 
 test "on a first visit, a swap has the Novice open, and leaves me nothing to lose" {
   set_time_limit(120s)
-  tab = open_tab("/")
-  tab.set_frame_rate(5)
+  tab = open_page()
   tab.click("Swap sides")
   expect names(tab) == ["Black · Novice", "Clear · you"]
   expect headline(tab) == "Black is thinking…" and tab.is_disabled("Swap sides")
@@ -87,7 +88,7 @@ test "whenever a swap can't be made, its button is disabled and S does nothing" 
   shown = tab.screen()
   tab.press("s")
   expect tab.is_disabled("Swap sides") and tab.screen() == shown
-  expect tab.stored(:local, "game") == json.encode(game)
+  expect has_saved(tab, game)
 }
 
 test "in game 1 of a match the totals follow a swap, and game 2 gives me the other side" {
@@ -106,8 +107,7 @@ test "in game 1 of a match the totals follow a swap, and game 2 gives me the oth
 test "a swap outlasts a reload, and two tabs that both see it make one reply" {
   set_time_limit(120s)
   first = open_game(against(midgame(), :student))
-  second = open_tab("/")
-  second.set_frame_rate(5)
+  second = open_page()
   first.click("Swap sides")
   first.reload()
   for tab in [first, second] { expect names(tab) == ["Black · Student", "Clear · you"] }
@@ -122,13 +122,12 @@ test "a tab that missed a swap and its reply catches up, and doesn't swap back" 
   first = open_game(against(midgame(), :student))
   first.click("Swap sides")
   wait(2s)
-  newer = first.stored(:local, "game") else panic("nothing was saved")
+  newer = saved_game(first)
 
   // This puts the second tab back before the swap, with the newer save that it hasn't heard of.
-  second = open_tab("/")
-  second.set_frame_rate(5)
-  second.store(:local, "game", json.encode(against(midgame(), :student)))
-  second.store(:local, "game", newer, is_heard: false)
+  second = open_page()
+  receive(second, against(midgame(), :student))
+  receive(second, newer, is_heard: false)
   expect headline(second) == "Your move, as Black"
   second.click("Swap sides")
   for tab in [second, first] {
@@ -160,12 +159,7 @@ test "a hint or a first tap doesn't come back, even if swaps lead to the very sa
   set_time_limit(120s)
   tab = open_game(against(midgame(), :student))
   advice = prompt(tab)
-  if each(true, false) {
-    tab.press("h")
-  } else {
-    tab.finger_down("Grind ink into A", 50.0, 50.0)
-    tab.finger_up()
-  }
+  if each(true, false) { tab.press("h") } else { tab.tap("Grind ink into A") }
 
   wait(200ms)
   expect prompt(tab)[0].starts_with("Hint: ") or tab.is_visible("Tap it again to play.")
@@ -201,8 +195,7 @@ test "a hint that's still on its way when I swap never shows" {
 test "an S that's refused leaves a hint alone" {
   set_time_limit(120s)
   tab = open_game(midgame())
-  tab.press("h")
-  wait(200ms)
+  get_hint(tab)
   tab.press("s")
   expect prompt(tab)[0].starts_with("Hint: ")
 }

@@ -1,7 +1,8 @@
-import json
 import test_tabs { BrowserTab, becomes_true, css, role, wait }
-import ./game { Game }
-import ./helpers { against, between_friends, history, midgame, open_game, prompt, scores, star, star_ending, telling_tray }
+import ./helpers {
+  against, between_friends, get_hint, history, midgame, open_game, prompt, receive, scores, star,
+  star_ending, telling_tray,
+}
 
 with test_tabs
 
@@ -35,8 +36,6 @@ test "the arrows still work, however the focused gate goes" {
   expect tab.count(css(".board button:focus")) == 1
 }
 
-fn receive(tab: BrowserTab, game: Game) { tab.store(:local, "game", json.encode(game)) }
-
 test "a hint takes the focus on the tray, and Enter plays it" {
   set_time_limit(120s)
   tab = open_game(telling_tray())
@@ -55,11 +54,6 @@ test "a hint leaves the focus alone when it's off the tray" {
   wait(200ms)
   expect prompt(tab)[0].starts_with("Hint: Grind ink into B.") and history(tab).is_empty()
   expect tab.is_focused("Hint")
-}
-
-fn ask_for_hint(tab: BrowserTab) {
-  tab.press("h")
-  wait(200ms)
 }
 
 // The focus is then on the tray, but on none of its buttons.
@@ -90,7 +84,7 @@ test "however a hint appears, Enter on the tray plays it" {
   tab = open_game(game)
   way = Appearance.all[each(0..Appearance.all.size)]
   if way is :asked_again | :uncovered | :left_for_the_wood | :pointed_at | :taken_back_to {
-    ask_for_hint(tab)
+    get_hint(tab)
   }
 
   match way {
@@ -134,7 +128,7 @@ test "the arrows and Tab go on from a hint, and it doesn't pull them back" {
   set_time_limit(120s)
   tab = open_game(telling_tray())
   tab.focus("Grind ink into G")
-  ask_for_hint(tab)
+  get_hint(tab)
   for (key, move) in [
     ("left", "Open A–B"), ("left", "Grind ink into A"), ("tab", "Grind ink into B"),
     ("tab", "Grind ink into C"),
@@ -174,7 +168,7 @@ test "a finger still taps twice on a hint that has the focus" {
   set_time_limit(120s)
   tab = open_game(telling_tray())
   tab.tap(each("Grind ink into G", "Grind ink into B"))
-  ask_for_hint(tab)
+  get_hint(tab)
   expect tab.is_focused("Grind ink into B")
   tab.tap("Grind ink into B")
   expect history(tab).is_empty() and tab.is_visible("Tap it again to play.")
