@@ -1,4 +1,4 @@
-// Where the arrow keys can go, once some gates have gone.
+// Where the arrow keys can go, on an untouched tray and once some gates have gone.
 import random
 import test_tabs
 import ./helpers {
@@ -15,7 +15,7 @@ table Arrow | x: F64 | y: F64 {
 }
 
 // Every dish, and each gate that can be opened.
-fn on_show(tray: Tray) -> List<Move> {
+fn targets_of(tray: Tray) -> List<Move> {
   gates = List.filled_by(tray.channels.size, it => Move.open(it)).filter(it => tray.allows(it))
   tray.dishes().map(it => Move.pour(it)) + gates
 }
@@ -53,7 +53,7 @@ fn routes(links: Links, start: Move) -> Map<Move, List<Arrow>> {
 test "on a Pond with few gates left, the arrows get from A to A–E, B–E and B–F" with test_tabs {
   set_time_limit(120s)
   game = pond("F–G O A–D A I–M J P–S K–P K L C–F M M I")
-  from_a = routes(links_among(game.layout(), on_show(game.tray())), move_on(game.tray(), "A"))
+  from_a = routes(links_among(game.layout(), targets_of(game.tray())), move_on(game.tray(), "A"))
   tab = open_game(game)
   for gate in ["A–E", "B–F", "B–E"] {
     route = from_a.get(move_on(game.tray(), gate))
@@ -71,7 +71,7 @@ test "along study 4's winning line, the arrows get from each dish to the other f
   game = between_friends(:study(:crossing), "C–E D B A A–C A")
   expect game.turns().size == 6
   dishes = moves_on(game.tray(), "A B C D E")
-  reached = routes(links_among(game.layout(), on_show(game.tray())), dishes[each(0..5)])
+  reached = routes(links_among(game.layout(), targets_of(game.tray())), dishes[each(0..5)])
   for dish in dishes { expect reached.has(dish) }
 }
 
@@ -86,6 +86,13 @@ fn expect_full_reach(layout: Layout, targets: [Move]) {
   }
 }
 
+test "the arrows reach every dish and gate of an untouched tray" {
+  game = between_friends(openings[each(0..openings.size)])
+  (layout, targets) = (game.layout(), targets_of(game.tray()))
+  expect targets.size == layout.centers.size + layout.channels.size
+  expect_full_reach(layout, targets)
+}
+
 test "whichever gates are left, the arrows get from each target to every other, and never go back" (
   seed: u32,
 ) {
@@ -94,7 +101,7 @@ test "whichever gates are left, the arrows get from each target to every other, 
   share_left = rng.float()
   for opening in openings {
     game = between_friends(opening)
-    targets = on_show(game.tray()).filter(it => it is :pour(_) or rng.float() < share_left)
+    targets = targets_of(game.tray()).filter(it => it is :pour(_) or rng.float() < share_left)
     expect_full_reach(game.layout(), targets)
   }
 }
@@ -106,7 +113,7 @@ test "the arrows reach every move at each turn of a game" {
   while not tray.is_finished() {
     moves = tray.moves()
     tray = tray.after(moves[rng.below(moves.size)])
-    expect_full_reach(game.layout(), on_show(tray))
+    expect_full_reach(game.layout(), targets_of(tray))
   }
 }
 
@@ -124,7 +131,7 @@ test "an arrow goes on from where the focus is now, when another tab has changed
 
 test "down and up zigzag through the gates, and keep to a straight line" {
   game = pond()
-  (layout, targets) = (game.layout(), on_show(game.tray()))
+  (layout, targets) = (game.layout(), targets_of(game.tray()))
   column = moves_on(game.tray(), "B B–E E–F E–J J J–N N–O N–R R")
   for at in 1..column.size {
     (upper, lower) = (column[at - 1], column[at])

@@ -111,19 +111,3 @@ test "the dishes fit on the tray, and don't touch" {
     expect layout.centers[..dish].all(it => it.distance_to(center) > 2.0 * layout.radius)
   }
 }
-
-test "the arrow keys can reach every dish and gate" {
-  layout = each(Layout([2, 1, 2]), Layout([1, 4, 3, 4, 1]), Layout([3, 4, 5, 4, 3]))
-  moves = List.filled_by(layout.centers.size, it => Move.pour(it))
-    + List.filled_by(layout.channels.size, it => Move.open(it))
-  var reached = Set<Move>(), waiting: List<Move> = [:pour(0)]
-  while waiting.pop() is some(move) {
-    if reached.has(move) { continue }
-    reached.add(move)
-    for (x, y) in [(1.0, 0.0), (-1.0, 0.0), (0.0, 1.0), (0.0, -1.0)] {
-      if layout.step(layout.place(move), Point { x, y }, moves) is some(next) { waiting.push(next) }
-    }
-  }
-
-  expect reached.size == moves.size
-}
