@@ -104,11 +104,14 @@ const frames_a_second = 5
 // Opens the page on whatever is saved, as a first visit or a second tab does.
 pub fn open_page() -> BrowserTab { visit(open_blank_tab()) }
 
-pub fn open_game(game: Game) -> BrowserTab { open_save(json.encode(game)) }
+pub fn open_game(game: Game, has_touch_screen: Bool = false) -> BrowserTab {
+  open_save(json.encode(game), has_touch_screen: has_touch_screen)
+}
 
-pub fn open_save(save: Str) -> BrowserTab {
+pub fn open_save(save: Str, has_touch_screen: Bool = false) -> BrowserTab {
   tab = open_blank_tab()
   tab.store(:local, "game", save)
+  if has_touch_screen { tab.add_touch_screen() }
   visit(tab)
 }
 
@@ -156,3 +159,12 @@ pub fn history(tab: BrowserTab) -> List<Text> { tab.texts(css(".history li")) }
 pub fn scores(tab: BrowserTab) -> List<Text> { tab.texts(css(".score strong, .score small")) }
 pub fn standing(tab: BrowserTab) -> List<Text> { tab.texts(css(".standing p")) }
 pub fn names(tab: BrowserTab) -> List<Text> { tab.texts(css(".score span")) }
+
+// Whether the page is unscrolled, and every match lies wholly in a window of this size.
+pub fn fits(tab: BrowserTab, target: Str, size: (Int, Int)) -> Bool {
+  page = tab.bounding_box(css("main"))
+  (page.x, page.y) == (0.0, 0.0)
+    and tab.bounding_boxes(target).all(
+      box => 0.0 <= box.x <= F64(size.0) - box.width and 0.0 <= box.y <= F64(size.1) - box.height
+    )
+}

@@ -1,25 +1,16 @@
-// What fits on a phone, and how large it is there.
-import test_tabs { BoundingBox, BrowserTab, css, wait }
+// What fits on a phone, and how large it is there. A tab can be tapped without a touch screen, and
+// has none unless a test asks. With one, the buttons below the prompt are taller.
+import test_tabs { BoundingBox, css, wait }
 import ./game { Game, Leg }
 import ./helpers {
-  against, between_friends, blossom, finished_pond, first_leg, game_x, game_y, history, in_study,
-  midgame, open_game, open_page, openings, pond, prompt, receive, saved_text, second_leg, standing,
-  star,
+  against, between_friends, finished_pond, first_leg, fits, game_x, game_y, history, in_study,
+  midgame, open_game, openings, pond, prompt, receive, saved_text, second_leg, standing, star,
 }
 import ./layout { Point }
 import ./new_game { match_warning }
 import ./words
 
 with test_tabs
-
-// Whether the page is unscrolled, and every match lies wholly in a window of this size.
-fn fits(tab: BrowserTab, target: Str, size: (Int, Int)) -> Bool {
-  page = tab.bounding_box(css("main"))
-  (page.x, page.y) == (0.0, 0.0)
-    and tab.bounding_boxes(target).all(
-      box => 0.0 <= box.x <= F64(size.0) - box.width and 0.0 <= box.y <= F64(size.1) - box.height
-    )
-}
 
 test "sideways, a first tap shows the Pond, both scores and what the tap would do" {
   set_time_limit(120s)
@@ -82,16 +73,6 @@ test "turning the phone changes neither the game nor a first tap" {
   expect saved_text(tab) == save and prompt(tab) == shown
   tab.tap("Grind ink into A")
   expect history(tab) == ["Grind ink into A. Leaves A dark, at 3/4 ink."]
-}
-
-test "a desktop has a tray as tall as its window, with a column of 23rem beside it" {
-  set_time_limit(120s)
-  tab = open_game(pond())
-  for (width, height, tray) in [(1280, 800, 768.0), (1024, 600, 568.0), (1280, 450, 544.0)] {
-    tab.resize(width, height)
-    expect tab.bounding_box(css("canvas")).width == tray
-    expect tab.bounding_box(css(".panel")).width == 368.0
-  }
 }
 
 test "on a small phone, each of the Pond's gates is at least 24 pixels across" {
@@ -167,15 +148,6 @@ test "a split screen has the prompt below the tray, but New game is laid out as 
   expect is_left_of(tab.bounding_box(css("legend", text: "Play")), tab.bounding_box("One game"))
 }
 
-test "zoomed to 320 by 180, a click in the middle of G pours into G" {
-  set_time_limit(120s)
-  tab = open_page()
-  tab.resize(320, 180)
-  tab.click("Grind ink into G")
-  expect history(tab) == ["Grind ink into G. Makes G even, at 2/4 ink."]
-  expect not tab.overflows_horizontally(css("html"))
-}
-
 test "on any phone, Begin and its warning are in sight, however New game is scrolled" {
   set_time_limit(5m)
   size = each((667, 375), (568, 320), (844, 390), (320, 568))
@@ -229,9 +201,8 @@ test "sideways, a match's totals show with the tray, the scores and the whole of
   }
 }
 
-test "upright and on a desktop, a match's totals show without scrolling, and the buttons stay put" {
-  set_time_limit(120s)
-  size = each((320, 568), (360, 640), (1280, 800))
+// desktop.tests asks the same of its window.
+pub fn expect_steady_totals(size: (Int, Int)) {
   tab = open_game(second_leg(game_y, "A F B B D D"))
   tab.resize(size.0, size.1)
   expect standing(tab).size == 2 and fits(tab, css("canvas, .standing p"), size)
@@ -240,16 +211,9 @@ test "upright and on a desktop, a match's totals show without scrolling, and the
   expect standing(tab).size == 1 and (tab.bounding_box("Take back").y - before).abs() < 1.0
 }
 
-test "in a short desktop window, a match has as much room for its moves as one game" {
+test "upright, a match's totals show without scrolling, and the buttons stay put" {
   set_time_limit(120s)
-  tab = open_game(pond())
-  tab.resize(1024, each(600, 720))
-  room = [blossom(0, game_x), first_leg(game_x)].map(game => {
-    receive(tab, game)
-    tab.bounding_box(css(".history ol")).height
-  })
-
-  expect 20.0 < room[0] <= room[1]
+  expect_steady_totals(each((320, 568), (360, 640)))
 }
 
 test "on a phone, Swap sides drops a first tap, and the six buttons fit in two rows" {
@@ -277,9 +241,20 @@ test "on a phone, Swap sides drops a first tap, and the six buttons fit in two r
   }
 }
 
-test "sideways at 667 by 375, every button shows without scrolling" {
+test "at 667 by 375 with no touch screen, every button shows without scrolling" {
   set_time_limit(120s)
   tab = open_game(pond())
   tab.resize(667, 375)
   expect fits(tab, css(".controls button"), (667, 375))
+}
+
+test "at 667 by 375 with a touch screen, the buttons are taller, and the second row needs a scroll" {
+  set_time_limit(120s)
+  tab = open_game(pond(), has_touch_screen: true)
+  tab.resize(667, 375)
+  expect tab.bounding_boxes(css(".controls button")).map(it => it.height) == List.filled(6, 44.0)
+  expect fits(tab, css("canvas, .score, .prompt, .controls button:nth-child(-n + 3)"), (667, 375))
+  expect not fits(tab, css(".controls button"), (667, 375))
+  tab.tap("How to play")
+  expect tab.is_visible("Reading a dish")
 }
