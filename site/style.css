@@ -14,7 +14,19 @@
   --deep-water: #14506b;
   --faded: #675c4b;
   --rule: #d3c8b0;
-  --least-board: 240px; /* On a much smaller Pond, the gates would cover the dishes. */
+  --red-text: #a5321f; /* For words that should be noticed, such as a warning or a hint. */
+  --vermilion: #c2402a; /* The canvas's own red, as in paint/brush.stet. */
+
+  /*
+   * On a much smaller Pond, the gates would cover the dishes.
+   *
+   * A media query can't read a variable, so two sizes below are worked out by hand, and have to
+   * change with this one, which is 15rem at the usual font size.
+   * - 248px is this tray with the page's padding, 0.25rem above and below.
+   * - 30.5rem is this tray with --least-column beside it.
+   */
+  --least-board: 240px;
+  --least-column: 15.5rem; /* Sideways, it's 14.5rem, with the gap and the page's padding. */
 }
 
 /* The tray is as large as the window allows, with a column beside it. */
@@ -56,11 +68,16 @@ h1 span { color: var(--deep-water); font-style: italic; font-weight: 400 }
   main > .board { justify-self: center; width: clamp(var(--least-board), 100svh - 0.5rem, 100%) }
 }
 
-/* A phone that's held sideways. The tray stays put, while the column beside it scrolls. */
+/*
+ * A phone that's held sideways. The tray stays put, while the column beside it scrolls.
+ *
+ * A media query can't be given a name, so the panel's and the prompt's rules for it are here too.
+ * Their own sheets come later, and `main` in front lets these outrank them.
+ */
 @media (orientation: landscape) and (max-height: 30rem) and (min-width: 30.5rem) and (max-width: 64rem) {
   main {
     grid-template: "board title" auto "board panel" 1fr / var(--board) minmax(0, 26rem);
-    --board: max(var(--least-board), min(100svh - 0.5rem, 100vw - 15.5rem));
+    --board: max(var(--least-board), min(100svh - 0.5rem, 100vw - var(--least-column)));
     gap: 0.4rem 0.5rem;
     height: auto;
     min-height: 100svh;
@@ -70,6 +87,17 @@ h1 span { color: var(--deep-water); font-style: italic; font-weight: 400 }
   main > header { padding-top: 0.25rem; text-align: center }
   main > .board { position: sticky; top: 0.25rem; align-self: start }
   h1 { font-size: 1.1rem }
+
+  main .panel { gap: 0.6rem; padding: 0 0.4rem; font-size: 0.9rem }
+  main .standing { margin-bottom: 0; font-size: 0.85rem }
+  main .scores { grid-template-columns: 1fr 3.75rem 1fr; gap: 0.4rem; line-height: 1.15 }
+  main .score { padding: 0.25rem 0.1rem }
+  main .score strong { font-size: 1.6rem }
+  main .swatch { width: 2.25rem; border-width: 2px; font-size: 0.9rem }
+  main :is(.scores, .history) small { font-size: 0.8rem }
+
+  main .prompt { order: 0; gap: 0.2rem; min-height: 10rem }
+  main .prompt h2 { font-size: 1.15rem }
 }
 
 /* A tray that's taller than the window scrolls with the page, so that all of it can be seen. */

@@ -15,19 +15,19 @@ test "the tray is painted, and fits a phone" {
   expect not tab.overflows_horizontally(css("html"))
 }
 
-test "two people take turns, and the score, the totals and the moves follow" {
+test "two people take turns, and the score, the measures and the moves follow" {
   tab = open_game(star())
   expect headline(tab) == "Black to move" and scores(tab) == ["0", "6 leaning", "0", "7 leaning"]
-  expect tab.texts(css(".totals")) == ["On the tray: 20 ink, 21 water"]
+  expect tab.texts(css(".measures")) == ["On the tray: 20 ink, 21 water"]
 
   tab.click("Open F–J")
   expect headline(tab) == "Clear to move" and scores(tab) == ["0", "7 leaning", "0", "6 leaning"]
-  expect tab.texts(css(".totals")) == ["On the tray: 20 ink, 21 water"]
+  expect tab.texts(css(".measures")) == ["On the tray: 20 ink, 21 water"]
   expect not tab.is_visible(role(:button, "Open F–J"))
 
   for move in ["Add water to D", "Grind ink into B", "Add water to A"] { tab.click(move) }
   expect scores(tab) == ["2", "5 leaning", "1", "5 leaning"]
-  expect tab.texts(css(".totals")) == ["On the tray: 21 ink, 23 water"]
+  expect tab.texts(css(".measures")) == ["On the tray: 21 ink, 23 water"]
   expect history(tab) == [
     "Add water to A. Seals A for Clear, at 0/5 ink.",
     "Grind ink into B. Seals B for Black, at 5/5 ink.",

@@ -26,7 +26,7 @@ label:has(:checked) { background: var(--ink); color: var(--porcelain) }
 label:has(:focus-visible) { outline: 2px solid var(--ring); outline-offset: 2px }
 small { color: inherit; pointer-events: none }
 
-.warning { margin-bottom: 0; color: #a5321f; font-weight: 600 }
+.warning { margin-bottom: 0; color: var(--red-text); font-weight: 600 }
 
 /* Forced colors would remove the fill, so it's made of the person's own colors instead. */
 @media (forced-colors: active) {
@@ -43,7 +43,11 @@ small { color: inherit; pointer-events: none }
   .opponents { display: grid; grid-template-columns: 1fr 1fr }
 }
 
-/* Sideways, each legend stands beside its tiles, so that every choice shows or nearly does. */
+/*
+ * In a short window, each legend stands beside its tiles, so that every choice shows or nearly does.
+ * Unlike the sideways layout in style.css, this is meant to have no least width. That's there to fit
+ * a column beside the tray, while the dialog is just as short of height in a split screen.
+ */
 @media (orientation: landscape) and (max-height: 30rem) and (max-width: 64rem) {
   .setup { padding: 0.75rem 1rem }
   form { gap: 0.4rem }

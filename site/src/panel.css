@@ -3,7 +3,7 @@
 /* It has room for both its lines, so that what's below it stays put. */
 .standing { display: grid; flex: none; place-content: center; min-height: 2.4em; line-height: 1.2 }
 .standing p { margin: 0; font-weight: 600; text-align: center }
-.decided { color: #a5321f }
+.decided { color: var(--red-text) }
 
 .scores { display: grid; grid-template-columns: 1fr 4.5rem 1fr; gap: 0.5rem; text-align: center }
 .score { display: grid; padding: 0.6rem 0.25rem; border-radius: 0.6rem; transition: box-shadow 0.3s }
@@ -11,7 +11,7 @@
 .score small { color: inherit; opacity: 0.85 }
 .score.black { background: var(--ink); color: var(--porcelain) }
 .score.clear { background: var(--pale-water); color: var(--deep-water); border: 1px solid var(--water) }
-.score.to-move { box-shadow: 0 0 0 3px var(--paper), 0 0 0 5px #c2402a }
+.score.to-move { box-shadow: 0 0 0 3px var(--paper), 0 0 0 5px var(--vermilion) }
 
 .reference { display: grid; gap: 0.15rem; place-content: center; justify-items: center; line-height: 1.05 }
 
@@ -55,12 +55,4 @@ li::marker { color: var(--faded) }
   .standing { order: -1; margin-bottom: -0.5rem }
 }
 
-@media (orientation: landscape) and (max-height: 30rem) and (min-width: 30.5rem) and (max-width: 64rem) {
-  .panel { gap: 0.6rem; padding: 0 0.4rem; font-size: 0.9rem }
-  .standing { margin-bottom: 0; font-size: 0.85rem }
-  .scores { grid-template-columns: 1fr 3.75rem 1fr; gap: 0.4rem; line-height: 1.15 }
-  .score { padding: 0.25rem 0.1rem }
-  .score strong { font-size: 1.6rem }
-  .swatch { width: 2.25rem; border-width: 2px; font-size: 0.9rem }
-  small { font-size: 0.8rem }
-}
+/* style.css has the rules for a phone that's held sideways. */

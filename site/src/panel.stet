@@ -63,7 +63,7 @@ view History() {
   <div class="history">
     <header>
       <h3>"Moves"</h3>
-      <small class="totals">
+      <small class="measures">
         "On the tray: {session.tray.ink()} ink, {session.tray.water()} water"
       </small>
     </header>

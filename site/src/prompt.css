@@ -4,13 +4,10 @@
 h2 { margin: 0; font-size: 1.45rem }
 p { margin: 0; line-height: 1.35 }
 button { justify-self: start; margin-top: 0.5rem }
-.notable { color: #a5321f; font-weight: 600 }
+.notable { color: var(--red-text); font-weight: 600 }
 
 @media (max-width: 56rem) {
   .prompt { order: -1; min-height: 9.75rem }
 }
 
-@media (orientation: landscape) and (max-height: 30rem) and (min-width: 30.5rem) and (max-width: 64rem) {
-  .prompt { order: 0; gap: 0.2rem; min-height: 10rem }
-  h2 { font-size: 1.15rem }
-}
+/* style.css has the rules for a phone that's held sideways. */
