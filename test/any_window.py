@@ -3,15 +3,15 @@
 import itertools
 
 from chromium import open_tab
+from games import as_first_leg, dealt
 
 # These lie on both sides of each size at which the layout changes.
 WIDTHS = [320, 360, 393, 487, 488, 568, 844, 896, 897, 1024, 1025]
 HEIGHTS = [60, 140, 180, 247, 248, 320, 330, 360, 480, 481, 740]
 
 # The Pond is the most crowded tray. A long list of moves lets the page scroll far past it.
-POND = {"opening": {"dealt": ["pond", 1]}, "moves": []}
-POURS = [{"pour": ord(letter) - ord("A")} for letter in "BCCCEEFFFGGJKKLLMMONNOPQQRRS"]
-LONG_MATCH = {**POND, "moves": POURS, "leg": "first"}
+POND = dealt("pond", 1)
+LONG_MATCH = as_first_leg(dealt("pond", 1, "B C C C E E F F F G G J K K L L M M O N N O P Q Q R R S"))
 
 PRELUDE = """
   function faults() {

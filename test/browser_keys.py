@@ -1,10 +1,10 @@
 #!/usr/bin/env python3
 """With Alt, Ctrl or Meta held, the page neither acts on any of its keys nor cancels one."""
 from chromium import open_tab
+from games import against, dealt
 
 # It's Black's turn against an opponent, so each shortcut has something to do.
-RIVAL = {"side": "clear", "skill": "novice"}
-GAME = {"opening": {"dealt": ["star", 1]}, "rival": RIVAL, "moves": [{"pour": 2}, {"pour": 3}]}
+GAME = against(dealt("star", 1, "C D"), "novice")
 ARROWS = ["ArrowLeft", "ArrowRight", "ArrowUp", "ArrowDown"]
 SHORTCUTS = ["h", "u", "s", "?"]
 

@@ -1,10 +1,7 @@
 #!/usr/bin/env python3
 """With forced colors, light or dark, the chosen tiles and the mover's score stand out."""
 from chromium import open_tab
-
-POURS = [{"pour": it} for it in [4, 1, 2, 1, 3, 4]]
-RIVAL = {"side": "clear", "skill": "student"}
-GAME = {"opening": {"dealt": ["blossom", 42]}, "rival": RIVAL, "moves": POURS}
+from games import MIDGAME, against
 
 PRELUDE = """
   const all = selector => [...document.querySelectorAll(selector)]
@@ -52,7 +49,7 @@ for scheme in ["light", "dark"]:
         ])
         tab.resize(1280, 800)
         tab.call("Emulation.setFocusEmulationEnabled", enabled=True)
-        tab.open_game(GAME, PRELUDE + "requestAnimationFrame = () => 0")
+        tab.open_game(against(MIDGAME, "student"), PRELUDE + "requestAnimationFrame = () => 0")
         expect(".score", ["Black · you"])
 
         tab.run("button('New game').click()")

@@ -1,8 +1,9 @@
 #!/usr/bin/env python3
 """S, or Enter on Swap sides, swaps once, even if it's held until the opponent has moved."""
 from chromium import open_tab
+from games import against, dealt
 
-GAME = {"opening": {"dealt": ["blossom", 42]}, "rival": {"side": "clear", "skill": "novice"}}
+GAME = against(dealt("blossom", 42), "novice")
 BUTTON = "[...document.querySelectorAll('button')].find(it => it.textContent == 'Swap sides')"
 RIVALS_SIDE = "JSON.parse(localStorage.game).rival.side"
 ENTER = {"key": "Enter", "text": "\r", "windowsVirtualKeyCode": 13}

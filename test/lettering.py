@@ -1,6 +1,7 @@
 #!/usr/bin/env python3
 """The built site hands its canvas the lettering that site/src/lettering.tests reads from a fake."""
 from chromium import open_tab
+from games import study
 
 # A frame starts with the first dish's letter.
 PRELUDE = """
@@ -13,7 +14,7 @@ PRELUDE = """
 """
 
 with open_tab() as tab:
-    tab.open_game({"opening": {"study": "crossing"}, "moves": [{"open": 4}, {"pour": 1}]}, PRELUDE)
+    tab.open_game(study("crossing", "C–E B"), PRELUDE)
     tab.wait_for("frame.length > 0", "nothing was written")
     written = tab.run("frame.join(' ')")
     assert written == "A 1/3 +1 B 1/5 Clear C 5/7 +3 D 2/4 even E 5/7 +3", written

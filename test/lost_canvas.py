@@ -1,8 +1,9 @@
 #!/usr/bin/env python3
 """The picture comes back after the browser wipes its canvases, as it does when the GPU restarts."""
 from chromium import open_tab
+from games import dealt
 
-GAME = {"opening": {"dealt": ["star", 1]}, "moves": [{"open": 3}, {"pour": 3}]}
+GAME = dealt("star", 1, "B–F D")
 
 PRELUDE = """
   const pens = [], getContext = HTMLCanvasElement.prototype.getContext

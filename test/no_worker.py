@@ -1,6 +1,7 @@
 #!/usr/bin/env python3
 """When no worker can be loaded, each opponent still makes its own move."""
 from chromium import open_tab
+from games import TELLING_TRAY, against, as_first_leg, dealt
 
 # site/src/session.tests expects the same moves from a worker.
 FIRST_MOVES = {"novice": "Open D–F", "student": "Open A–B", "master": "Grind ink into B"}
@@ -25,18 +26,11 @@ def reply_to(game):
 
 
 for skill, move in FIRST_MOVES.items():
-    rival = {"side": "black", "skill": skill}
-    made = reply_to({"opening": {"dealt": ["blossom", 3]}, "rival": rival, "moves": []})
+    made = reply_to(against(TELLING_TRAY, skill, playing="black"))
     assert made.startswith(f"{move}."), f"the {skill} played: {made}"
 
 # The Student plays for dishes only in a match, as in site/src/matches.tests.
-CHANNELS = "AB AC AD BD BE CD CF DE DF DG EG FG".split()
-moves = [
-    {"open": CHANNELS.index(move)} if move in CHANNELS else {"pour": "ABCDEFG".index(move)}
-    for move in "EG DF D E BE B B B B AD AC A B A A A".split()
-]
-student = {"side": "black", "skill": "student"}
-ending = {"opening": {"dealt": ["blossom", 42]}, "rival": student, "moves": moves}
-for game, move in [(ending, "Open A–B"), ({**ending, "leg": "first"}, "Grind ink into")]:
-    made = reply_to(game)
+ending = dealt("blossom", 42, "E–G D–F D E B–E B B B B A–D A–C A B A A A")
+for game, move in [(ending, "Open A–B"), (as_first_leg(ending), "Grind ink into")]:
+    made = reply_to(against(game, "student", playing="black"))
     assert made.startswith(move), f"the student played: {made}, and not {move}"

@@ -7,9 +7,9 @@ import collections
 import random
 
 from chromium import open_tab
+from games import MIDGAME
 
 ROUNDS = 200
-GAME = {"opening": {"dealt": ["blossom", 42]}, "moves": [{"pour": it} for it in [4, 1, 2, 1, 3, 4]]}
 ENTER = {"key": "Enter", "text": "\r", "windowsVirtualKeyCode": 13}
 SPACE = {"key": " ", "text": " ", "windowsVirtualKeyCode": 32}
 ALT, CTRL, META, SHIFT = 1, 2, 4, 8
@@ -65,7 +65,7 @@ def hint():
 
 
 with open_tab() as tab:
-    tab.open_game(GAME, PRELUDE)
+    tab.open_game(MIDGAME, PRELUDE)
     tab.call("Emulation.setFocusEmulationEnabled", enabled=True)
     tab.resize(1280, 800)
     met = collections.Counter()

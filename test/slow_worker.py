@@ -5,10 +5,9 @@ import threading
 import time
 
 from chromium import open_tab
+from games import MIDGAME, against
 
-POURS = [{"pour": it} for it in [4, 1, 2, 1, 3, 4]]
-RIVAL = {"side": "clear", "skill": "student"}
-GAME = {"opening": {"dealt": ["blossom", 42]}, "rival": RIVAL, "moves": POURS}
+GAME = against(MIDGAME, "student")
 REPLY = "Add water to F. Leaves F pale, at 1/4 ink."
 
 # The canvas isn't painted, since that would compete with the search.

@@ -4,12 +4,13 @@ import json
 import string
 
 from chromium import open_tab
+from games import dealt, study
 
 SCREENS = [(360, 740), (844, 390), (667, 375), (320, 568), (1280, 600), (320, 180)]
 DISHES = {"blossom": 7, "star": 13, "pond": 19}
 STUDIES = {"measure": 3, "spare": 3, "gift": 4, "crossing": 5, "shoulder": 5, "grays": 7}
-TRAYS = [({"dealt": [shape, 1]}, dishes) for shape, dishes in DISHES.items()]
-TRAYS += [({"study": study}, dishes) for study, dishes in STUDIES.items()]
+TRAYS = [(dealt(shape, 1), dishes) for shape, dishes in DISHES.items()]
+TRAYS += [(study(name), dishes) for name, dishes in STUDIES.items()]
 
 # Keeps the text and the tablets of the latest frame, with their sizes and bounds in CSS pixels. A
 # frame starts with the letter A, so the channels that lie under the dishes are left out.
@@ -86,11 +87,11 @@ def sealing_pours(tab, dishes):
 
 
 with open_tab() as tab:
-    tab.open_game({"opening": TRAYS[0][0], "moves": []}, PRELUDE)
+    tab.open_game(TRAYS[0][0], PRELUDE)
     for screen in SCREENS:
         resize(tab, *screen)
-        for opening, dishes in TRAYS:
-            check(paint(tab, {"opening": opening, "moves": []}), dishes, screen)
-            sealed = paint(tab, {"opening": opening, "moves": sealing_pours(tab, dishes)})
+        for game, dishes in TRAYS:
+            check(paint(tab, game), dishes, screen)
+            sealed = paint(tab, {**game, "moves": sealing_pours(tab, dishes)})
             assert sum(it["text"] in ["Black", "Clear"] for it in sealed) == dishes
             check(sealed, dishes, screen)

@@ -5,6 +5,7 @@ A real key lets the page run between one button's blur and the next one's focus,
 on show for an instant. A page test's key doesn't.
 """
 from chromium import open_tab
+from games import TELLING_TRAY
 
 SHIFT = 8
 
@@ -19,7 +20,7 @@ def press(tab, key, code, held=0):
 
 
 with open_tab() as tab:
-    tab.open_game({"opening": {"dealt": ["blossom", 3]}, "moves": []})
+    tab.open_game(TELLING_TRAY)
     tab.call("Emulation.setFocusEmulationEnabled", enabled=True)
     tab.run("document.querySelector('#dish-6').focus()")
     press(tab, "h", 72)
