@@ -19,7 +19,7 @@ PRELUDE = """
     const tray = document.querySelector('canvas').getBoundingClientRect().width
     if (tray < 240) found.push(`the tray is ${tray} across`)
     if (page.scrollWidth > page.clientWidth) found.push('the page scrolls sideways')
-    for (const target of document.querySelectorAll('.targets button')) {
+    for (const target of all('.targets button')) {
       scrollTo(0, page.scrollHeight)
       target.scrollIntoView({ block: 'center' })
       const { x, y, width, height } = target.getBoundingClientRect()
@@ -35,8 +35,8 @@ PRELUDE = """
 failures = []
 for game in [POND, LONG_MATCH]:
     with open_tab() as tab:
-        # Only the layout matters, and painting at each size would be slow.
-        tab.open_game(game, PRELUDE + "requestAnimationFrame = () => 0")
+        tab.open_game(game, PRELUDE)
+        tab.stop_painting()
         for width, height in itertools.product(WIDTHS, HEIGHTS):
             tab.resize(width, height)
             if found := tab.run("faults()"):

@@ -13,6 +13,25 @@ BROWSERS = ["chrome-headless-shell", "chromium", "chromium-browser", "google-chr
 PATIENCE_SECONDS = 30
 LIFETIME_SECONDS = 300
 
+# A key's `held` is a sum of these.
+ALT, CTRL, META, SHIFT = 1, 2, 4, 8
+ARROWS = ["ArrowLeft", "ArrowUp", "ArrowRight", "ArrowDown"]
+KEY_CODES = {"Tab": 9, "Enter": 13, "?": 191, **dict(zip(ARROWS, [37, 38, 39, 40]))}
+
+# Every prelude, and all that a script runs in the page, can use these.
+SHARED_PRELUDE = """
+  const all = selector => [...document.querySelectorAll(selector)]
+  const texts = selector => all(selector).map(it => it.textContent)
+  const button = name => all('button').find(it => it.textContent == name)
+"""
+
+
+def stroke(key, held):
+    """The browser acts on a key only if it comes with its code, and any text that it types."""
+    text = "\r" if key == "Enter" else key if len(key) == 1 else ""
+    code = KEY_CODES.get(key) or ord(key.upper())
+    return {"key": key, "windowsVirtualKeyCode": code, "text": text, "modifiers": held}
+
 
 class Tab:
     def __init__(self, browser, address):
@@ -21,6 +40,8 @@ class Tab:
         target = self.call("Target.createTarget", url="about:blank")
         self.session = self.call("Target.attachToTarget", flatten=True, **target)
         self.call("Page.enable")
+        # A headless tab then has the focus, as one that a person is using does.
+        self.call("Emulation.setFocusEmulationEnabled", enabled=True)
         # The clouds then keep still, so that two pictures can be compared.
         still = {"name": "prefers-reduced-motion", "value": "reduce"}
         self.call("Emulation.setEmulatedMedia", features=[still])
@@ -47,15 +68,30 @@ class Tab:
 
     def open_game(self, game, prelude=""):
         """The prelude is JavaScript that runs before the page's own."""
-        source = f"localStorage.game = {json.dumps(json.dumps(game))}; {prelude}"
+        source = f"localStorage.game = {json.dumps(json.dumps(game))}; {SHARED_PRELUDE}{prelude}"
         self.call("Page.addScriptToEvaluateOnNewDocument", source=source)
         self.call("Page.navigate", url=self.address)
         self.wait_for("document.querySelector('canvas') != null", "the page didn't open")
 
-    def resize(self, width, height):
-        window = {"width": width, "height": height, "deviceScaleFactor": 1, "mobile": False}
-        self.call("Emulation.setDeviceMetricsOverride", **window)
+    def stop_painting(self):
+        """Painting is slow, so this stops it after the first frame, which sizes the canvas."""
+        self.wait_for("all('canvas[width]').length > 0", "nothing was painted")
+        self.run("requestAnimationFrame = () => 0")
+
+    def resize(self, width, height, is_phone=False):
+        screen = {"deviceScaleFactor": 2 if is_phone else 1, "mobile": is_phone}
+        self.call("Emulation.setDeviceMetricsOverride", width=width, height=height, **screen)
         self.wait_for(f"innerWidth == {width} && innerHeight == {height}", "it wasn't resized")
+
+    def key_down(self, key, held=0, is_repeat=False):
+        self.call("Input.dispatchKeyEvent", type="keyDown", autoRepeat=is_repeat, **stroke(key, held))
+
+    def key_up(self, key, held=0):
+        self.call("Input.dispatchKeyEvent", type="keyUp", **stroke(key, held))
+
+    def press(self, key, held=0):
+        self.key_down(key, held)
+        self.key_up(key, held)
 
     def wait_for_frame(self):
         self.run("new Promise(done => requestAnimationFrame(() => requestAnimationFrame(done)))")

@@ -4,8 +4,6 @@ from chromium import open_tab
 from games import MIDGAME, against
 
 PRELUDE = """
-  const all = selector => [...document.querySelectorAll(selector)]
-  const button = name => all('button').find(it => it.textContent == name)
   const tile = name => all('label').find(it => it.firstElementChild.ariaLabel == name)
 
   // The share of the pixels in and just round each element that are far from the page's own color.
@@ -48,16 +46,15 @@ for scheme in ["light", "dark"]:
             {"name": "prefers-reduced-motion", "value": "reduce"},
         ])
         tab.resize(1280, 800)
-        tab.call("Emulation.setFocusEmulationEnabled", enabled=True)
-        tab.open_game(against(MIDGAME, "student"), PRELUDE + "requestAnimationFrame = () => 0")
+        tab.open_game(against(MIDGAME, "student"), PRELUDE)
+        tab.stop_painting()
         expect(".score", ["Black · you"])
 
         tab.run("button('New game').click()")
         tab.wait_for("all('dialog[open]').length == 1", "New game didn't open")
         expect("label", ["One game", "Blossom", "Student", "Black"])
         tab.run("tile('Pond').click(); tile('Pond').control.focus()")
-        for kind in ["keyDown", "keyUp"]:
-            tab.call("Input.dispatchKeyEvent", type=kind, key="Tab", windowsVirtualKeyCode=9)
+        tab.press("Tab")
         expect("label", ["One game", "Pond", "Student", "Black"])
 
         # Whichever tile is pressed, the marks are on just those that Begin would use.

@@ -6,19 +6,13 @@ With none on show, it plays the one that has the focus. The steps are drawn from
 import collections
 import random
 
-from chromium import open_tab
+from chromium import ALT, CTRL, META, SHIFT, open_tab
 from games import MIDGAME
 
 ROUNDS = 200
-ENTER = {"key": "Enter", "text": "\r", "windowsVirtualKeyCode": 13}
-SPACE = {"key": " ", "text": " ", "windowsVirtualKeyCode": 32}
-ALT, CTRL, META, SHIFT = 1, 2, 4, 8
 
-# The canvas isn't painted, since that would only slow the steps down.
 PRELUDE = """
-  requestAnimationFrame = () => 0
-  const all = selector => [...document.querySelectorAll(selector)]
-  const played = () => all('.history li').map(it => it.textContent.split('.')[0])
+  const played = () => texts('.history li').map(it => it.split('.')[0])
   const isOnTray = () => document.activeElement.matches('.targets, .targets *')
   const shown = () => all('.prompt strong')[0]?.textContent.split('.')[0]
   const focused = () => all('.targets :focus:not([aria-disabled=true])')[0]?.ariaLabel
@@ -31,11 +25,6 @@ draw = random.Random(1)
 
 def settle():
     tab.run("new Promise(done => setTimeout(done, 10))")
-
-
-def press(**key):
-    for kind in ["keyDown", "keyUp"]:
-        tab.call("Input.dispatchKeyEvent", type=kind, **key)
 
 
 def point(selector=".targets button"):
@@ -56,17 +45,17 @@ def focus_the_wood():
 
 
 def arrow():
-    press(key=draw.choice(["ArrowLeft", "ArrowRight", "ArrowUp", "ArrowDown"]))
+    tab.press(draw.choice(["ArrowLeft", "ArrowRight", "ArrowUp", "ArrowDown"]))
 
 
 def hint():
-    press(key="h")
+    tab.press("h")
     tab.wait_for("all('[aria-busy=true]').length == 0", "no hint came")
 
 
 with open_tab() as tab:
     tab.open_game(MIDGAME, PRELUDE)
-    tab.call("Emulation.setFocusEmulationEnabled", enabled=True)
+    tab.stop_painting()
     tab.resize(1280, 800)
     met = collections.Counter()
     for _ in range(ROUNDS):
@@ -83,24 +72,24 @@ with open_tab() as tab:
         # A chord is the browser's, which makes a click of it only on a button.
         is_on_button = tab.run("all('.targets :focus').length > 0")
         chords = [ALT, CTRL, META] if is_on_button else []
-        key = {**draw.choice([ENTER, SPACE]), "modifiers": draw.choice([0, 0, 0, SHIFT, *chords])}
+        key, held = draw.choice(["Enter", " "]), draw.choice([0, 0, 0, SHIFT, *chords])
         repeats = draw.choice([0, 3])
         for count in range(1 + repeats):
-            tab.call("Input.dispatchKeyEvent", type="keyDown", autoRepeat=count > 0, **key)
+            tab.key_down(key, held, is_repeat=count > 0)
             settle()
-        tab.call("Input.dispatchKeyEvent", type="keyUp", **key)
+        tab.key_up(key, held)
         settle()
 
         meant = [shown or focused] if shown or focused else []
         after = tab.run("played()")
-        story = f"{key} with {repeats} repeats, {shown} on show and the focus on {focused}"
+        story = f"{key!r} with {held} held, {repeats} repeats, {shown} on show and {focused} focused"
         assert after == meant + before, f"{story} played {after[:len(after) - len(before)]}"
         met[shown is not None, focused is not None, shown == focused] += 1
 
         # The game goes on a little, so that there are pools too, and is then taken back.
         if len(after) > 9:
             for _ in range(4):
-                press(key="u")
+                tab.press("u")
                 settle()
 
     assert len(met) == 5, f"some kinds of press weren't tried: {met}"

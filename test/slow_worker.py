@@ -10,10 +10,7 @@ from games import MIDGAME, against
 GAME = against(MIDGAME, "student")
 REPLY = "Add water to F. Leaves F pale, at 1/4 ink."
 
-# The canvas isn't painted, since that would compete with the search.
 PRELUDE = """
-  requestAnimationFrame = () => 0
-  const texts = selector => [...document.querySelectorAll(selector)].map(it => it.textContent)
   const press = selector => document.querySelector(selector).click()
 
   // Any job that's large enough to hold a tray takes this much longer, as it would on a slow phone.
@@ -44,6 +41,7 @@ def open_held_back(*delays):
         tab.call("Network.enable")
         tab.call("Network.setCacheDisabled", cacheDisabled=True)
         tab.open_game(GAME, PRELUDE)
+        tab.stop_painting()
         try:
             yield tab, released.set
         finally:

@@ -48,12 +48,6 @@ PRELUDE = """
 """
 
 
-def resize(tab, width, height):
-    screen = {"width": width, "height": height, "deviceScaleFactor": 2, "mobile": True}
-    tab.call("Emulation.setDeviceMetricsOverride", **screen)
-    tab.wait_for(f"innerWidth == {width}", "the window wasn't resized")
-
-
 def paint(tab, game):
     """The game arrives as it would from another tab."""
     tab.run(f"""
@@ -82,14 +76,14 @@ def check(frame, dishes, screen):
 
 def sealing_pours(tab, dishes):
     """The pours that fill a fresh tray, by the room that its buttons say each dish has."""
-    notes = tab.run("[...document.querySelectorAll('[id^=dish-]')].map(it => it.ariaDescription)")
+    notes = tab.run("all('[id^=dish-]').map(it => it.ariaDescription)")
     return [{"pour": dish} for dish in range(dishes) for _ in range(int(notes[dish].split()[-2]))]
 
 
 with open_tab() as tab:
     tab.open_game(TRAYS[0][0], PRELUDE)
     for screen in SCREENS:
-        resize(tab, *screen)
+        tab.resize(*screen, is_phone=True)
         for game, dishes in TRAYS:
             check(paint(tab, game), dishes, screen)
             sealed = paint(tab, {**game, "moves": sealing_pours(tab, dishes)})

@@ -4,32 +4,27 @@
 A real key lets the page run between one button's blur and the next one's focus, when the hint is
 on show for an instant. A page test's key doesn't.
 """
-from chromium import open_tab
+from chromium import SHIFT, open_tab
 from games import TELLING_TRAY
 
-SHIFT = 8
 
-
-def press(tab, key, code, held=0):
-    """Gives the label of whatever then has the focus."""
-    for kind in ["keyDown", "keyUp"]:
-        stroke = {"type": kind, "key": key, "windowsVirtualKeyCode": code, "modifiers": held}
-        tab.call("Input.dispatchKeyEvent", **stroke)
+def focus_after(tab, key, held=0):
+    """Presses a key, and gives the label of whatever then has the focus."""
+    tab.press(key, held)
     tab.wait_for_frame()
     return tab.run("document.activeElement.ariaLabel ?? document.activeElement.textContent")
 
 
 with open_tab() as tab:
     tab.open_game(TELLING_TRAY)
-    tab.call("Emulation.setFocusEmulationEnabled", enabled=True)
     tab.run("document.querySelector('#dish-6').focus()")
-    press(tab, "h", 72)
+    tab.press("h")
     tab.wait_for("document.activeElement.id == 'dish-1'", "the hint didn't take the focus")
 
-    stops = tab.run("[...document.querySelectorAll('.targets button')].map(it => it.ariaLabel)")
+    stops = tab.run("all('.targets button').map(it => it.ariaLabel)")
     for stop in stops[2:] + ["Hint"]:
-        reached = press(tab, "Tab", 9)
+        reached = focus_after(tab, "Tab")
         assert reached == stop, f"Tab went to {reached}, and not to {stop}"
     for stop in reversed(stops):
-        reached = press(tab, "Tab", 9, SHIFT)
+        reached = focus_after(tab, "Tab", SHIFT)
         assert reached == stop, f"Shift+Tab went to {reached}, and not to {stop}"
