@@ -11,7 +11,8 @@ HEIGHTS = [60, 140, 180, 247, 248, 320, 330, 360, 480, 481, 740]
 
 # The Pond is the most crowded tray. A long list of moves lets the page scroll far past it.
 POND = dealt("pond", 1)
-LONG_MATCH = as_first_leg(dealt("pond", 1, "B C C C E E F F F G G J K K L L M M O N N O P Q Q R R S"))
+POURS = "B C C C E E F F F G G J K K L L M M O N N O P Q Q R R S"
+LONG_MATCH = as_first_leg(dealt("pond", 1, POURS))
 
 PRELUDE = """
   function faults() {

@@ -84,7 +84,8 @@ class Tab:
         self.wait_for(f"innerWidth == {width} && innerHeight == {height}", "it wasn't resized")
 
     def key_down(self, key, held=0, is_repeat=False):
-        self.call("Input.dispatchKeyEvent", type="keyDown", autoRepeat=is_repeat, **stroke(key, held))
+        details = stroke(key, held)
+        self.call("Input.dispatchKeyEvent", type="keyDown", autoRepeat=is_repeat, **details)
 
     def key_up(self, key, held=0):
         self.call("Input.dispatchKeyEvent", type="keyUp", **stroke(key, held))
@@ -103,17 +104,39 @@ class Tab:
             time.sleep(0.1)
 
 
+class WorkerScript:
+    """How the server answers when the page asks for its worker's script.
+
+    Each request waits for the next of the delays, in seconds, or else the last, until `release`.
+    """
+
+    def __init__(self, delays=(0,), is_refused=False):
+        self.delays, self.is_refused = delays, is_refused
+        self.requests, self.released = 0, threading.Event()
+
+    def wait_to_answer(self):
+        delay = self.delays[min(self.requests, len(self.delays) - 1)]
+        self.requests += 1
+        self.released.wait(delay)
+
+    def release(self):
+        self.released.set()
+
+
 @contextlib.contextmanager
-def open_tab(is_refused=lambda headers: False):
+def open_tab(worker_script=None):
+    worker_script = worker_script or WorkerScript()
+
     class Files(http.server.SimpleHTTPRequestHandler):
         def __init__(self, *connection):
             super().__init__(*connection, directory=os.environ["SITE"])
 
         def do_GET(self):
-            if is_refused(self.headers):
-                self.send_error(404)
-            else:
-                super().do_GET()
+            if self.headers["Sec-Fetch-Dest"] == "worker":
+                worker_script.wait_to_answer()
+                if worker_script.is_refused:
+                    return self.send_error(404)
+            super().do_GET()
 
         def log_message(self, *_):
             pass
@@ -136,6 +159,7 @@ def open_tab(is_refused=lambda headers: False):
     try:
         yield Tab(browser, f"http://127.0.0.1:{server.server_port}/")
     finally:
+        worker_script.release()
         browser.terminate()
         browser.wait()
         watchdog.cancel()

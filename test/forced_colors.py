@@ -4,6 +4,7 @@ from chromium import open_tab
 from games import MIDGAME, against
 
 PRELUDE = """
+  const isDark = () => matchMedia('(prefers-color-scheme: dark)').matches
   const tile = name => all('label').find(it => it.firstElementChild.ariaLabel == name)
 
   // The share of the pixels in and just round each element that are far from the page's own color.
@@ -12,7 +13,7 @@ PRELUDE = """
     const bitmap = await createImageBitmap(new Blob([bytes]))
     const pen = new OffscreenCanvas(bitmap.width, bitmap.height).getContext('2d')
     pen.drawImage(bitmap, 0, 0)
-    const paper = matchMedia('(prefers-color-scheme: dark)').matches ? 0 : 255
+    const paper = isDark() ? 0 : 255
     return elements.map(it => it.getBoundingClientRect()).map(({ x, y, width, height }) => {
       const { data } = pen.getImageData(x - 5, y - 5, width + 10, height + 10)
       const greens = data.filter((_, at) => at % 4 == 1)
@@ -22,7 +23,7 @@ PRELUDE = """
 """
 
 
-def standing_out(selector):
+def standing_out(tab, selector):
     """The matches that have far more ink than the plainest, by the first of their words."""
     tab.wait_for("document.getAnimations().length == 0", "the page didn't come to rest")
     picture = tab.call("Page.captureScreenshot")["data"]
@@ -31,14 +32,13 @@ def standing_out(selector):
     return [name for name, share in zip(names, shares) if share > min(shares) + 0.12]
 
 
-def expect(selector, names):
-    found = standing_out(selector)
-    if found != names:
-        failures.append(f"in {scheme} colors, {found} stand out, and not {names}")
+def expect(tab, selector, names):
+    found = standing_out(tab, selector)
+    scheme = tab.run("isDark() ? 'dark' : 'light'")
+    assert found == names, f"in {scheme} colors, {found} stand out, and not {names}"
 
 
-failures = []
-for scheme in ["light", "dark"]:
+def check_colors(scheme):
     with open_tab() as tab:
         tab.call("Emulation.setEmulatedMedia", features=[
             {"name": "forced-colors", "value": "active"},
@@ -48,29 +48,31 @@ for scheme in ["light", "dark"]:
         tab.resize(1280, 800)
         tab.open_game(against(MIDGAME, "student"), PRELUDE)
         tab.stop_painting()
-        expect(".score", ["Black · you"])
+        expect(tab, ".score", ["Black · you"])
 
         tab.run("button('New game').click()")
         tab.wait_for("all('dialog[open]').length == 1", "New game didn't open")
-        expect("label", ["One game", "Blossom", "Student", "Black"])
+        expect(tab, "label", ["One game", "Blossom", "Student", "Black"])
         tab.run("tile('Pond').click(); tile('Pond').control.focus()")
         tab.press("Tab")
-        expect("label", ["One game", "Pond", "Student", "Black"])
+        expect(tab, "label", ["One game", "Pond", "Student", "Black"])
 
         # Whichever tile is pressed, the marks are on just those that Begin would use.
         for name in tab.run("all('label input').map(it => it.ariaLabel).reverse()"):
             tab.run(f"tile('{name}').click()")
             chosen = tab.run("all(':checked:enabled').map(it => it.ariaLabel)")
-            expect("label:has(:enabled)", chosen)
+            expect(tab, "label:has(:enabled)", chosen)
 
         # The mark follows the turn, and neither side has it after the end.
         tab.run("tile('A friend').click(); button('Begin').click()")
         tab.wait_for("all('dialog').length == 0", "New game didn't close")
         for side in ["Black", "Clear", "Black"]:
-            expect(".score", [side])
+            expect(tab, ".score", [side])
             tab.run("all('[id^=dish-]:not([aria-disabled=true])')[0].click()")
         while tab.run("all('[id^=dish-]:not([aria-disabled=true])').map(it => it.click()).length"):
             pass
-        expect(".score", [])
+        expect(tab, ".score", [])
 
-assert not failures, f"{len(failures)} pictures are wrong, such as {failures[:3]}"
+
+check_colors("light")
+check_colors("dark")

@@ -1,28 +1,20 @@
 #!/usr/bin/env python3
 """When no worker can be loaded, each opponent still makes its own move."""
-from chromium import open_tab
+from chromium import WorkerScript, open_tab
 from games import TELLING_TRAY, against, as_first_leg, dealt
 
 # site/src/session.tests expects the same moves from a worker.
 FIRST_MOVES = {"novice": "Open D–F", "student": "Open A–B", "master": "Grind ink into B"}
 
 
-def is_refused(headers):
-    global refusals
-    is_worker = headers["Sec-Fetch-Dest"] == "worker"
-    refusals += is_worker
-    return is_worker
-
-
 def reply_to(game):
-    global refusals
-    refusals = 0
-    with open_tab(is_refused) as tab:
+    script = WorkerScript(is_refused=True)
+    with open_tab(script) as tab:
         tab.open_game(game)
-        has_moved = f"document.querySelectorAll('.history li').length > {len(game['moves'])}"
+        has_moved = f"all('.history li').length > {len(game['moves'])}"
         tab.wait_for(has_moved, f"the {game['rival']['skill']} didn't move")
-        assert refusals > 0, "no worker was asked for"
-        return tab.run("document.querySelector('.history li').textContent")
+        assert script.requests > 0, "no worker was asked for"
+        return tab.run("texts('.history li')[0]")
 
 
 for skill, move in FIRST_MOVES.items():

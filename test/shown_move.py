@@ -23,32 +23,32 @@ PRELUDE = """
 draw = random.Random(1)
 
 
-def settle():
+def settle(tab):
     tab.run("new Promise(done => setTimeout(done, 10))")
 
 
-def point(selector=".targets button"):
+def point(tab, selector=".targets button"):
     place = draw.choice(tab.run(f"middles('{selector}')"))
     tab.call("Input.dispatchMouseEvent", type="mouseMoved", **place)
 
 
-def point_away():
-    point("h1")
+def point_away(tab):
+    point(tab, "h1")
 
 
-def focus():
+def focus(tab):
     tab.run(f"all('.targets button').at({draw.random()} * all('.targets button').length).focus()")
 
 
-def focus_the_wood():
+def focus_the_wood(tab):
     tab.run("all('.targets')[0].focus()")
 
 
-def arrow():
+def arrow(tab):
     tab.press(draw.choice(["ArrowLeft", "ArrowRight", "ArrowUp", "ArrowDown"]))
 
 
-def hint():
+def hint(tab):
     tab.press("h")
     tab.wait_for("all('[aria-busy=true]').length == 0", "no hint came")
 
@@ -63,8 +63,8 @@ with open_tab() as tab:
         kinds = [point, point_away, focus, arrow, hint]
         steps += draw.choices(kinds, weights=[8, 3, 1, 2, 1], k=draw.randrange(3))
         for step in steps:
-            step()
-            settle()
+            step(tab)
+            settle(tab)
 
         before, shown, focused = tab.run("[played(), shown(), focused()]")
         assert tab.run("isOnTray()"), f"the focus left the tray after {steps}"
@@ -76,13 +76,13 @@ with open_tab() as tab:
         repeats = draw.choice([0, 3])
         for count in range(1 + repeats):
             tab.key_down(key, held, is_repeat=count > 0)
-            settle()
+            settle(tab)
         tab.key_up(key, held)
-        settle()
+        settle(tab)
 
         meant = [shown or focused] if shown or focused else []
         after = tab.run("played()")
-        story = f"{key!r} with {held} held, {repeats} repeats, {shown} on show and {focused} focused"
+        story = f"{key!r} with {held} held, {repeats} repeats, {shown} on show, {focused} focused"
         assert after == meant + before, f"{story} played {after[:len(after) - len(before)]}"
         met[shown is not None, focused is not None, shown == focused] += 1
 
@@ -90,6 +90,6 @@ with open_tab() as tab:
         if len(after) > 9:
             for _ in range(4):
                 tab.press("u")
-                settle()
+                settle(tab)
 
     assert len(met) == 5, f"some kinds of press weren't tried: {met}"

@@ -44,9 +44,9 @@ small { color: inherit; pointer-events: none }
 }
 
 /*
- * In a short window, each legend stands beside its tiles, so that every choice shows or nearly does.
- * Unlike the sideways layout in style.css, this is meant to have no least width. That's there to fit
- * a column beside the tray, while the dialog is just as short of height in a split screen.
+ * In a short window, each legend stands beside its tiles, so that every choice shows or nearly
+ * does. This is meant to have no least width. The sideways layout in style.css needs one to fit a
+ * column beside the tray, but the dialog is just as short of height in a narrower window.
  */
 @media (orientation: landscape) and (max-height: 30rem) and (max-width: 64rem) {
   .setup { padding: 0.75rem 1rem }
