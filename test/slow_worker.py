@@ -77,7 +77,7 @@ def check_slow_thinking(ask):
     with open_with(WorkerScript(delays=[1])) as tab:
         tab.run("extraSeconds = 4")
         taken = ask(tab)
-        assert taken > 4, f"{ask.__name__} is {taken:.1f} when only the thinking is slow"
+        assert taken > 1 + 4, f"{ask.__name__} is {taken:.1f} when only the thinking is slow"
         assert tab.run("searches") == 1, "the worker wasn't asked just once"
 
 
