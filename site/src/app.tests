@@ -15,6 +15,26 @@ test "the tray is painted, and fits a phone" {
   expect not tab.overflows_horizontally(css("html"))
 }
 
+// README.md gives this as its example.
+test "a first visit opens as the README shows" {
+  set_time_limit(120s)
+  tab = open_page()
+  expect names(tab) == ["Black · you", "Clear · Novice"]
+  for move in ["Grind ink into D", "Open F–J"] {
+    tab.click(move)
+    wait(2s)
+  }
+
+  expect history(tab) == [
+    "Open C–F. Makes C, F and J even, at 4/8 ink.",
+    "Open F–J. Tips F to Black, at 4/6 ink.",
+    "Open E–H. Tips H to Clear, at 2/6 ink.",
+    "Grind ink into D. Seals D for Black, at 4/5 ink.",
+  ]
+  expect scores(tab)[0] == "1" and scores(tab)[2] == "0"
+  expect prompt(tab)[1] == "Open B–C to tip 3 dishes at once."
+}
+
 test "two people take turns, and the score, the measures and the moves follow" {
   tab = open_game(star())
   expect headline(tab) == "Black to move" and scores(tab) == ["0", "6 leaning", "0", "7 leaning"]
